@@ -1,0 +1,52 @@
+test "reads a title and seams, and skips notes and blank lines" {
+  list = "# for Ada\nTitle: Sunday best\n\napron | tie\r\napron, tie | Tom's shirt #2\n"
+  expect parse(list) == Quilt {
+    title: "Sunday best",
+    patch_names: ["apron", "tie", "Tom's shirt #2"],
+    seams: [
+      Seam { number: 1, line: 4, left: [0], right: [1] },
+      Seam { number: 2, line: 5, left: [0, 1], right: [2] },
+    ],
+  }
+}
+
+test "capitals, spaces and curly apostrophes don't make another patch" {
+  expect parse("Tom's  Shirt|tie\n tom’s\tshirt , TIE | é\nE\u{301} | hem").patch_names
+    == ["Tom's Shirt", "tie", "é", "hem"]
+}
+
+test "a quilt needs no title" {
+  expect parse("title: page | b").title == "My quilt"
+  expect parse("title:\na | b").title == "My quilt"
+}
+
+fn mistake_in(list: Str) -> Text {
+  _ = parse(list) catch mistake { return mistake.message() }
+  "none"
+}
+
+test "a mistake is reported with its line" {
+  expect mistake_in("# nothing\n").starts_with("there are no seams")
+  expect mistake_in(each("a | b\nc d", "\na | b | c")).starts_with("line 2: a seam needs one |")
+  expect mistake_in(each("a |", "| a", "a,, b | c"))
+    .starts_with("line 1: a patch's name is missing")
+  expect mistake_in(each("a | A", "a, b, a | c")).starts_with("line 1: \"a\" is in this seam twice")
+  expect mistake_in("title: a\ntitle: b") == "line 2: the quilt already has a title"
+  expect mistake_in("a\u{1b}[2J | b") == "line 1: there's a character here that can't be printed"
+}
+
+table Token | text: Str {
+  seam      | "a, b | c\n"
+  name      | "é d"
+  comma     | ","
+  bar       | "|"
+  newline   | "\n"
+  title     | "title:"
+  note      | "#"
+}
+
+test "any list is refused, or has just the patches that its seams name" (tokens: List<Token>) {
+  quilt = parse(tokens.map(token => token.text).join("")) catch _ { return }
+  named = Set.of(quilt.seams.flat_map(seam => seam.left + seam.right))
+  expect named.size == quilt.patch_names.size and named.all(patch => patch < named.size)
+}

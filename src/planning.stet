@@ -1,0 +1,48 @@
+// Finds the order of sewing, or says why there is none.
+import ./quilt { Quilt }
+import ./sewing { Step, Work }
+
+// The steps are in order, and the last one makes the quilt top.
+pub data Plan { quilt: Quilt, steps: List<Step> }
+
+pub type Obstacle =
+  | separate_pieces(one: Text, other: Text)
+  | sides_already_joined(line: Int, left: Text, right: Text)
+  | no_order(line: Int)
+
+pub fn Obstacle.message(self) -> Text {
+  match self {
+    :separate_pieces(one, other) =>
+      "no seams connect \"{one}\" with \"{other}\". Is a seam missing, or a name misspelled?"
+    :sides_already_joined(line, left, right) =>
+      "line {line}: other seams already join \"{left}\" to \"{right}\". List each straight seam "
+        + "once, from end to end. Set-in (Y) seams can't be planned"
+    :no_order(line) => "line {line}: this seam's sides never become whole units"
+  }
+}
+
+// Explains why the work has stopped short.
+fn obstacle_to(work: Work, names: [Text]) -> Obstacle {
+  for index, seam in work.seams {
+    (left, right) = (seam.left[0], seam.right[0])
+    if work.stages[index] is :unsewn and work.unit_of[left] == work.unit_of[right] {
+      return :sides_already_joined(seam.line, names[left], names[right])
+    }
+  }
+
+  stuck = work.stages.find_where(stage => stage is not :sewn) else panic("the work is done")
+  :no_order(work.seams[stuck].line)
+}
+
+pub fn plan(quilt: Quilt) -> Plan {
+  names = quilt.patch_names
+  var work = Work.new(quilt)
+  work.sew_all_that_is_ready()
+  if not work.is_done() { fail obstacle_to(work, names) }
+
+  if work.unit_of.find_where(unit => unit != work.unit_of[0]) is some(apart) {
+    fail Obstacle.separate_pieces(names[0], names[apart])
+  }
+
+  Plan { quilt, steps: work.steps }
+}
