@@ -1,0 +1,70 @@
+// Puts the order of sewing into words.
+import ./assembly { Assembly, Piece, Unit }
+import ./quilt { Side }
+
+// One thing to tick off. Each sentence goes on a line of its own.
+pub data Instruction { sentences: List<Text> }
+
+pub data Sitting { number: Int, instructions: List<Instruction> }
+
+fn patch_name(assembly: Assembly, patch: Size) -> Text { "\"{assembly.quilt.patch_names[patch]}\"" }
+
+fn unit_name(unit: Unit) -> Text {
+  if unit.kind is :top { "the quilt top, {unit.letter}" } else { "{unit.kind.noun} {unit.letter}" }
+}
+
+fn piece_name(assembly: Assembly, piece: Piece) -> Text {
+  match piece {
+    :patch(patch) => patch_name(assembly, patch)
+    :unit(at) => unit_name(assembly.units[at])
+  }
+}
+
+fn end_names(assembly: Assembly, side: Side) -> (Text, Text) {
+  (patch_name(assembly, side[0]), patch_name(assembly, side[side.size - 1]))
+}
+
+// Says which edges go together. It only names the patches at the ends, however long the seam is.
+fn how_to_match(assembly: Assembly, unit: Unit) -> Text {
+  (left_first, left_last) = end_names(assembly, unit.seam.left)
+  (right_first, right_last) = end_names(assembly, unit.seam.right)
+  match (unit.seam.left.size, unit.seam.right.size) {
+    (1, 1) => "{left_first} meets {right_first}."
+    (1, _) => "{left_first} runs from {right_first} to {right_last}."
+    (_, 1) => "{right_first} runs from {left_first} to {left_last}."
+    else => "Match {left_first} with {right_first}, and {left_last} with {right_last}."
+  }
+}
+
+fn instruction_for(assembly: Assembly, unit: Unit) -> Instruction {
+  pieces = unit.pieces.map(piece => piece_name(assembly, piece)).join(" to ")
+  var sentences: List<Text> = ["Seam {unit.seam.number}: sew {pieces} to make {unit_name(unit)}."]
+  if unit.pieces.any(piece => piece is :unit(_)) { sentences.push(how_to_match(assembly, unit)) }
+  Instruction { sentences }
+}
+
+pub fn sittings(assembly: Assembly) -> List<Sitting> {
+  assembly.units.chunks_by(unit => unit.sitting).map(units => Sitting {
+    number: units[0].sitting,
+    instructions: units.map(unit => instruction_for(assembly, unit)),
+  })
+}
+
+pub fn summary(assembly: Assembly) -> Text {
+  patches = assembly.quilt.patch_names.size.with_noun("patch", "patches")
+  seams = assembly.quilt.seams.size.with_noun("seam", "seams")
+  sitting_count = assembly.units[assembly.units.size - 1].sitting
+  "{patches}, {seams}, {sitting_count.with_noun("sitting", "sittings")}."
+}
+
+pub fn plain_text(assembly: Assembly) -> Text {
+  var text = "{assembly.quilt.title}\n{summary(assembly)}\n"
+  for sitting in sittings(assembly) {
+    text.add("\nSitting {sitting.number}\n")
+    for instruction in sitting.instructions {
+      text.add("[ ] {instruction.sentences.join("\n    ")}\n")
+    }
+  }
+
+  text
+}
