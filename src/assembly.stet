@@ -3,7 +3,7 @@
 import unicode
 import ./planning { Plan }
 import ./quilt { Quilt, Seam }
-import ./sewing { Action }
+import ./sewing { Action, Step }
 
 // I and O are left out, because on a scrap of paper they look like 1 and 0.
 const alphabet = "ABCDEFGHJKLMNPQRSTUVWXYZ"
@@ -24,7 +24,7 @@ pub data Unit {
   sitting: Int,
   seam: Seam,
   action: Action,
-  pieces: List<Piece>,
+  pieces: List<Piece>,  // There are two, or for a finish just one.
 }
 
 // The units are in the order that they're sewn, so the last is the quilt top.
@@ -56,15 +56,21 @@ fn makes_strip(seam: Seam, pieces: [Piece], earlier: [Unit]) -> Bool {
   seam.left.size == 1 and seam.right.size == 1 and not has_block
 }
 
+fn pieces_of(step: Step, patch_count: Size) -> List<Piece> {
+  joined: List<Size> = if step.action is :finish { [step.left] } else { [step.left, step.right] }
+  joined.map(unit => if unit < patch_count {
+    Piece.patch(unit)
+  } else {
+    Piece.unit(unit - patch_count)
+  })
+}
+
 pub fn assemble(plan: Plan) -> Assembly {
-  patch_count = plan.quilt.patch_names.size
   var units = List<Unit>()
   for index, letter in letters(plan.steps.size, plan.quilt.patch_names) {
     step = plan.steps[index]
     seam = plan.quilt.seams[step.seam]
-    pieces = [step.left, step.right].map(unit => {
-      if unit < patch_count { Piece.patch(unit) } else { Piece.unit(unit - patch_count) }
-    })
+    pieces = pieces_of(step, plan.quilt.patch_names.size)
 
     kind: Kind = if index == plan.steps.size - 1 {
       :top

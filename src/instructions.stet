@@ -1,6 +1,6 @@
 // Puts the order of sewing into words.
 import ./assembly { Assembly, Piece, Unit }
-import ./quilt { Side }
+import ./quilt { End, Side }
 
 // One thing to tick off. Each sentence goes on a line of its own.
 pub data Instruction { sentences: List<Text> }
@@ -36,10 +36,38 @@ fn how_to_match(assembly: Assembly, unit: Unit) -> Text {
   }
 }
 
+// The quilter finds the right end by the patch that will come next along the seam.
+fn how_to_start(assembly: Assembly, unit: Unit, end: End) -> Text {
+  (left, right) = unit.seam.patches_at(end)
+  longer = if unit.seam.left.size > 1 { unit.seam.left } else { unit.seam.right }
+  next = longer[if end is :first { 1 } else { longer.size - 2 }]
+  "Line up {patch_name(assembly, left)} with {patch_name(assembly, right)} at the end away from "
+    + "{patch_name(assembly, next)}."
+}
+
 fn instruction_for(assembly: Assembly, unit: Unit) -> Instruction {
   pieces = unit.pieces.map(piece => piece_name(assembly, piece)).join(" to ")
-  var sentences: List<Text> = ["Seam {unit.seam.number}: sew {pieces} to make {unit_name(unit)}."]
-  if unit.pieces.any(piece => piece is :unit(_)) { sentences.push(how_to_match(assembly, unit)) }
+  (seam, made) = (unit.seam.number, unit_name(unit))
+  var sentences = List<Text>()
+  match unit.action {
+    :whole => {
+      sentences.push("Seam {seam}: sew {pieces} to make {made}.")
+      if unit.pieces.any(piece => piece is :unit(_)) {
+        sentences.push(how_to_match(assembly, unit))
+      }
+    }
+    :start(start) => {
+      sentences.push("START partial seam {seam}: sew {pieces}, part way, to make {made}.")
+      sentences.push(how_to_start(assembly, unit, start.end))
+      sentences.push("Sew from there, and stop halfway along the shorter patch.")
+    }
+    :finish => {
+      sentences.push("FINISH partial seam {seam}: close it in {pieces} to make {made}.")
+      sentences.push(how_to_match(assembly, unit))
+      sentences.push("Sew on from where you stopped.")
+    }
+  }
+
   Instruction { sentences }
 }
 
@@ -53,8 +81,10 @@ pub fn sittings(assembly: Assembly) -> List<Sitting> {
 pub fn summary(assembly: Assembly) -> Text {
   patches = assembly.quilt.patch_names.size.with_noun("patch", "patches")
   seams = assembly.quilt.seams.size.with_noun("seam", "seams")
+  partial_count = assembly.units.count(unit => unit.action is :start(_))
+  partial = if partial_count > 0 { " ({partial_count.with_commas()} partial)" } else { "" }
   sitting_count = assembly.units[assembly.units.size - 1].sitting
-  "{patches}, {seams}, {sitting_count.with_noun("sitting", "sittings")}."
+  "{patches}, {seams}{partial}, {sitting_count.with_noun("sitting", "sittings")}."
 }
 
 pub fn plain_text(assembly: Assembly) -> Text {

@@ -2,6 +2,7 @@
 import server/scenarios { CommandResult, run_command }
 
 const four_patch: Str = embed "../examples/four-patch.txt"
+const pinwheel: Str = embed "../examples/pinwheel.txt"
 
 fn with_tool(scene: fn()) {
   scenarios.run(main, autostart: false, files: [("four-patch", four_patch)], scene)
@@ -29,6 +30,44 @@ test "prints the order for a file or for standard input" with scenarios {
     expect run_command("four-patch") == CommandResult { stdout: expected }
     expect run_command("", input: four_patch) == CommandResult { stdout: expected }
     expect run_command("-", input: "\u{feff}{four_patch}") == CommandResult { stdout: expected }
+  })
+}
+
+test "says where to start and stop a partial seam" with scenarios {
+  expected = """
+    Ada's pinwheel
+    5 patches, 4 seams (1 partial), 5 sittings.
+
+    Sitting 1
+    [ ] START partial seam 1: sew "apron" to "gown", part way, to make block A.
+        Line up "apron" with "gown" at the end away from "tie".
+        Sew from there, and stop halfway along the shorter patch.
+
+    Sitting 2
+    [ ] Seam 2: sew "overalls" to block A to make block B.
+        "overalls" runs from "apron" to "gown".
+
+    Sitting 3
+    [ ] Seam 3: sew block B to "scarf" to make block C.
+        "scarf" runs from "overalls" to "gown".
+
+    Sitting 4
+    [ ] Seam 4: sew block C to "tie" to make block D.
+        "tie" runs from "gown" to "scarf".
+
+    Sitting 5
+    [ ] FINISH partial seam 1: close it in block D to make the quilt top, E.
+        "apron" runs from "gown" to "tie".
+        Sew on from where you stopped.
+
+    """
+  with_tool(() => {
+    expect run_command("", input: pinwheel) == CommandResult { stdout: expected }
+
+    // It's the same end of the seam if the seam is listed the other way.
+    backward = pinwheel.replace("apron | gown, tie", "tie, gown | apron")
+    expect run_command("", input: backward).stdout
+      .contains("Line up \"gown\" with \"apron\" at the end away from \"tie\".")
   })
 }
 

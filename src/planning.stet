@@ -1,4 +1,6 @@
 // Finds the order of sewing, or says why there is none.
+import ./junctions
+import ./pinwheels
 import ./quilt { Quilt }
 import ./sewing { Step, Work }
 
@@ -8,6 +10,7 @@ pub data Plan { quilt: Quilt, steps: List<Step> }
 pub type Obstacle =
   | separate_pieces(one: Text, other: Text)
   | sides_already_joined(line: Int, left: Text, right: Text)
+  | nothing_between(line: Int, one: Text, other: Text)
   | no_order(line: Int)
 
 pub fn Obstacle.message(self) -> Text {
@@ -17,7 +20,12 @@ pub fn Obstacle.message(self) -> Text {
     :sides_already_joined(line, left, right) =>
       "line {line}: other seams already join \"{left}\" to \"{right}\". List each straight seam "
         + "once, from end to end. Set-in (Y) seams can't be planned"
-    :no_order(line) => "line {line}: this seam's sides never become whole units"
+    :nothing_between(line, one, other) =>
+      "line {line}: \"{one}\" and \"{other}\" are next to each other here, but no seam ends "
+        + "between them. Is one missing, a name misspelled, or a side listed backward?"
+    :no_order(line) =>
+      "line {line}: this seam's sides never become whole units, and no partial seam was found "
+        + "that would help"
   }
 }
 
@@ -30,16 +38,36 @@ fn obstacle_to(work: Work, names: [Text]) -> Obstacle {
     }
   }
 
+  if junctions.joint_without_a_seam(work) is some(joint) {
+    (one, other) = joint.patches
+    return :nothing_between(work.seams[joint.seam].line, names[one], names[other])
+  }
+
   stuck = work.stages.find_where(stage => stage is not :sewn) else panic("the work is done")
   :no_order(work.seams[stuck].line)
 }
 
-pub fn plan(quilt: Quilt) -> Plan {
-  names = quilt.patch_names
+// Sews every seam, and starts partial seams whenever nothing else is ready.
+fn sew(quilt: Quilt) -> Work {
   var work = Work.new(quilt)
   work.sew_all_that_is_ready()
-  if not work.is_done() { fail obstacle_to(work, names) }
+  var landings = junctions.landings(work)
+  while not work.is_done() {
+    starts = pinwheels.starts(work, landings)
+    if starts.is_empty() { fail obstacle_to(work, quilt.patch_names) }
+    work.sew_sitting(starts)
+    work.sew_all_that_is_ready()
 
+    // A unit with an open seam has a notch in it, which would mislead the search for junctions.
+    if not work.has_open_seam() { landings = junctions.landings(work) }
+  }
+
+  work
+}
+
+pub fn plan(quilt: Quilt) -> Plan {
+  names = quilt.patch_names
+  work = sew(quilt)
   if work.unit_of.find_where(unit => unit != work.unit_of[0]) is some(apart) {
     fail Obstacle.separate_pieces(names[0], names[apart])
   }

@@ -1,11 +1,22 @@
 import ./listing
+import ./sewing { Action }
+
+fn sign(action: Action) -> Str {
+  match action {
+    :whole => ""
+    :start(_) => "start "
+    :finish => "finish "
+  }
+}
 
 // The plan in short, such as "1 2 / 3" for two sittings, or the message if there's no plan.
 fn outline(list: Str) -> Text {
   made = plan(listing.parse(list)) catch Obstacle(obstacle) { return obstacle.message() }
   var sittings = List<Text>()
   for steps in made.steps.chunks_by(step => step.sitting) {
-    sittings.push(steps.map(step => "{made.quilt.seams[step.seam].number}").join(" "))
+    sittings.push(
+      steps.map(step => "{sign(step.action)}{made.quilt.seams[step.seam].number}").join(" ")
+    )
   }
 
   sittings.join(" / ")
@@ -31,5 +42,36 @@ test "a list that isn't one quilt top is refused" {
   expect outline("a | b\nc | d").starts_with("no seams connect \"a\" with \"c\"")
   expect outline("a | b\nb | a").starts_with("line 2: other seams already join \"b\" to \"a\"")
   expect outline("a | b\nb | c\nc | a").starts_with("line 3: other seams already join")
-  expect outline("a | b, c").starts_with("line 1: this seam's sides never become whole")
+  expect outline("a | b, c").starts_with("line 1: \"b\" and \"c\" are next to each other here")
+}
+
+// w n n
+// w c e
+// s s e
+const pinwheel = "n | c, e\nw | n, c\nw, c | s\nc, s | e\n"
+
+test "a pinwheel's first seam is started early and finished last" {
+  expect outline(pinwheel) == "start 1 / 2 / 3 / 4 / finish 1"
+}
+
+test "whole seams come before the start, and a border waits for the finish" {
+  expect outline("n, e | border\nn | c, e\nw, x | n, c\nx, c | s\nc, s | e\nw | x")
+    == "6 / start 2 / 3 / 4 / 5 / finish 2 / 1"
+}
+
+test "a pinwheel is noticed when triangles meet in its corners" {
+  // The center is cut from its top left corner to its bottom right, into c and d.
+  expect outline("n | c, e\nw | n, d\nw, d | s\nc, s | e\nc | d")
+    == "5 / start 1 / 2 / 3 / 4 / finish 1"
+}
+
+test "separate pinwheels are sewn in the same sittings" {
+  expect outline("{pinwheel}N2 | C2, E2\nW2 | N2, C2\nW2, C2 | S2\nC2, S2 | E2\nn, e | W2, S2")
+    == "start 1 start 5 / 2 6 / 3 7 / 4 8 / finish 1 finish 5 / 9"
+}
+
+test "a pinwheel inside a pinwheel is sewn first" {
+  outer = "N2 | w, n, E2\nW2 | N2, w, s\nW2, s, e | S2\nn, e, S2 | E2\n"
+  expect outline("{outer}{pinwheel}")
+    == "start 5 / 6 / 7 / 8 / finish 5 / start 1 / 2 / 3 / 4 / finish 1"
 }

@@ -12,4 +12,18 @@ pub data Seam {
   right: Side,
 }
 
+pub type End = first | last
+
+pub fn End.other(self) -> End {
+  if self is :first { :last } else { :first }
+}
+
+// The two patches that face each other at one end, left and then right.
+pub fn Seam.patches_at(self, end: End) -> (Size, Size) {
+  match end {
+    :first => (@left[0], @right[0])
+    :last => (@left[@left.size - 1], @right[@right.size - 1])
+  }
+}
+
 pub data Quilt { title: Text, patch_names: List<Text>, seams: List<Seam> }

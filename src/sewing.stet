@@ -1,18 +1,24 @@
 // The work on the sewing table: which seams are sewn, which unit each patch is in, and what is
 // ready to be sewn next.
-import ./quilt { Quilt, Seam }
+import ./quilt { End, Quilt, Seam }
 
 // A piece of work that can be picked up. The first units are the patches themselves, with their own
 // numbers, and each step then makes the next one.
 pub type Unit = Size
 
-pub type Action = whole
-pub type Stage = unsewn | sewn
+// How a partial seam is begun. Only the two patches at `end` are joined, and the other end is left
+// open. If that one runs into another seam, `holds_up` names it, since it can't be sewn across a
+// gap.
+pub data Start { end: End, holds_up: Size? }
+
+pub type Action = whole | start(Start) | finish
+pub type Stage = unsewn | open(Start) | sewn
 
 // Something to do to a seam, which is given by its position in the quilt's list.
 pub data Move { seam: Size, action: Action }
 
-// A move that has been made, with the units that were on its two sides.
+// A move that has been made, with the units that were on its two sides. For a finish, those
+// are the same unit.
 pub data Step { sitting: Int, seam: Size, action: Action, left: Unit, right: Unit }
 
 pub type Work {
@@ -33,31 +39,43 @@ pub fn Work.new(quilt: Quilt) -> Work {
 
 pub fn Work.is_done(self) -> Bool { @stages.all(stage => stage is :sewn) }
 
+pub fn Work.has_open_seam(self) -> Bool { @stages.any(stage => stage is :open(_)) }
+
+pub fn Work.units_at(self, seam: Size, end: End) -> (Unit, Unit) {
+  (left, right) = @seams[seam].patches_at(end)
+  (@unit_of[left], @unit_of[right])
+}
+
 fn Work.is_one_unit(self, side: [Size]) -> Bool {
   side.all(patch => @unit_of[patch] == @unit_of[side[0]])
 }
 
 // The two units that a move picks up.
 fn Work.units_for(self, move: Move) -> (Unit, Unit) {
-  seam = @seams[move.seam]
-  (@unit_of[seam.left[0]], @unit_of[seam.right[0]])
+  @units_at(move.seam, if move.action is :start(start) { start.end } else { :first })
 }
 
-fn Work.is_ready(self, index: Size) -> Bool {
-  seam = @seams[index]
-  @stages[index] is :unsewn
-    and @is_one_unit(seam.left)
-    and @is_one_unit(seam.right)
-    and @unit_of[seam.left[0]] != @unit_of[seam.right[0]]
+fn Work.held_up_seams(self) -> Set<Size> {
+  Set.of(@stages.filter_map(stage => if stage is :open(start) { start.holds_up } else { none }))
 }
 
+// The moves that would complete a seam. Finishes come first, so that no seam stays open for longer
+// than it has to.
 pub fn Work.ready_moves(self) -> List<Move> {
-  var moves = List<Move>()
-  for seam in 0..@seams.size {
-    if @is_ready(seam) { moves.push(Move { seam, action: :whole }) }
+  held_up = @held_up_seams()
+  var finishes = List<Move>(), wholes = List<Move>()
+  for index, seam in @seams {
+    if @stages[index] is :sewn or held_up.has(index) { continue }
+    if not (@is_one_unit(seam.left) and @is_one_unit(seam.right)) { continue }
+
+    if @stages[index] is :open(_) {
+      finishes.push(Move { seam: index, action: :finish })
+    } else if @unit_of[seam.left[0]] != @unit_of[seam.right[0]] {
+      wholes.push(Move { seam: index, action: :whole })
+    }
   }
 
-  moves
+  finishes + wholes
 }
 
 // Keeps each move that touches no unit of an earlier one that was kept.
@@ -83,7 +101,7 @@ pub fn Work.sew_sitting(edit self, moves: [Move]) {
     made = @unit_of.size + @steps.size
     becomes[left] = made
     becomes[right] = made
-    @stages[move.seam] = :sewn
+    @stages[move.seam] = if move.action is :start(start) { :open(start) } else { :sewn }
     @steps.push(Step { sitting: @sitting_count, seam: move.seam, action: move.action, left, right })
   }
 

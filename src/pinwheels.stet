@@ -1,0 +1,106 @@
+// Chooses partial seams.
+//
+// A seam has to wait for every seam that runs into it. In a pinwheel, each seam runs into the next,
+// all the way round, so none is ever ready. Starting one at the end that's in the ring lets the
+// next one go ahead. A knot is a pinwheel, or several that share seams.
+import graph
+import ./junctions { Landings }
+import ./quilt { End }
+import ./sewing { Move, Start, Work }
+
+// For each of a seam's ends that isn't sewn yet, the seam that it runs into, if any.
+fn loose_ends(work: Work, landings: [Landings], seam: Size) -> List<Size?> {
+  match work.stages[seam] {
+    :unsewn => [landings[seam].first, landings[seam].last]
+    :open(start) => [start.holds_up]
+    :sewn => []
+  }
+}
+
+// Each list is by seam.
+type Knots {
+  loose_ends: List<List<Size?>>,
+  labels: List<u32>,  // Seams have the same label if they're in the same knot.
+}
+
+fn Knots.of(work: Work, landings: [Landings]) -> Knots {
+  ends = List.filled_by(work.seams.size, seam => loose_ends(work, landings, seam))
+  runs_into = graph.Graph.of(ends, (edges, landed) => {
+    for landing in landed {
+      if landing is some(next) { edges.add(next) }
+    }
+  })
+
+  Knots { loose_ends: ends, labels: runs_into.strongly_connected_components().labels }
+}
+
+// The seam that an end runs into, if that's in the same knot.
+fn Knots.inside(self, seam: Size, landing: Size?) -> Size? {
+  next = try landing
+  if @labels[next] == @labels[seam] { next } else { none }
+}
+
+// For each seam, how many others it takes to get out of its knot by following loose ends.
+fn Knots.depths(self) -> List<Int?> {
+  var arrivals = List.filled(@labels.size, List<Size>()), queue = Deque<(Size, Int)>()
+  for seam, ends in @loose_ends {
+    for landing in ends {
+      match @inside(seam, landing) {
+        some(next) => arrivals[next].push(seam)
+        none => queue.push_back((seam, 0))
+      }
+    }
+  }
+
+  var depths: List<Int?> = List.filled(@labels.size, none)
+  while queue.pop_front() is some((seam, depth)) {
+    if depths[seam] is not none { continue }
+    depths[seam] = depth
+    for arrival in arrivals[seam] { queue.push_back((arrival, depth + 1)) }
+  }
+
+  depths
+}
+
+// A partial seam's open end has to be a shortest way out of its knot. Such ends never form a ring,
+// so every ring keeps a seam that can be started, and no seam ever needs starting from both ends.
+fn Knots.leads_out(self, depths: [Int?], seam: Size, landing: Size?) -> Bool {
+  next = @inside(seam, landing) else return true
+  depths[next] is some(there) and depths[seam] is some(here) and there < here
+}
+
+// A way to start a seam, and how many seams are holding up the one that it runs into.
+data Candidate { move: Move, wait_count: Int }
+
+// Returns one start for each knot that isn't waiting for a seam outside itself.
+pub fn starts(work: Work, landings: [Landings]) -> List<Move> {
+  knots = Knots.of(work, landings)
+  var wait_counts = List.filled(work.seams.size, 0), waiting_knots = Set<u32>()
+  for seam, ends in knots.loose_ends {
+    for landing in ends {
+      next = landing else continue
+      wait_counts[next] += 1
+      if knots.inside(seam, next) is none { waiting_knots.add(knots.labels[next]) }
+    }
+  }
+
+  depths = knots.depths()
+  var best = Map<u32, Candidate>()
+  for seam, knot in knots.labels {
+    if work.stages[seam] is not :unsewn or waiting_knots.has(knot) { continue }
+    for end in End.all {
+      freed = knots.inside(seam, landings[seam].at(end)) else continue
+      holds_up = landings[seam].at(end.other())
+      (left, right) = work.units_at(seam, end)
+      if left == right or not knots.leads_out(depths, seam, holds_up) { continue }
+
+      // The best start frees the seam that's nearest to being ready.
+      move = Move { seam, action: :start(Start { end, holds_up }) }
+      candidate = Candidate { move, wait_count: wait_counts[freed] }
+      edit chosen = best.get_or_insert(knot, candidate)
+      if candidate.wait_count < chosen.wait_count { chosen = candidate }
+    }
+  }
+
+  best.values().map(candidate => candidate.move)
+}
