@@ -56,9 +56,9 @@ fn instruction_for(assembly: Assembly, unit: Unit) -> Instruction {
         sentences.push(how_to_match(assembly, unit))
       }
     }
-    :start(start) => {
+    :start(end) => {
       sentences.push("START partial seam {seam}: sew {pieces}, part way, to make {made}.")
-      sentences.push(how_to_start(assembly, unit, start.end))
+      sentences.push(how_to_start(assembly, unit, end))
       sentences.push("Sew from there, and stop halfway along the shorter patch.")
     }
     :finish => {

@@ -4,7 +4,7 @@
 // seam is found by the units that it separates, and not by its patches, because triangles may
 // come to a point there without being named on either side.
 import ./quilt { End }
-import ./sewing { Unit, Work }
+import ./sewing { Landings, Unit, Work }
 
 // A place on one side of a seam where two neighboring patches aren't yet in the same unit.
 pub data Joint { seam: Size, patches: (Size, Size) }
@@ -33,13 +33,6 @@ fn joints(work: Work) -> List<Joint> {
   }
 
   found
-}
-
-// The seams that a seam's two ends run into. An end at the edge of the quilt has none.
-pub data Landings { first: Size?, last: Size? }
-
-pub fn Landings.at(self, end: End) -> Size? {
-  if end is :first { @first } else { @last }
 }
 
 // Returns the landings of each seam.

@@ -4,18 +4,8 @@
 // all the way round, so none is ever ready. Starting one at the end that's in the ring lets the
 // next one go ahead. A knot is a pinwheel, or several that share seams.
 import graph
-import ./junctions { Landings }
 import ./quilt { End }
-import ./sewing { Move, Start, Work }
-
-// For each of a seam's ends that isn't sewn yet, the seam that it runs into, if any.
-fn loose_ends(work: Work, landings: [Landings], seam: Size) -> List<Size?> {
-  match work.stages[seam] {
-    :unsewn => [landings[seam].first, landings[seam].last]
-    :open(start) => [start.holds_up]
-    :sewn => []
-  }
-}
+import ./sewing { Move, Work }
 
 // Each list is by seam.
 type Knots {
@@ -23,8 +13,8 @@ type Knots {
   labels: List<u32>,  // Seams have the same label if they're in the same knot.
 }
 
-fn Knots.of(work: Work, landings: [Landings]) -> Knots {
-  ends = List.filled_by(work.seams.size, seam => loose_ends(work, landings, seam))
+fn Knots.of(work: Work) -> Knots {
+  ends = List.filled_by(work.seams.size, seam => work.loose_ends(seam))
   runs_into = graph.Graph.of(ends, (edges, landed) => {
     for landing in landed {
       if landing is some(next) { edges.add(next) }
@@ -73,8 +63,8 @@ fn Knots.leads_out(self, depths: [Int?], seam: Size, landing: Size?) -> Bool {
 data Candidate { move: Move, wait_count: Int }
 
 // Returns one start for each knot that isn't waiting for a seam outside itself.
-pub fn starts(work: Work, landings: [Landings]) -> List<Move> {
-  knots = Knots.of(work, landings)
+pub fn starts(work: Work) -> List<Move> {
+  knots = Knots.of(work)
   var wait_counts = List.filled(work.seams.size, 0), waiting_knots = Set<u32>()
   for seam, ends in knots.loose_ends {
     for landing in ends {
@@ -89,13 +79,13 @@ pub fn starts(work: Work, landings: [Landings]) -> List<Move> {
   for seam, knot in knots.labels {
     if work.stages[seam] is not :unsewn or waiting_knots.has(knot) { continue }
     for end in End.all {
-      freed = knots.inside(seam, landings[seam].at(end)) else continue
-      holds_up = landings[seam].at(end.other())
+      freed = knots.inside(seam, work.landings[seam].at(end)) else continue
+      open_end = work.landings[seam].at(end.other())
       (left, right) = work.units_at(seam, end)
-      if left == right or not knots.leads_out(depths, seam, holds_up) { continue }
+      if left == right or not knots.leads_out(depths, seam, open_end) { continue }
 
       // The best start frees the seam that's nearest to being ready.
-      move = Move { seam, action: :start(Start { end, holds_up }) }
+      move = Move { seam, action: :start(end) }
       candidate = Candidate { move, wait_count: wait_counts[freed] }
       edit chosen = best.get_or_insert(knot, candidate)
       if candidate.wait_count < chosen.wait_count { chosen = candidate }

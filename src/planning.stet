@@ -51,15 +51,13 @@ fn obstacle_to(work: Work, names: [Text]) -> Obstacle {
 fn sew(quilt: Quilt) -> Work {
   var work = Work.new(quilt)
   work.sew_all_that_is_ready()
-  var landings = junctions.landings(work)
   while not work.is_done() {
-    starts = pinwheels.starts(work, landings)
+    // A unit with an open seam has a notch in it, which would mislead the search for junctions.
+    if not work.has_open_seam() { work.set_landings(junctions.landings(work)) }
+    starts = pinwheels.starts(work)
     if starts.is_empty() { fail obstacle_to(work, quilt.patch_names) }
     work.sew_sitting(starts)
     work.sew_all_that_is_ready()
-
-    // A unit with an open seam has a notch in it, which would mislead the search for junctions.
-    if not work.has_open_seam() { landings = junctions.landings(work) }
   }
 
   work

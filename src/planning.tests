@@ -1,4 +1,7 @@
+import random
+import ./cloth
 import ./listing
+import ./rehearsal { rehearse }
 import ./sewing { Action }
 
 fn sign(action: Action) -> Str {
@@ -74,4 +77,31 @@ test "a pinwheel inside a pinwheel is sewn first" {
   outer = "N2 | w, n, E2\nW2 | N2, w, s\nW2, s, e | S2\nn, e, S2 | E2\n"
   expect outline("{outer}{pinwheel}")
     == "start 5 / 6 / 7 / 8 / finish 5 / start 1 / 2 / 3 / 4 / finish 1"
+}
+
+type Width = Int where 4 <= it <= 12
+
+test "a quilter can follow the plan for scattered patches" (size: Width, seed: Int) {
+  var rng = random.new(seed)
+  seams = cloth.scattered(size, edit rng).seams()
+  rehearse(plan(listing.parse(cloth.written(seams, edit rng))), seams)
+}
+
+test "a quilter can follow the plan for interlocking pinwheels" (size: Width, seed: Int) {
+  var rng = random.new(seed), hopscotch = cloth.hopscotch(size)
+  hopscotch.cut_triangles(edit rng)
+  seams = hopscotch.seams()
+  rehearse(plan(listing.parse(cloth.written(seams, edit rng))), seams)
+}
+
+// These once had a seam finished across one that hadn't been begun, because the patches beside it
+// were already in one unit by another way round.
+test "being in one unit isn't enough while seams are open" {
+  var rng = random.new(0), hopscotch = cloth.hopscotch(12)
+  hopscotch.cut_triangles(edit rng)
+  rehearse(plan(listing.parse(cloth.written(hopscotch.seams(), edit rng))), hopscotch.seams())
+
+  rng = random.new(4294967294)
+  seams = cloth.scattered(10, edit rng).seams()
+  rehearse(plan(listing.parse(cloth.written(seams, edit rng))), seams)
 }

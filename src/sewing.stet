@@ -6,13 +6,16 @@ import ./quilt { End, Quilt, Seam }
 // numbers, and each step then makes the next one.
 pub type Unit = Size
 
-// How a partial seam is begun. Only the two patches at `end` are joined, and the other end is left
-// open. If that one runs into another seam, `holds_up` names it, since it can't be sewn across a
-// gap.
-pub data Start { end: End, holds_up: Size? }
+// A start only joins the two patches at one end, and leaves the rest of the seam open.
+pub type Action = whole | start(End) | finish
+pub type Stage = unsewn | started(End) | sewn
 
-pub type Action = whole | start(Start) | finish
-pub type Stage = unsewn | open(Start) | sewn
+// The seams that a seam's two ends run into. An end at the edge of the quilt has none.
+pub data Landings { first: Size? = none, last: Size? = none }
+
+pub fn Landings.at(self, end: End) -> Size? {
+  if end is :first { @first } else { @last }
+}
 
 // Something to do to a seam, which is given by its position in the quilt's list.
 pub data Move { seam: Size, action: Action }
@@ -23,8 +26,9 @@ pub data Step { sitting: Int, seam: Size, action: Action, left: Unit, right: Uni
 
 pub type Work {
   pub readonly seams: List<Seam>,
-  pub readonly stages: List<Stage>,  // by seam
-  pub readonly unit_of: List<Unit>,  // by patch
+  pub readonly stages: List<Stage>,       // by seam
+  pub readonly landings: List<Landings>,  // by seam, as far as they're known
+  pub readonly unit_of: List<Unit>,       // by patch
   pub readonly steps: List<Step> = [],
   sitting_count: Int = 0,
 }
@@ -33,13 +37,16 @@ pub fn Work.new(quilt: Quilt) -> Work {
   Work {
     seams: quilt.seams,
     stages: List.filled(quilt.seams.size, Stage.unsewn),
+    landings: List.filled(quilt.seams.size, Landings {}),
     unit_of: List.filled_by(quilt.patch_names.size, patch => patch),
   }
 }
 
+pub fn Work.set_landings(edit self, take landings: List<Landings>) { @landings = landings }
+
 pub fn Work.is_done(self) -> Bool { @stages.all(stage => stage is :sewn) }
 
-pub fn Work.has_open_seam(self) -> Bool { @stages.any(stage => stage is :open(_)) }
+pub fn Work.has_open_seam(self) -> Bool { @stages.any(stage => stage is :started(_)) }
 
 pub fn Work.units_at(self, seam: Size, end: End) -> (Unit, Unit) {
   (left, right) = @seams[seam].patches_at(end)
@@ -52,23 +59,41 @@ fn Work.is_one_unit(self, side: [Size]) -> Bool {
 
 // The two units that a move picks up.
 fn Work.units_for(self, move: Move) -> (Unit, Unit) {
-  @units_at(move.seam, if move.action is :start(start) { start.end } else { :first })
+  @units_at(move.seam, if move.action is :start(end) { end } else { :first })
 }
 
-fn Work.held_up_seams(self) -> Set<Size> {
-  Set.of(@stages.filter_map(stage => if stage is :open(start) { start.holds_up } else { none }))
+// For each of a seam's ends that isn't sewn yet, the seam that it runs into, if any.
+pub fn Work.loose_ends(self, seam: Size) -> List<Size?> {
+  match @stages[seam] {
+    :unsewn => [@landings[seam].first, @landings[seam].last]
+    :started(end) => [@landings[seam].at(end.other())]
+    :sewn => []
+  }
+}
+
+// A seam can't be sewn across another's loose end. Once a partial seam has been started, being in
+// one unit doesn't show that, since two neighbors may be joined only by way of other patches.
+fn Work.held_up_seams(self) -> List<Bool> {
+  var is_held_up = List.filled(@seams.size, false)
+  for seam in 0..@seams.size {
+    for landing in @loose_ends(seam) {
+      if landing is some(next) { is_held_up[next] = true }
+    }
+  }
+
+  is_held_up
 }
 
 // The moves that would complete a seam. Finishes come first, so that no seam stays open for longer
 // than it has to.
 pub fn Work.ready_moves(self) -> List<Move> {
-  held_up = @held_up_seams()
+  is_held_up = @held_up_seams()
   var finishes = List<Move>(), wholes = List<Move>()
   for index, seam in @seams {
-    if @stages[index] is :sewn or held_up.has(index) { continue }
+    if @stages[index] is :sewn or is_held_up[index] { continue }
     if not (@is_one_unit(seam.left) and @is_one_unit(seam.right)) { continue }
 
-    if @stages[index] is :open(_) {
+    if @stages[index] is :started(_) {
       finishes.push(Move { seam: index, action: :finish })
     } else if @unit_of[seam.left[0]] != @unit_of[seam.right[0]] {
       wholes.push(Move { seam: index, action: :whole })
@@ -101,7 +126,7 @@ pub fn Work.sew_sitting(edit self, moves: [Move]) {
     made = @unit_of.size + @steps.size
     becomes[left] = made
     becomes[right] = made
-    @stages[move.seam] = if move.action is :start(start) { :open(start) } else { :sewn }
+    @stages[move.seam] = if move.action is :start(end) { :started(end) } else { :sewn }
     @steps.push(Step { sitting: @sitting_count, seam: move.seam, action: move.action, left, right })
   }
 
