@@ -99,8 +99,8 @@ fn Cloth.stitch(self, from: Point, is_across: Bool) -> Stitch? {
   }
 }
 
-// The straight seams. Where four patches meet, the upright seam stops.
-pub fn Cloth.seams(self) -> List<List<Stitch>> {
+// The straight seams. Where four patches meet, the upright seam stops, unless seams may cross.
+pub fn Cloth.seams(self, may_cross: Bool = false) -> List<List<Stitch>> {
   var seams = List<List<Stitch>>()
   for is_across in [true, false] {
     for line in 1..@size {
@@ -109,7 +109,7 @@ pub fn Cloth.seams(self) -> List<List<Stitch>> {
         (x, y) = if is_across { (along, line) } else { (line, along) }
         stitch = @stitch((x, y), is_across)
         is_crossed = @stitch((x - 1, y), true) is not none and @stitch((x, y), true) is not none
-        stops = stitch is none or (not is_across and is_crossed)
+        stops = stitch is none or (is_crossed and not is_across and not may_cross)
         if stops and not run.is_empty() { seams.push(replace(edit run, [])) }
         if stitch is some(next) { run.push(next) }
       }
@@ -126,6 +126,26 @@ pub fn Cloth.seams(self) -> List<List<Stitch>> {
 
   seams
 }
+
+// Whether a block of cells comes apart into its tiles by cuts that each go from edge to edge. If it
+// does, it can be sewn with no partial seam.
+fn Cloth.comes_apart(self, left: Int, top: Int, right: Int, bottom: Int) -> Bool {
+  for x in left + 1..right {
+    if every y in top..bottom { @cells[(x - 1, y)] != @cells[(x, y)] } {
+      return @comes_apart(left, top, x, bottom) and @comes_apart(x, top, right, bottom)
+    }
+  }
+
+  for y in top + 1..bottom {
+    if every x in left..right { @cells[(x, y - 1)] != @cells[(x, y)] } {
+      return @comes_apart(left, top, right, y) and @comes_apart(left, y, right, bottom)
+    }
+  }
+
+  @cells[(left, top)] == @cells[(right - 1, bottom - 1)]
+}
+
+pub fn Cloth.needs_partial_seam(self) -> Bool { not @comes_apart(0, 0, @size, @size) }
 
 // Writes the list in any order, with each seam from either end and either side first.
 pub fn written(seams: [List<Stitch>], edit rng: random.Rng) -> Text {

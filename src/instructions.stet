@@ -47,7 +47,7 @@ fn how_to_start(assembly: Assembly, unit: Unit, end: End) -> Text {
 
 fn instruction_for(assembly: Assembly, unit: Unit) -> Instruction {
   pieces = unit.pieces.map(piece => piece_name(assembly, piece)).join(" to ")
-  (seam, made) = (unit.seam.number, unit_name(unit))
+  (seam, made) = (unit.seam.label(), unit_name(unit))
   var sentences = List<Text>()
   match unit.action {
     :whole => {
@@ -78,7 +78,7 @@ pub fn sittings(assembly: Assembly) -> List<Sitting> {
   })
 }
 
-pub fn summary(assembly: Assembly) -> Text {
+fn totals(assembly: Assembly) -> Text {
   patches = assembly.quilt.patch_names.size.with_noun("patch", "patches")
   seams = assembly.quilt.seams.size.with_noun("seam", "seams")
   partial_count = assembly.units.count(unit => unit.action is :start(_))
@@ -87,8 +87,18 @@ pub fn summary(assembly: Assembly) -> Text {
   "{patches}, {seams}{partial}, {sitting_count.with_noun("sitting", "sittings")}."
 }
 
+// The sentences that come before the first sitting.
+pub fn summary(assembly: Assembly) -> List<Text> {
+  divided =
+    assembly.quilt.seams.first_where(seam => seam.part is not none) else return [totals(assembly)]
+  [
+    totals(assembly),
+    "Where two seams cross, one is sewn as shorter seams, such as {divided.number}.1 and {divided.number}.2.",
+  ]
+}
+
 pub fn plain_text(assembly: Assembly) -> Text {
-  var text = "{assembly.quilt.title}\n{summary(assembly)}\n"
+  var text = "{assembly.quilt.title}\n{summary(assembly).join("\n")}\n"
   for sitting in sittings(assembly) {
     text.add("\nSitting {sitting.number}\n")
     for instruction in sitting.instructions {

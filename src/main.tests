@@ -71,6 +71,14 @@ test "says where to start and stop a partial seam" with scenarios {
   })
 }
 
+test "explains the numbers of a seam that was divided" with scenarios {
+  with_tool(() => {
+    printed = run_command("", input: "a, b | c, d\na, c | b, d").stdout
+    expect printed.contains("one is sewn as shorter seams, such as 2.1 and 2.2.\n")
+    expect printed.contains("[ ] Seam 2.2: sew \"c\" to \"d\" to make strip F.\n")
+  })
+}
+
 fn refusal(exit_code: Int, message: Str) -> CommandResult {
   CommandResult { exit_code, stderr: "quilt-order: {message}\n" }
 }

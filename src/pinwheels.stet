@@ -3,7 +3,6 @@
 // A seam has to wait for every seam that runs into it. In a pinwheel, each seam runs into the next,
 // all the way round, so none is ever ready. Starting one at the end that's in the ring lets the
 // next one go ahead. A knot is a pinwheel, or several that share seams.
-import graph
 import ./quilt { End }
 import ./sewing { Move, Work }
 
@@ -14,14 +13,10 @@ type Knots {
 }
 
 fn Knots.of(work: Work) -> Knots {
-  ends = List.filled_by(work.seams.size, seam => work.loose_ends(seam))
-  runs_into = graph.Graph.of(ends, (edges, landed) => {
-    for landing in landed {
-      if landing is some(next) { edges.add(next) }
-    }
-  })
-
-  Knots { loose_ends: ends, labels: runs_into.strongly_connected_components().labels }
+  Knots {
+    loose_ends: List.filled_by(work.seams.size, seam => work.loose_ends(seam)),
+    labels: work.runs_into().strongly_connected_components().labels,
+  }
 }
 
 // The seam that an end runs into, if that's in the same knot.

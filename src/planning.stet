@@ -1,10 +1,11 @@
 // Finds the order of sewing, or says why there is none.
+import ./dividing
 import ./junctions
 import ./pinwheels
 import ./quilt { Quilt }
 import ./sewing { Step, Work }
 
-// The steps are in order, and the last one makes the quilt top.
+// The steps are in order, and the last one makes the quilt top. None of the quilt's seams cross.
 pub data Plan { quilt: Quilt, steps: List<Step> }
 
 pub type Obstacle =
@@ -22,7 +23,8 @@ pub fn Obstacle.message(self) -> Text {
         + "once, from end to end. Set-in (Y) seams can't be planned"
     :nothing_between(line, one, other) =>
       "line {line}: \"{one}\" and \"{other}\" are next to each other here, but no seam ends "
-        + "between them. Is one missing, a name misspelled, or a side listed backward?"
+        + "between them. Is one missing, a name misspelled, or a side listed backward? "
+        + "If three or more seams cross there, list only one as running through"
     :no_order(line) =>
       "line {line}: this seam's sides never become whole units, and no partial seam was found "
         + "that would help"
@@ -32,9 +34,8 @@ pub fn Obstacle.message(self) -> Text {
 // Explains why the work has stopped short.
 fn obstacle_to(work: Work, names: [Text]) -> Obstacle {
   for index, seam in work.seams {
-    (left, right) = (seam.left[0], seam.right[0])
-    if work.stages[index] is :unsewn and work.unit_of[left] == work.unit_of[right] {
-      return :sides_already_joined(seam.line, names[left], names[right])
+    if work.stages[index] is :unsewn and work.is_one_unit(seam.left + seam.right) {
+      return :sides_already_joined(seam.line, names[seam.left[0]], names[seam.right[0]])
     }
   }
 
@@ -63,7 +64,8 @@ fn sew(quilt: Quilt) -> Work {
   work
 }
 
-pub fn plan(quilt: Quilt) -> Plan {
+pub fn plan(listed: Quilt) -> Plan {
+  quilt = dividing.without_crossings(listed)
   names = quilt.patch_names
   work = sew(quilt)
   if work.unit_of.find_where(unit => unit != work.unit_of[0]) is some(apart) {

@@ -18,7 +18,7 @@ fn outline(list: Str) -> Text {
   var sittings = List<Text>()
   for steps in made.steps.chunks_by(step => step.sitting) {
     sittings.push(
-      steps.map(step => "{sign(step.action)}{made.quilt.seams[step.seam].number}").join(" ")
+      steps.map(step => "{sign(step.action)}{made.quilt.seams[step.seam].label()}").join(" ")
     )
   }
 
@@ -79,6 +79,26 @@ test "a pinwheel inside a pinwheel is sewn first" {
     == "start 5 / 6 / 7 / 8 / finish 5 / start 1 / 2 / 3 / 4 / finish 1"
 }
 
+test "where seams cross, the first one listed runs through" {
+  rows = "a, b, c | d, e, f\nd, e, f | g, h, i\n"
+  columns = "a, d, g | b, e, h\nb, e, h | c, f, i\n"
+  expect outline(rows + columns) == "3.1 3.2 3.3 / 4.1 4.2 4.3 / 1 / 2"
+  expect outline("n, w | e, s\nn, e | w, s") == "2.1 2.2 / 1"
+}
+
+test "a later seam runs through if that spares a partial seam" {
+  // The last seam cuts a pinwheel in two, from top to bottom.
+  halved = "n, n2 | c, c2, e\nw | n, c\nw, c, c2 | s, s2\nc2, s2 | e\nn, c, s | n2, c2, s2"
+  expect outline(halved) == "1.1 3.2 / 2 4 / 1.2 3.1 / 5"
+}
+
+test "four seams through one point are refused, with what to do about it" {
+  star = "t1, t4 | t8, t5\nt7, t2 | t6, t3\nt1, t6 | t2, t5\nt8, t3 | t7, t4"
+  expect outline(star).ends_with("list only one as running through")
+  mended = "t1, t4 | t8, t5\nt7 | t6\nt2 | t3\nt1 | t2\nt6 | t5\nt8 | t7\nt3 | t4"
+  expect outline(mended) == "2 3 / 4 5 / 6 7 / 1"
+}
+
 type Width = Int where 4 <= it <= 12
 
 test "a quilter can follow the plan for scattered patches" (size: Width, seed: Int) {
@@ -92,6 +112,18 @@ test "a quilter can follow the plan for interlocking pinwheels" (size: Width, se
   hopscotch.cut_triangles(edit rng)
   seams = hopscotch.seams()
   rehearse(plan(listing.parse(cloth.written(seams, edit rng))), seams)
+}
+
+test "with seams that cross, a partial seam is used only if the layout needs one" (
+  size: Width,
+  seed: Int,
+) {
+  var rng = random.new(seed)
+  scattered = cloth.scattered(size, edit rng)
+  seams = scattered.seams(may_cross: true)
+  made = plan(listing.parse(cloth.written(seams, edit rng)))
+  rehearse(made, seams)
+  expect made.steps.any(step => step.action is :start(_)) == scattered.needs_partial_seam()
 }
 
 // These once had a seam finished across one that hadn't been begun, because the patches beside it

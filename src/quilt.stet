@@ -6,10 +6,15 @@ pub type Side = List<Size> where it.size > 0
 
 // A straight seam. Both sides are listed from the same end.
 pub data Seam {
-  number: Int,  // Seams are numbered from 1, in the order that they were listed.
-  line: Int,    // This is the line of the list that it came from, for messages.
+  number: Int,        // Seams are numbered from 1, in the order that they were listed.
+  part: Int? = none,  // If the listed seam had to be divided, this counts its parts from 1.
+  line: Int,          // This is the line of the list that it came from, for messages.
   left: Side,
   right: Side,
+}
+
+pub fn Seam.label(self) -> Text {
+  if @part is some(part) { "{@number}.{part}" } else { "{@number}" }
 }
 
 pub type End = first | last

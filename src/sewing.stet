@@ -1,5 +1,6 @@
 // The work on the sewing table: which seams are sewn, which unit each patch is in, and what is
 // ready to be sewn next.
+import graph
 import ./quilt { End, Quilt, Seam }
 
 // A piece of work that can be picked up. The first units are the patches themselves, with their own
@@ -53,8 +54,8 @@ pub fn Work.units_at(self, seam: Size, end: End) -> (Unit, Unit) {
   (@unit_of[left], @unit_of[right])
 }
 
-fn Work.is_one_unit(self, side: [Size]) -> Bool {
-  side.all(patch => @unit_of[patch] == @unit_of[side[0]])
+pub fn Work.is_one_unit(self, patches: [Size]) -> Bool {
+  patches.all(patch => @unit_of[patch] == @unit_of[patches[0]])
 }
 
 // The two units that a move picks up.
@@ -69,6 +70,15 @@ pub fn Work.loose_ends(self, seam: Size) -> List<Size?> {
     :started(end) => [@landings[seam].at(end.other())]
     :sewn => []
   }
+}
+
+// Leads from each seam to those that its loose ends run into.
+pub fn Work.runs_into(self) -> graph.Graph {
+  graph.Graph.filled_by(@seams.size, (edges, seam) => {
+    for landing in @loose_ends(seam) {
+      if landing is some(next) { edges.add(next) }
+    }
+  })
 }
 
 // A seam can't be sewn across another's loose end. Once a partial seam has been started, being in

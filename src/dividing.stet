@@ -1,0 +1,82 @@
+// Two seams that cross can't both be sewn in one run. One runs through, and this module divides the
+// other into shorter seams.
+import ./junctions { Crossing }
+import ./quilt { Quilt, Seam }
+import ./sewing { Work }
+
+// A seam is outermost if it doesn't run into a crossed seam, even by way of others. It can be left
+// until last in its part of the quilt, so letting it run through never makes a pinwheel.
+fn outermost_seams(work: Work, crossings: [Crossing]) -> List<Bool> {
+  var is_crossed = List.filled(work.seams.size, false)
+  for crossing in crossings { is_crossed[crossing.seam] = true }
+
+  runs_into = work.runs_into()
+  leads_to_crossed = runs_into.ancestors(is_crossed)
+  List.filled_by(work.seams.size, seam => {
+    not runs_into.successors(seam).any(next => leads_to_crossed[next])
+  })
+}
+
+// Chooses at least one crossing at which to divide its `seam`. The rest are looked at again
+// afterward.
+fn choose(work: Work, crossings: [Crossing]) -> List<Crossing> {
+  is_outermost = outermost_seams(work, crossings)
+  chosen = crossings.filter(crossing => {
+    is_outermost[crossing.other]
+      and (crossing.other < crossing.seam or not is_outermost[crossing.seam])
+  })
+
+  if not chosen.is_empty() { return chosen }
+
+  // No seam is outermost in a pinwheel, which needs a partial seam whichever runs through.
+  first = crossings.min_by(crossing => crossing.other) else panic("there's a crossing")
+  crossings.filter(crossing => crossing.other == first.other)
+}
+
+// `crossings` are in order along the seam's left side.
+fn divide(seam: Seam, crossings: [Crossing]) -> List<Seam> {
+  var parts = List<Seam>(), left = 0, right = 0
+  for crossing in crossings {
+    // In a muddled list they may be out of order on the right. Planning then reports that joint.
+    if crossing.left <= left or crossing.right <= right { continue }
+    parts.push(Seam {
+      ..seam,
+      left: copy seam.left[left..crossing.left],
+      right: copy seam.right[right..crossing.right],
+    })
+
+    left = crossing.left
+    right = crossing.right
+  }
+
+  parts.push(Seam { ..seam, left: copy seam.left[left..], right: copy seam.right[right..] })
+  parts
+}
+
+fn number_parts(seams: [Seam]) -> List<Seam> {
+  var numbered = List<Seam>()
+  for parts in seams.chunks_by(seam => seam.number) {
+    for index, seam in parts {
+      numbered.push(if parts.size == 1 { seam } else { Seam { ..seam, part: index + 1 } })
+    }
+  }
+
+  numbered
+}
+
+pub fn without_crossings(listed: Quilt) -> Quilt {
+  var quilt = listed
+  loop {
+    // Crossings show up between units, so triangles have to be joined first.
+    var work = Work.new(quilt)
+    work.sew_all_that_is_ready()
+    crossings = junctions.crossings(work)
+    if crossings.is_empty() { return Quilt { ..quilt, seams: number_parts(quilt.seams) } }
+
+    work.set_landings(junctions.landings(work, crossings))
+    var chosen = List.filled(work.seams.size, List<Crossing>())
+    for crossing in choose(work, crossings) { chosen[crossing.seam].push(crossing) }
+    quilt.seams = []
+    for index, seam in work.seams { quilt.seams.append(divide(seam, chosen[index])) }
+  }
+}
