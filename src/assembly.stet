@@ -24,7 +24,8 @@ pub data Unit {
   sitting: Int,
   seam: Seam,
   action: Action,
-  pieces: List<Piece>,  // There are two, or for a finish just one.
+  pieces: List<Piece>,   // There are two, or for a finish just one.
+  open_seam_count: Int,  // how many of its seams have been started and not finished
 }
 
 // The units are in the order that they're sewn, so the last is the quilt top.
@@ -56,6 +57,15 @@ fn makes_strip(seam: Seam, pieces: [Piece], earlier: [Unit]) -> Bool {
   seam.left.size == 1 and seam.right.size == 1 and not has_block
 }
 
+fn open_seams_after(action: Action, pieces: [Piece], earlier: [Unit]) -> Int {
+  before = pieces.sum(piece => if piece is :unit(at) { earlier[at].open_seam_count } else { 0 })
+  match action {
+    :whole => before
+    :start(_) => before + 1
+    :finish => before - 1
+  }
+}
+
 fn pieces_of(step: Step, patch_count: Size) -> List<Piece> {
   joined: List<Size> = if step.action is :finish { [step.left] } else { [step.left, step.right] }
   joined.map(unit => if unit < patch_count {
@@ -80,7 +90,16 @@ pub fn assemble(plan: Plan) -> Assembly {
       :block
     }
 
-    units.push(Unit { letter, kind, sitting: step.sitting, seam, action: step.action, pieces })
+    open_seam_count = open_seams_after(step.action, pieces, units)
+    units.push(Unit {
+      letter,
+      kind,
+      sitting: step.sitting,
+      seam,
+      action: step.action,
+      pieces,
+      open_seam_count,
+    })
   }
 
   Assembly { quilt: plan.quilt, units }

@@ -27,3 +27,9 @@ test "patches become strips, then blocks, then the top" {
   expect units_of("p | q\np, q | r\nr | s\ns | t\nt | u\np, r, s, t, u | v")
     == "strip A, strip B, strip C, block D, block E, quilt top F"
 }
+
+test "a seam is open from its start until its finish" {
+  list = "n | c, e\nw | n, c\nw, c | s\nc, s | e\nn, e | border"
+  units = assemble(planning.plan(listing.parse(list))).units
+  expect units.map(unit => unit.open_seam_count) == [1, 1, 1, 1, 0, 0]
+}
