@@ -5,7 +5,7 @@ import ./lettering { Font, body, bold }
 // A leaf is a box at the left of a page, where a branch begins.
 pub const leaf_width = 170
 pub const unit_width = 78
-const padding = 6
+pub const padding = 6
 const max_name_lines = 8  // Any two leaves have to fit on one page.
 const letter_font = Font { size: 22, is_bold: true }
 

@@ -1,0 +1,111 @@
+// These tests read the finished SVG, as the quilter does.
+import random
+import ./assembly { assemble }
+import ./cloth
+import ./instructions
+import ./listing
+import ./planning
+
+fn assembled(list: Str) -> Assembly { assemble(planning.plan(listing.parse(list))) }
+
+fn between(text: Str, before: Str, after: Str) -> Text {
+  rest = text.cut_text(before).1 else panic("there's no {before}")
+  rest.cut_text(after).0
+}
+
+fn words_in(svg: Str) -> List<Text> {
+  svg.lines().filter(line => line.starts_with("<text")).map(line => between(line, ">", "</text>"))
+}
+
+fn cards_on(svg: Str) -> List<Text> {
+  svg.split_text("<g class=\"card\">").list()[1..].map(rest => Text(rest.cut_text("</g>").0))
+}
+
+test "a partial seam is marked in words, and by dashes until it's finished" {
+  page = pages(assembled("n | x, y\nw | n, x\nw, x | s\nx, s | y\nn, y | hem"))[0]
+  dark = cards_on(page).filter(card => card.contains("fill=\"#9c1c12\""))
+  expect dark.map(card => words_in(card).join(" ")) == ["START seam 1 A", "FINISH seam 1 E"]
+  branch_lines = page.lines().filter(line => line.starts_with("<path"))
+  expect branch_lines.count(line => not line.contains("dasharray=\"none\"")) == 4
+}
+
+test "names can't break the SVG" {
+  page = pages(assembled("title: </title>\nMa & Pa | <b>"))[0]
+  expect page.contains("<title>&lt;/title&gt;, page 1</title>")
+  expect words_in(page).has("Ma &amp; Pa") and words_in(page).has("&lt;b&gt;")
+}
+
+// Follows each branch across the pages, and returns the patches that end up under each letter.
+fn read_branches(svgs: [Text]) -> Map<Text, List<Text>> {
+  var patches_in = Map<Text, List<Text>>(), waiting = Map<Text, Int>()
+  for index, svg in svgs {
+    // Each card takes the latest ones that nothing has taken.
+    var held = List<(Text, List<Text>)>()
+    for card in cards_on(svg) {
+      words = words_in(card)
+      if card.contains("fill=\"#fff6e3\"") {
+        held.push((words[0], words))
+      } else if words[1].strip_prefix("from page ") is some(page) {
+        letter = between(words[0], " ", " ")
+        expect waiting.swap_remove(letter) == page.to_int()
+        expect words_in(svgs[(page.to_int() else 0) - 1])
+          .join(" ")
+          .contains(" {letter} to page {index + 1}")
+        held.push((letter, patches_in[letter]))
+      } else {
+        letter = words[words.size - 1]
+        taken = held.split_off(held.size - if words[0] == "FINISH" { 1 } else { 2 })
+        expect not patches_in.has(letter)
+        patches_in[letter] = taken.flat_map(((_, patches)) => patches).sorted()
+        held.push((letter, patches_in[letter]))
+      }
+    }
+
+    for (letter, _) in held { waiting[letter] = index + 1 }
+  }
+
+  expect waiting.size == 1  // Only the quilt top goes no further.
+  patches_in
+}
+
+// The same, by following the written order.
+fn read_order(assembly: Assembly) -> Map<Text, List<Text>> {
+  var patches_in = Map<Text, List<Text>>()
+  for line in instructions.plain_text(assembly).lines() {
+    if not line.starts_with("[ ]") { continue }
+    (given, some(made)) = line.cut_text(" to make ") else panic("a step makes something")
+    var patches = List<Text>()
+    for at, word in given.split('"').list() {
+      if at % 2 == 1 { patches.push(word) }
+    }
+
+    for word in given.words() {
+      patches.append(patches_in.get(word.trim_suffix(",")) else [])
+    }
+
+    patches_in[made.trim_suffix(".").cut_last(' ').1 else ""] = patches.sorted()
+  }
+
+  patches_in
+}
+
+type Width = Int where 4 <= it <= 12
+
+test "a letter means the same patches on every page and in the written order" (
+  size: Width,
+  seed: Int,
+) {
+  var rng = random.new(seed)
+  seams = cloth.scattered(size, edit rng).seams(may_cross: true)
+  assembly = assembled(cloth.written(seams, edit rng))
+  drawn = read_branches(pages(assembly))
+  expect drawn == read_order(assembly)
+  expect drawn.values().has(assembly.quilt.patch_names.sorted())
+}
+
+test "no print is under 18 points" {
+  svg = pages(assembled("n | x, y\nw | n, x\nw, x | s\nx, s | y\nn, y | hem")).join("")
+  for line in svg.lines().filter(line => line.contains("<text")) {
+    expect between(line, "font-size=\"", "\"").to_int() is some(size) and size >= 18
+  }
+}
