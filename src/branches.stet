@@ -12,7 +12,7 @@ const card_gap = 12
 // The room that a figure takes.
 data Extent { height: Int, sittings: List<Int> = [] }
 
-fn Extent.above(self, other: Extent) -> Extent {
+fn Extent.above(take self, other: Extent) -> Extent {
   var sittings = (@sittings + other.sittings).sorted()
   sittings.dedup()
   Extent { height: @height + other.height, sittings }

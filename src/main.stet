@@ -1,20 +1,25 @@
-// quilt-order [FILE]
+// quilt-order [FILE] [--pages FOLDER]
 //
 // Exits with 1 for a mistake in the list of seams, with 2 if the command line is wrong or the list
 // can't be read, and with 3 if the output can't be written.
 import cli
 import io
 import system
-import ./assembly
+import ./assembly { Assembly }
+import ./booklet
 import ./instructions
 import ./listing
+import ./page_files
 import ./planning
 
 // Works out which patches of a quilt to join first. FILE, or standard input, lists one straight
 // seam on each line, with the patches along its two sides in order: apron, tie | scarf
-data Options { file: cli.FileOrDash? }
+data Options {
+  file: cli.FileOrDash?,
+  pages: cli.File?,  // also save large-print SVG pages in this folder
+}
 
-Options is cli.Cli { file as "FILE" }
+Options is cli.Cli { file as "FILE", pages as "--pages FOLDER" }
 
 data Failure { exit_code: u8, message: Text }
 
@@ -30,11 +35,26 @@ fn read_list(file: cli.FileOrDash?) -> Text {
   text.trim_prefix("\u{feff}")
 }
 
+fn save_pages(folder: Path, assembled: Assembly) {
+  pages = booklet.pages(assembled)
+  page_files.save(folder, pages) catch e {
+    message = match e {
+      page_files.InTheWay(file) => "{file.name} is already in that folder, and isn't a page from this program. Move it, or choose another folder"
+      io.Error(reason) => "the pages weren't all saved: {reason}"
+    }
+
+    fail Failure { exit_code: 3, message }
+  }
+
+  io.print_error("Saved {pages.size.with_noun("page", "pages")}.")
+}
+
 fn run(options: Options) {
   list = read_list(options.file)
   quilt = listing.parse(list) catch e { fail Failure { exit_code: 1, message: e.message() } }
   plan = planning.plan(quilt) catch e { fail Failure { exit_code: 1, message: e.message() } }
   assembled = assembly.assemble(plan)
+  if options.pages is some(folder) { save_pages(folder.path(), assembled) }
   io.with_stdout(add => add(instructions.plain_text(assembled))) catch e {
     fail Failure { exit_code: 3, message: "the output is incomplete: {e.text()}" }
   }

@@ -1,5 +1,5 @@
 // These tests run the real main on a simulated machine.
-import server/scenarios { CommandResult, run_command }
+import server/scenarios { CommandResult, read_file, run_command, write_file }
 
 const four_patch: Str = embed "../examples/four-patch.txt"
 const pinwheel: Str = embed "../examples/pinwheel.txt"
@@ -92,5 +92,42 @@ test "a list that can't be read or sewn prints only the reason" with scenarios {
       == refusal(1, "line 1: a patch's name is missing beside a comma or the |")
     expect run_command("", input: "a | b\nc | d")
       == refusal(1, "no seams connect \"a\" with \"c\". Is a seam missing, or a name misspelled?")
+  })
+}
+
+test "saves pages, and still prints the order" with scenarios {
+  with_tool(() => {
+    expect run_command("four-patch --pages out/ada")
+      == CommandResult { stdout: run_command("four-patch").stdout, stderr: "Saved 1 page.\n" }
+    expect read_file("out/ada/page-001.svg") is some(page) and page.contains(">Four-patch</text>")
+  })
+}
+
+test "a shorter plan leaves no page of a longer one, and keeps other files" with scenarios {
+  long_strip = List.filled_by(60, at => "patch {at} | patch {at + 1}").join("\n")
+  with_tool(() => {
+    expect run_command("--pages out", input: long_strip).exit_code == 0
+    expect read_file("out/page-005.svg") is not none
+    write_file("out/page-006.svg", "my own drawing")
+    write_file("out/page-4.svg", read_file("out/page-004.svg") else "")
+
+    expect run_command("four-patch --pages out").exit_code == 0
+    expect read_file("out/page-005.svg") is none
+    expect read_file("out/page-006.svg") == "my own drawing"
+    expect read_file("out/page-4.svg") is not none
+  })
+}
+
+test "someone else's file is never replaced" with scenarios {
+  with_tool(() => {
+    write_file("out/page-001.svg", "my own drawing")
+    result = run_command("four-patch --pages out")
+    expect result.exit_code == 3
+      and result.stderr.contains("page-001.svg is already in that folder")
+    expect read_file("out/page-001.svg") == "my own drawing"
+
+    result_in_file = run_command("four-patch --pages four-patch")
+    expect result_in_file.exit_code == 3 and result_in_file.stderr.contains("weren't all saved")
+    expect read_file("four-patch") == four_patch
   })
 }
