@@ -80,6 +80,14 @@ pub data Node {
 
 pub data Page { sittings: List<Int>, nodes: List<Node> }
 
+// Uses a page's spare room to move its branches apart, though not so far that they look unrelated.
+fn Page.spread_out(edit self, packed_height: Int) {
+  height = min(packed_height * 7 / 4, area_height)
+  for edit node in @nodes {
+    node.y = (area_height - height) / 2 + node.y * height / packed_height
+  }
+}
+
 // Pages are numbered from 1.
 pub data Layout { pages: List<Page>, page_of: List<Int> }  // page_of is by unit.
 
@@ -160,15 +168,14 @@ pub fn lay_out(assembly: Assembly) -> Layout {
 
   placer = Placer { assembly, figures, page_of }
   pages = sheets.map(sheet => {
-    // Spare room is shared out above, between and below the figures.
-    gap = (area_height - sheet.extent.height) / (sheet.figures.size + 1)
-    var page = Page { sittings: sheet.extent.sittings, nodes: [] }, top = gap
+    var page = Page { sittings: sheet.extent.sittings, nodes: [] }, top = 0
     for last in sheet.figures {
       placer.place(edit page, last, top)
       page.nodes[page.nodes.size - 1].next_page = next_pages.get(last)
-      top += placer.figures.extents[last].height + gap
+      top += placer.figures.extents[last].height
     }
 
+    page.spread_out(sheet.extent.height)
     page
   })
 
