@@ -109,3 +109,40 @@ test "no print is under 18 points" {
     expect between(line, "font-size=\"", "\"").to_int() is some(size) and size >= 18
   }
 }
+
+// The words of the checklist's steps, with the page that each step says its picture is on.
+fn read_checklist(svgs: [Text]) -> List<(Text, Int)> {
+  var steps = List<(Text, Int)>()
+  for svg in svgs.filter(svg => cards_on(svg).is_empty()) {
+    for line in svg.lines().filter(line => line.starts_with("<text")) {
+      words = between(line, ">", "</text>").replace("&quot;", "\"").replace("\u{a0}", " ")
+      if words.strip_prefix("page ") is some(page) {
+        steps.push(("", page.to_int() else panic("a page has a number")))
+      } else if line.starts_with("<text x=\"84\"") {
+        expect between(line, " y=\"", "\"").to_int() is some(y) and y <= paper.bottom
+        steps[steps.size - 1].0.add(words)
+      }
+    }
+  }
+
+  steps
+}
+
+type Repeats = Int where 0 <= it <= 100
+
+test "the checklist has every word of the order, and each step's picture" (
+  seed: Int,
+  repeats: Repeats,
+) {
+  var rng = random.new(seed)
+  list = cloth.written(cloth.scattered(6, edit rng).seams(may_cross: true), edit rng)
+  assembly = assembled(list.replace("upper", "Wedding gown ".repeat(repeats) + "x"))
+  svgs = pages(assembly)
+  steps = read_checklist(svgs)
+  written = instructions.sittings(assembly).flat_map(sitting => sitting.instructions)
+  expect steps.size == assembly.units.size
+  for at, (words, page) in steps {
+    expect words.replace(" ", "") == written[at].sentences.join("").replace(" ", "")
+    expect cards_on(svgs[page - 1]).any(card => words_in(card).last() == assembly.units[at].letter)
+  }
+}

@@ -3,7 +3,11 @@ import ./assembly { Assembly, Piece, Unit }
 import ./quilt { End, Side }
 
 // One thing to tick off. Each sentence goes on a line of its own.
-pub data Instruction { sentences: List<Text> }
+pub data Instruction {
+  unit: Size,  // the position of the unit that it makes
+  is_partial: Bool,
+  sentences: List<Text>,
+}
 
 pub data Sitting { number: Int, instructions: List<Instruction> }
 
@@ -45,7 +49,8 @@ fn how_to_start(assembly: Assembly, unit: Unit, end: End) -> Text {
     + "{patch_name(assembly, next)}."
 }
 
-fn instruction_for(assembly: Assembly, unit: Unit) -> Instruction {
+fn instruction_for(assembly: Assembly, at: Size) -> Instruction {
+  unit = assembly.units[at]
   pieces = unit.pieces.map(piece => piece_name(assembly, piece)).join(" to ")
   (seam, made) = (unit.seam.label(), unit_name(unit))
   var sentences = List<Text>()
@@ -68,13 +73,13 @@ fn instruction_for(assembly: Assembly, unit: Unit) -> Instruction {
     }
   }
 
-  Instruction { sentences }
+  Instruction { unit: at, is_partial: unit.action is not :whole, sentences }
 }
 
 pub fn sittings(assembly: Assembly) -> List<Sitting> {
-  assembly.units.chunks_by(unit => unit.sitting).map(units => Sitting {
-    number: units[0].sitting,
-    instructions: units.map(unit => instruction_for(assembly, unit)),
+  steps = List.filled_by(assembly.units.size, at => instruction_for(assembly, at))
+  steps.chunks_by(step => assembly.units[step.unit].sitting).map(chunk => {
+    Sitting { number: assembly.units[chunk[0].unit].sitting, instructions: copy chunk }
   })
 }
 

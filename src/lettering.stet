@@ -35,7 +35,7 @@ fn char_width(c: Char) -> Int {
 
 pub fn Font.width_of(self, text: Str) -> F64 {
   // Taking accents off their letters lets an é be measured as an e.
-  hundredths = unicode.nfd(text).char_list().sum(c => char_width(c))
+  hundredths = unicode.nfd(text.replace("\u{a0}", " ")).char_list().sum(c => char_width(c))
   F64(hundredths * @size) / 100.0 * if @is_bold { 1.1 } else { 1.0 }
 }
 

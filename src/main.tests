@@ -98,7 +98,7 @@ test "a list that can't be read or sewn prints only the reason" with scenarios {
 test "saves pages, and still prints the order" with scenarios {
   with_tool(() => {
     expect run_command("four-patch --pages out/ada")
-      == CommandResult { stdout: run_command("four-patch").stdout, stderr: "Saved 1 page.\n" }
+      == CommandResult { stdout: run_command("four-patch").stdout, stderr: "Saved 2 pages.\n" }
     expect read_file("out/ada/page-001.svg") is some(page) and page.contains(">Four-patch</text>")
   })
 }

@@ -42,13 +42,14 @@ pub fn svg(title: Str, number: Int, count: Int, contents: Contents) -> Text {
   margins: List<Html> = [
     text(heading, title_font, left, 30),
     text("Page {number} of {count}", body, right, 38, :end),
-    text(contents.footer, body, left, bottom + 4),
+    text(contents.footer, body, left, bottom + 10),
   ]
   page: Html = """
     <svg xmlns="http://www.w3.org/2000/svg" width="11in" height="8.5in" viewBox="0 0 792 612" font-family="Arial, Helvetica, 'Liberation Sans', sans-serif">
     <title>{title}, page {number}</title>
     <rect width="792" height="612" fill="#ffffff"/>
     <line x1="{left}" y1="66" x2="{right}" y2="66" stroke="{ink}" stroke-width="2"/>
+    <line x1="{left}" y1="{bottom + 5}" x2="{right}" y2="{bottom + 5}" stroke="{ink}" stroke-width="1"/>
     {margins}{contents.shapes}</svg>
 
     """
