@@ -57,8 +57,14 @@ fn Knots.leads_out(self, depths: [Int?], seam: Size, landing: Size?) -> Bool {
 // A way to start a seam, and how many seams are holding up the one that it runs into.
 data Candidate { move: Move, wait_count: Int }
 
+spec fn is_a_start(work: Work, move: Move) -> Bool {
+  move.action is :start(_) and move.seam < work.seams.size and work.stages[move.seam] is :unsewn
+}
+
 // Returns one start for each knot that isn't waiting for a seam outside itself.
 pub fn starts(work: Work) -> List<Move> {
+  claim every move in result { is_a_start(work, move) }
+
   knots = Knots.of(work)
   var wait_counts = List.filled(work.seams.size, 0), waiting_knots = Set<u32>()
   for seam, ends in knots.loose_ends {
@@ -72,8 +78,12 @@ pub fn starts(work: Work) -> List<Move> {
   depths = knots.depths()
   var best = Map<u32, Candidate>()
   for seam, knot in knots.labels {
+    invariant every _, candidate in best { is_a_start(work, candidate.move) }
+
     if work.stages[seam] is not :unsewn or waiting_knots.has(knot) { continue }
     for end in End.all {
+      invariant every _, candidate in best { is_a_start(work, candidate.move) }
+
       freed = knots.inside(seam, work.landings[seam].at(end)) else continue
       open_end = work.landings[seam].at(end.other())
       (left, right) = work.units_at(seam, end)

@@ -50,21 +50,32 @@ fn obstacle_to(work: Work, names: [Text]) -> Obstacle {
 
 // Sews every seam, and starts partial seams whenever nothing else is ready.
 fn sew(quilt: Quilt) -> Work {
+  claim if succeeds { result.seams == quilt.seams and result.is_done() }
+
   var work = Work.new(quilt)
-  work.sew_all_that_is_ready()
-  while not work.is_done() {
+  loop {
+    work.sew_all_that_is_ready()
+    if work.is_done() { return work }
+
     // A unit with an open seam has a notch in it, which would mislead the search for junctions.
     if not work.has_open_seam() { work.set_landings(junctions.landings(work)) }
-    starts = pinwheels.starts(work)
-    if starts.is_empty() { fail obstacle_to(work, quilt.patch_names) }
-    work.sew_sitting(starts)
-    work.sew_all_that_is_ready()
-  }
 
-  work
+    // What's ready depends on the landings, so ask again.
+    if work.ready_moves().is_empty() {
+      starts = pinwheels.starts(work)
+      if starts.is_empty() { fail obstacle_to(work, quilt.patch_names) }
+      work.sew_sitting(starts)
+    }
+  }
 }
 
 pub fn plan(listed: Quilt) -> Plan {
+  claim if succeeds {
+    every seam in 0..result.quilt.seams.size { sewing.has_reached(result.steps, seam, :sewn) }
+  }
+
+  claim if succeeds { sewing.finishes_follow_starts(result.steps) }
+
   quilt = dividing.without_crossings(listed)
   names = quilt.patch_names
   work = sew(quilt)

@@ -25,6 +25,40 @@ pub data Move { seam: Size, action: Action }
 // are the same unit.
 pub data Step { sitting: Int, seam: Size, action: Action, left: Unit, right: Unit }
 
+spec fn whole_count(steps: [Step], seam: Int) -> Int {
+  steps.count(step => step.seam == seam and step.action is :whole)
+}
+
+spec fn start_count(steps: [Step], seam: Int) -> Int {
+  steps.count(step => step.seam == seam and step.action is :start(_))
+}
+
+spec fn finish_count(steps: [Step], seam: Int) -> Int {
+  steps.count(step => step.seam == seam and step.action is :finish)
+}
+
+// A sewn seam was sewn whole once, or else it was started once and finished once.
+pub spec fn has_reached(steps: [Step], seam: Int, stage: Stage) -> Bool {
+  counts = (whole_count(steps, seam), start_count(steps, seam), finish_count(steps, seam))
+  match stage {
+    :unsewn => counts == (0, 0, 0)
+    :started(_) => counts == (0, 1, 0)
+    :sewn => counts == (1, 0, 0) or counts == (0, 1, 1)
+  }
+}
+
+pub spec fn is_started_before(steps: [Step], seam: Int, sitting: Int) -> Bool {
+  any step in steps {
+    step.seam == seam and step.action is :start(_) and step.sitting < sitting
+  }
+}
+
+pub spec fn finishes_follow_starts(steps: [Step]) -> Bool {
+  every step in steps {
+    if step.action is :finish { is_started_before(steps, step.seam, step.sitting) }
+  }
+}
+
 pub type Work {
   pub readonly seams: List<Seam>,
   pub readonly stages: List<Stage>,       // by seam
@@ -32,6 +66,42 @@ pub type Work {
   pub readonly unit_of: List<Unit>,       // by patch
   pub readonly steps: List<Step> = [],
   sitting_count: Int = 0,
+}
+  claim @stages.size == @seams.size and @landings.size == @seams.size
+  claim every seam, stage in @stages { has_reached(@steps, seam, stage) }
+  claim every step in @steps { step.sitting <= @sitting_count }
+  claim finishes_follow_starts(@steps)
+
+spec fn Work.is_whole(self, side: [Size]) -> Bool {
+  every patch in side { @unit_of.get(patch) == @unit_of.get(side[0]) }
+}
+
+spec fn Work.hangs_loose_on(self, other: Int, seam: Int) -> Bool {
+  (@landings[other].first == seam and @stages[other] is :unsewn | :started(:last))
+    or (@landings[other].last == seam and @stages[other] is :unsewn | :started(:first))
+}
+
+// Whether a seam could be completed now.
+pub spec fn Work.is_ready(self, seam: Int) -> Bool {
+  (left, right) = (@seams[seam].left, @seams[seam].right)
+  @stages[seam] is not :sewn
+    and @is_whole(left)
+    and @is_whole(right)
+    and (@stages[seam] is :started(_) or @unit_of.get(left[0]) != @unit_of.get(right[0]))
+    and every other in 0..@seams.size { not @hangs_loose_on(other, seam) }
+}
+
+pub spec fn Work.has_nothing_ready(self) -> Bool {
+  every seam in 0..@seams.size { not @is_ready(seam) }
+}
+
+// The rules for each move of a sitting, judged as the sitting begins.
+pub spec fn Work.allows(self, seam: Size, action: Action) -> Bool {
+  seam < @seams.size and match action {
+    :whole => @stages[seam] is :unsewn and @is_ready(seam)
+    :start(_) => @stages[seam] is :unsewn and @has_nothing_ready()
+    :finish => @stages[seam] is :started(_) and @is_ready(seam)
+  }
 }
 
 pub fn Work.new(quilt: Quilt) -> Work {
@@ -43,7 +113,11 @@ pub fn Work.new(quilt: Quilt) -> Work {
   }
 }
 
-pub fn Work.set_landings(edit self, take landings: List<Landings>) { @landings = landings }
+pub fn Work.set_landings(edit self, take landings: List<Landings>) {
+  require landings.size == @seams.size
+
+  @landings = landings
+}
 
 pub fn Work.is_done(self) -> Bool { @stages.all(stage => stage is :sewn) }
 
@@ -56,11 +130,6 @@ pub fn Work.units_at(self, seam: Size, end: End) -> (Unit, Unit) {
 
 pub fn Work.is_one_unit(self, patches: [Size]) -> Bool {
   patches.all(patch => @unit_of[patch] == @unit_of[patches[0]])
-}
-
-// The two units that a move picks up.
-fn Work.units_for(self, move: Move) -> (Unit, Unit) {
-  @units_at(move.seam, if move.action is :start(end) { end } else { :first })
 }
 
 // For each of a seam's ends that isn't sewn yet, the seam that it runs into, if any.
@@ -84,6 +153,11 @@ pub fn Work.runs_into(self) -> graph.Graph {
 // A seam can't be sewn across another's loose end. Once a partial seam has been started, being in
 // one unit doesn't show that, since two neighbors may be joined only by way of other patches.
 fn Work.held_up_seams(self) -> List<Bool> {
+  claim result.size == @seams.size
+  claim every seam, is_held in result {
+    is_held == any other in 0..@seams.size { @hangs_loose_on(other, seam) }
+  }
+
   var is_held_up = List.filled(@seams.size, false)
   for seam in 0..@seams.size {
     for landing in @loose_ends(seam) {
@@ -97,6 +171,9 @@ fn Work.held_up_seams(self) -> List<Bool> {
 // The moves that would complete a seam. Finishes come first, so that no seam stays open for longer
 // than it has to.
 pub fn Work.ready_moves(self) -> List<Move> {
+  claim every move in result { @allows(move.seam, move.action) }
+  claim if result.is_empty() { @has_nothing_ready() }
+
   is_held_up = @held_up_seams()
   var finishes = List<Move>(), wholes = List<Move>()
   for index, seam in @seams {
@@ -113,31 +190,80 @@ pub fn Work.ready_moves(self) -> List<Move> {
   finishes + wholes
 }
 
-// Keeps each move that touches no unit of an earlier one that was kept.
-fn Work.independent(self, moves: [Move]) -> List<Move> {
-  var kept = List<Move>(), in_use = Set<Unit>()
-  for move in moves {
-    (left, right) = @units_for(move)
-    if in_use.has(left) or in_use.has(right) { continue }
-    in_use.add(left)
-    in_use.add(right)
-    kept.push(move)
-  }
-
-  kept
+spec fn are_apart(one: Step, other: Step) -> Bool {
+  one.seam != other.seam
+    and one.left != other.left
+    and one.left != other.right
+    and one.right != other.left
+    and one.right != other.right
 }
 
-// Makes as many of the moves as are independent, preferring the earlier ones.
+// The step that a move would be in the next sitting.
+fn Work.step_for(self, move: Move) -> Step {
+  (left, right) = @units_at(move.seam, if move.action is :start(end) { end } else { :first })
+  Step { sitting: @sitting_count + 1, seam: move.seam, action: move.action, left, right }
+}
+
+// Takes each move that touches neither the seam nor a unit of one that's already been taken.
+fn Work.next_sitting(self, moves: [Move]) -> List<Step> {
+  proved require every move in moves { @allows(move.seam, move.action) }
+  claim every step in result {
+    @allows(step.seam, step.action) and step.sitting == @sitting_count + 1
+  }
+
+  claim every later in 0..result.size {
+    every earlier in 0..later { are_apart(result[earlier], result[later]) }
+  }
+
+  var steps = List<Step>(), units = Set<Unit>(), seams = Set<Size>()
+  for move in moves {
+    invariant every step in steps {
+      seams.has(step.seam) and units.has(step.left) and units.has(step.right)
+    }
+
+    step = @step_for(move)
+    if units.has(step.left) or units.has(step.right) or seams.has(step.seam) { continue }
+    units.add(step.left)
+    units.add(step.right)
+    seams.add(step.seam)
+    steps.push(step)
+  }
+
+  steps
+}
+
+fn Work.record(edit self, step: Step) {
+  proved require step.seam < @stages.size and step.sitting == @sitting_count
+  proved require if step.action is :finish {
+    @stages[step.seam] is :started(_) and is_started_before(@steps, step.seam, step.sitting)
+  } else {
+    @stages[step.seam] is :unsewn
+  }
+
+  @stages[step.seam] = if step.action is :start(end) { :started(end) } else { :sewn }
+  @steps.push(step)
+}
+
+// Makes as many of the moves as are independent, preferring the earlier ones. Every step of a plan
+// is made here.
 pub fn Work.sew_sitting(edit self, moves: [Move]) {
+  proved require every move in moves { @allows(move.seam, move.action) }
+  claim @seams == old @seams
+  claim @steps == old @steps + (old self).next_sitting(moves)
+
+  sitting = @next_sitting(moves)
   @sitting_count += 1
   var becomes = List.filled_by(@unit_of.size + @steps.size, unit => unit)
-  for move in @independent(moves) {
-    (left, right) = @units_for(move)
+  for done, step in sitting {
+    invariant @steps == old @steps + sitting[..done]
+    invariant every at in done..sitting.size {
+      @stages[sitting[at].seam] == (old @stages)[sitting[at].seam]
+    }
+
     made = @unit_of.size + @steps.size
-    becomes[left] = made
-    becomes[right] = made
-    @stages[move.seam] = if move.action is :start(end) { :started(end) } else { :sewn }
-    @steps.push(Step { sitting: @sitting_count, seam: move.seam, action: move.action, left, right })
+    becomes[step.left] = made
+    becomes[step.right] = made
+    @record(step)
   }
 
   for edit unit in @unit_of { unit = becomes[unit] }
