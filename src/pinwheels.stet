@@ -78,8 +78,6 @@ pub fn starts(work: Work) -> List<Move> {
   depths = knots.depths()
   var best = Map<u32, Candidate>()
   for seam, knot in knots.labels {
-    invariant every _, candidate in best { is_a_start(work, candidate.move) }
-
     if work.stages[seam] is not :unsewn or waiting_knots.has(knot) { continue }
     for end in End.all {
       invariant every _, candidate in best { is_a_start(work, candidate.move) }
