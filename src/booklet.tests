@@ -146,3 +146,20 @@ test "the checklist has every word of the order, and each step's picture" (
     expect cards_on(svgs[page - 1]).any(card => words_in(card).last() == assembly.units[at].letter)
   }
 }
+
+// Most lists like these describe no real quilt.
+test "a muddled list is refused, or is drawn with every patch in the top" (seed: Int) {
+  var rng = random.new(seed), lines = List<Text>()
+  var names = List.filled_by(3 + rng.below(4), at => "p{at}")
+  for _ in 0..names.size - rng.below(3) {
+    rng.shuffle(edit names)
+    count = 2 + rng.below(min(names.size - 1, 4))
+    left = 1 + rng.below(count - 1)
+    lines.push("{names[..left].join(", ")} | {names[left..count].join(", ")}")
+  }
+
+  assembly = assembled(lines.join("\n")) catch _ { return }
+  drawn = read_branches(pages(assembly))
+  expect drawn == read_order(assembly)
+  expect drawn.values().has(assembly.quilt.patch_names.sorted())
+}

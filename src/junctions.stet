@@ -3,7 +3,7 @@
 // Wherever one patch gives way to the next along a seam, some other seam ends between the two. That
 // seam is found by the units that it separates, and not by its patches, because triangles may
 // come to a point there without being named on either side.
-import ./quilt { End }
+import ./quilt { End, Quilt }
 import ./sewing { Landings, Unit, Work }
 
 // A place on one side of a seam where two neighboring patches aren't yet in the same unit.
@@ -92,6 +92,18 @@ pub fn crossings(work: Work) -> List<Crossing> {
   }
 
   found
+}
+
+// Finds a seam whose sides were listed from opposite ends. The sign is that the first patch of one
+// side and the last of the other are neighbors along another seam.
+pub fn backward_seam(quilt: Quilt) -> Size? {
+  neighbors = Set.of(joints(Work.new(quilt)).map(joint => pair_of(joint.patches)))
+  quilt.seams.find_where(seam => {
+    (first, last) = (seam.patches_at(:first), seam.patches_at(:last))
+    seam.left.size > 1
+      and seam.right.size > 1
+      and (neighbors.has(pair_of((first.0, last.1))) or neighbors.has(pair_of((last.0, first.1))))
+  })
 }
 
 // Finds a joint that no seam's end will close, which is the sign of a mistake in the list.

@@ -9,6 +9,7 @@ import ./sewing { Step, Work }
 pub data Plan { quilt: Quilt, steps: List<Step> }
 
 pub type Obstacle =
+  | backward_side(line: Int)
   | separate_pieces(one: Text, other: Text)
   | sides_already_joined(line: Int, left: Text, right: Text)
   | nothing_between(line: Int, one: Text, other: Text)
@@ -16,6 +17,7 @@ pub type Obstacle =
 
 pub fn Obstacle.message(self) -> Text {
   match self {
+    :backward_side(line) => "line {line}: list both sides of this seam from the same end"
     :separate_pieces(one, other) =>
       "no seams connect \"{one}\" with \"{other}\". Is a seam missing, or a name misspelled?"
     :sides_already_joined(line, left, right) =>
@@ -75,6 +77,10 @@ pub fn plan(listed: Quilt) -> Plan {
   }
 
   claim if succeeds { sewing.finishes_follow_starts(result.steps) }
+
+  if junctions.backward_seam(listed) is some(seam) {
+    fail Obstacle.backward_side(listed.seams[seam].line)
+  }
 
   quilt = dividing.without_crossings(listed)
   names = quilt.patch_names

@@ -48,6 +48,11 @@ test "a list that isn't one quilt top is refused" {
   expect outline("a | b, c").starts_with("line 1: \"b\" and \"c\" are next to each other here")
 }
 
+test "sides that are listed from opposite ends are refused" {
+  expect outline("a | b\nc | d\na, b | d, c\n{each("a, c", "d, b")} | border")
+    == "line 3: list both sides of this seam from the same end"
+}
+
 // w n n
 // w c e
 // s s e
@@ -136,4 +141,20 @@ test "being in one unit isn't enough while seams are open" {
   rng = random.new(4294967294)
   seams = cloth.scattered(10, edit rng).seams()
   rehearse(plan(listing.parse(cloth.written(seams, edit rng))), seams)
+}
+
+test "a list with a seam left out, or listed twice, is refused" (
+  size: Width,
+  seed: Int,
+  is_twice: Bool,
+) {
+  var rng = random.new(seed)
+  var lines =
+    cloth.written(cloth.scattered(size, edit rng).seams(), edit rng).lines().map(line => Text(line))
+  patch_count = listing.parse(lines.join("\n")).patch_names.size
+  if is_twice { lines.push(copy lines[0]) } else { _ = lines.pop() }
+
+  // A patch that was only on the missing seam is gone too, and what's left may be a smaller quilt.
+  quilt = listing.parse(lines.join("\n"))
+  if quilt.patch_names.size == patch_count { expect plan(quilt) fails Obstacle(_) }
 }
