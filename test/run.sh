@@ -1,0 +1,50 @@
+#!/bin/sh
+# Runs the built program, $PROGRAM, in an empty folder.
+set -e
+
+# Every page has to be well-formed XML, and know its place among the others.
+check_pages() {
+  python3 - "$1" <<'PYTHON'
+import os, sys, xml.etree.ElementTree as tree
+count = len(os.listdir(sys.argv[1]))
+assert count > 0
+for number in range(1, count + 1):
+    page = tree.parse(f"{sys.argv[1]}/page-{number:03}.svg")
+    assert f"Page {number} of {count}" in page.getroot().itertext()
+PYTHON
+}
+
+# A postage-stamp quilt of 100 by 100 squares, with every seam listed from edge to edge.
+awk 'function row(line, across,   at, text) {
+  for (at = 0; at < 100; at++) text = text (at ? ", " : "") (across ? line "-" at : at "-" line)
+  return text
+}
+BEGIN {
+  for (across = 1; across >= 0; across--)
+    for (line = 1; line < 100; line++) print row(line - 1, across) " | " row(line, across)
+}' > stamps
+"$PROGRAM" stamps --pages pages > order
+grep -qx '10,000 patches, 9,999 seams, 14 sittings.' order
+[ "$(grep -o '^\[ \] Seam [0-9.]*' order | sort -u | wc -l)" -eq 9999 ]
+check_pages pages
+
+# A pinwheel with awkward names replaces all of those pages.
+cat > pinwheel <<'LIST'
+title: Ma & Pa's <quilt>
+"apron" | 着物, tie ]]>
+overalls | "apron", 着物
+overalls, 着物 | écharpe
+着物, écharpe | tie ]]>
+LIST
+"$PROGRAM" --pages pages < pinwheel > order
+[ "$(grep -c 'START partial seam 1' order)" -eq 1 ]
+[ "$(grep -c 'FINISH partial seam 1' order)" -eq 1 ]
+check_pages pages
+
+# A mistake saves nothing.
+code=0
+echo 'a | b, c' | "$PROGRAM" --pages refused > order 2> message || code=$?
+[ "$code" -eq 1 ]
+[ ! -s order ]
+[ ! -e refused ]
+grep -q 'line 1:' message
