@@ -13,3 +13,15 @@
 5. The seams of one sitting can be sewn in any order, because no two of them touch the same unit.
 6. A unit that's continued on another page keeps its letter, and no two units share a letter.
 7. Every partial seam is clearly marked, even on a black-and-white printer.
+
+## Other rules
+- Names that differ only in capitals, spacing, or a straight or curly apostrophe are the same patch, which keeps its first spelling. A name can't contain a comma or a `|`.
+- Seams are numbered in the order that they're listed. When two ready seams need the same unit, a finish goes first, and otherwise the one listed first.
+- Of two seams that cross, the one listed first runs through, unless the other is further out in the quilt's assembly, which can spare a partial seam.
+- A pinwheel inside another is sewn first. Pinwheels that share seams get one start per sitting.
+- Every step makes a newly lettered unit, including a start and a finish. Letters run A to Z and then AA, and skip I, O and any that's a patch's name.
+- A strip is patches joined end to end, one patch wide. The last unit is the quilt top, and any other is a block.
+- A unit is only ever continued on a later page, and both pages name the other.
+- In the branches, a name of more than eight lines loses its middle. A title is cut to one line. The steps always give names in full.
+- Saving replaces the pages of an earlier run, and removes any that are left over. It never replaces or removes another file: if one has a new page's name, nothing is saved.
+- A list that doesn't make one quilt top is refused, with no order and no pages.

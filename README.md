@@ -1,3 +1,51 @@
 # Quilt Piecing Order
 
-Works out from a quilt's seams which patches to join first. SPEC.md has the brief, and NOTES.md the rules.
+List a quilt's seams, and this tells you which patches to join first. It groups the seams into sittings, notices pinwheels that need a seam started early and finished later, and draws large-print pages on which your patches merge into strips, blocks and the quilt top.
+
+## Running it
+Build it with `stet build`, which writes tmp/main. Then:
+
+    tmp/main examples/pinwheel.txt                            # prints the order
+    tmp/main examples/memory-quilt.txt --pages tmp/pages      # also saves the pages
+
+With no file, it reads standard input. The pages are page-001.svg, page-002.svg and so on: first the branches, and then the steps to tick off. Open them in a browser, and print them on Letter paper, sideways. Nothing on them is smaller than 18 points.
+
+It exits with 1 for a mistake in the list, 2 if the command line is wrong or the list can't be read, and 3 if the output can't be saved.
+
+## Listing the seams
+Give each patch a name of its own. Write one line for each straight seam, from end to end: the patches along one side, a `|`, and the patches along the other. Separate names with commas, and **list both sides from the same end.** The seams can be in any order.
+
+    +----------+-----------------+
+    |          |      apron      |        title: Ada's pinwheel
+    | overalls +--------+--------+        apron | gown, tie
+    |          |  gown  |        |        overalls | apron, gown
+    +----------+--------+  tie   |        overalls, gown | scarf
+    |       scarf       |        |        gown, scarf | tie
+    +-------------------+--------+
+
+None of those seams can be sewn whole at first, so the order begins:
+
+    Sitting 1
+    [ ] START partial seam 1: sew "apron" to "gown", part way, to make block A.
+        Line up "apron" with "gown" at the end away from "tie".
+        Sew from there, and stop halfway along the shorter patch.
+
+- The title is optional, and a line that begins with `#` is a note.
+- Triangles are fine. Leave a patch off a seam that it only touches with its point.
+- Two seams may cross, as in a nine-patch. One of them is then sewn as shorter seams, such as 3.1 and 3.2. Where three or more cross at one point, as in a star, list one from end to end, and each of the others as two seams that stop there.
+- Set-in (Y) seams can't be planned.
+
+## What's proved, and what's tested
+These are proved of every plan that the program makes:
+- Every seam of the plan is completed exactly once. It's either sewn whole, or started once and finished once, in a later sitting.
+- A seam is completed only when each of its sides is in one unit, and no unsewn end that was found to run into it is left.
+- A partial seam is started only in a sitting that begins with no seam ready in that sense.
+- No two steps of a sitting pick up the same unit.
+
+Those proofs take it as given which unit each patch is in, where the seams run into each other, and how crossing seams were divided. Working those out is only tested: plans for generated quilts of rectangles and triangles are sewn in a model that has real coordinates, which checks the four rules again.
+
+These are only tested, too:
+- Such a quilt always gets a plan, and gets a partial seam only if its layout needs one. The number of partial seams isn't promised to be the least possible.
+- A letter means the same patches on every page and in the written order. The tests read that back from the SVG.
+- Partial seams are marked, and boxes stay on their page and clear of each other.
+- Reading the list, the wording, and saving the pages, with quilts of up to 10,000 patches.
