@@ -198,6 +198,15 @@ spec fn are_apart(one: Step, other: Step) -> Bool {
     and one.right != other.right
 }
 
+// Whether a step names the units that hold the patches where its sewing begins.
+spec fn Work.is_in_hand(self, step: Step) -> Bool {
+  seam = @seams.get(step.seam) else return false
+  is_from_last = step.action is :start(:last)
+  left = seam.left[if is_from_last { seam.left.size - 1 } else { 0 }]
+  right = seam.right[if is_from_last { seam.right.size - 1 } else { 0 }]
+  @unit_of.get(left) == step.left and @unit_of.get(right) == step.right
+}
+
 // The step that a move would be in the next sitting.
 fn Work.step_for(self, move: Move) -> Step {
   (left, right) = @units_at(move.seam, if move.action is :start(end) { end } else { :first })
@@ -211,6 +220,7 @@ fn Work.next_sitting(self, moves: [Move]) -> List<Step> {
     @allows(step.seam, step.action) and step.sitting == @sitting_count + 1
   }
 
+  claim every step in result { @is_in_hand(step) }
   claim every later in 0..result.size {
     every earlier in 0..later { are_apart(result[earlier], result[later]) }
   }
