@@ -79,6 +79,141 @@ test "explains the numbers of a seam that was divided" with scenarios {
   })
 }
 
+test "a slanting seam may end where two seams cross" with scenarios {
+  list = """
+    gown, scarf | apron, shirt
+    gown, bib | scarf, shirt
+    bib, shirt | tie
+    apron | bib, tie
+    """
+  expected = """
+    My quilt
+    6 patches, 5 seams, 4 sittings.
+    Where two seams cross, one is sewn as shorter seams, such as 2.1 and 2.2.
+
+    Sitting 1
+    [ ] Seam 2.1: sew "gown" to "scarf" to make strip A.
+    [ ] Seam 2.2: sew "bib" to "shirt" to make strip B.
+
+    Sitting 2
+    [ ] Seam 3: sew strip B to "tie" to make block C.
+        "tie" runs from "bib" to "shirt".
+
+    Sitting 3
+    [ ] Seam 4: sew "apron" to block C to make block D.
+        "apron" runs from "bib" to "tie".
+
+    Sitting 4
+    [ ] Seam 1: sew strip A to block D to make the quilt top, E.
+        Match "gown" with "apron", and "scarf" with "shirt".
+
+    """
+  with_tool(() => {
+    expect run_command("", input: list) == CommandResult { stdout: expected }
+  })
+}
+
+test "the same quilt, with the other seam listed first" with scenarios {
+  list = """
+    gown, bib | scarf, shirt
+    apron | bib, tie
+    bib, shirt | tie
+    gown, scarf | apron, shirt
+    """
+  expected = """
+    My quilt
+    6 patches, 5 seams, 4 sittings.
+    Where two seams cross, one is sewn as shorter seams, such as 1.1 and 1.2.
+
+    Sitting 1
+    [ ] Seam 1.1: sew "gown" to "scarf" to make strip A.
+    [ ] Seam 1.2: sew "bib" to "shirt" to make strip B.
+
+    Sitting 2
+    [ ] Seam 3: sew strip B to "tie" to make block C.
+        "tie" runs from "bib" to "shirt".
+
+    Sitting 3
+    [ ] Seam 2: sew "apron" to block C to make block D.
+        "apron" runs from "bib" to "tie".
+
+    Sitting 4
+    [ ] Seam 4: sew strip A to block D to make the quilt top, E.
+        Match "gown" with "apron", and "scarf" with "shirt".
+
+    """
+  with_tool(() => {
+    expect run_command("", input: list) == CommandResult { stdout: expected }
+  })
+}
+
+test "four shaded four-patch blocks get a plan" with scenarios {
+  list = """
+    z1, z2 | c3, a3, z4
+    z1, a3, b3 | a2, c2, b4, a4
+    a1 | b1
+    a1 | c1
+    c1, b1 | z1
+    a2 | b2
+    a2 | c2
+    c2, b2 | z2
+    a3, b4 | b3, a4
+    c3 | a3
+    c3, b3 | z3
+    a4 | c4
+    z4 | b4, c4
+    """
+  expected = """
+    My quilt
+    16 patches, 15 seams, 7 sittings.
+    Where two seams cross, one is sewn as shorter seams, such as 2.1 and 2.2.
+
+    Sitting 1
+    [ ] Seam 3: sew "a1" to "b1" to make strip A.
+    [ ] Seam 6: sew "a2" to "b2" to make strip B.
+    [ ] Seam 9.1: sew "a3" to "b3" to make strip C.
+    [ ] Seam 9.2: sew "b4" to "a4" to make strip D.
+
+    Sitting 2
+    [ ] Seam 2.2: sew strip C to strip D to make block E.
+        Match "a3" with "b4", and "b3" with "a4".
+    [ ] Seam 4: sew strip A to "c1" to make strip F.
+        "a1" meets "c1".
+    [ ] Seam 7: sew strip B to "c2" to make strip G.
+        "a2" meets "c2".
+
+    Sitting 3
+    [ ] Seam 2.1: sew "z1" to strip G to make block H.
+        "z1" runs from "a2" to "c2".
+    [ ] Seam 10: sew "c3" to block E to make block J.
+        "c3" meets "a3".
+
+    Sitting 4
+    [ ] Seam 5: sew strip F to block H to make block K.
+        "z1" runs from "c1" to "b1".
+    [ ] Seam 11: sew block J to "z3" to make block L.
+        "z3" runs from "c3" to "b3".
+
+    Sitting 5
+    [ ] Seam 8: sew block K to "z2" to make block M.
+        "z2" runs from "c2" to "b2".
+    [ ] Seam 12: sew block L to "c4" to make block N.
+        "a4" meets "c4".
+
+    Sitting 6
+    [ ] Seam 13: sew "z4" to block N to make block P.
+        "z4" runs from "b4" to "c4".
+
+    Sitting 7
+    [ ] Seam 1: sew block M to block P to make the quilt top, Q.
+        Match "z1" with "c3", and "z2" with "z4".
+
+    """
+  with_tool(() => {
+    expect run_command("", input: list) == CommandResult { stdout: expected }
+  })
+}
+
 fn refusal(exit_code: Int, message: Str) -> CommandResult {
   CommandResult { exit_code, stderr: "quilt-order: {message}\n" }
 }

@@ -104,6 +104,11 @@ test "four seams through one point are refused, with what to do about it" {
   expect outline(mended) == "2 3 / 4 5 / 6 7 / 1"
 }
 
+test "a missing seam isn't taken for one that ends at a crossing" {
+  expect outline("gown, scarf | apron, shirt\ngown, bib | scarf, shirt\nbib, shirt | tie")
+    .starts_with("line 1: \"apron\" and \"shirt\" are next to each other here")
+}
+
 type Width = Int where 4 <= it <= 12
 
 test "a quilter can follow the plan for scattered patches" (size: Width, seed: Int) {
