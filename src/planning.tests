@@ -3,6 +3,7 @@ import ./cloth
 import ./listing
 import ./rehearsal { rehearse }
 import ./sewing { Action }
+import ./slants
 
 fn sign(action: Action) -> Str {
   match action {
@@ -134,6 +135,14 @@ test "with seams that cross, a partial seam is used only if the layout needs one
   made = plan(listing.parse(cloth.written(seams, edit rng)))
   rehearse(made, seams)
   expect made.steps.any(step => step.action is :start(_)) == scattered.needs_partial_seam()
+}
+
+type Squares = Int where 2 <= it <= 6
+
+test "a quilter can follow the plan for seams at any slant" (size: Squares, seed: Int) {
+  var rng = random.new(seed)
+  seams = slants.seams(size, edit rng)
+  rehearse(plan(listing.parse(cloth.written(seams, edit rng))), seams)
 }
 
 // These once had a seam finished across one that hadn't been begun, because the patches beside it
