@@ -1,0 +1,203 @@
+// Traces the ways that units might fit together around a point.
+//
+// A unit has one edge on each seam that it lies along, and the list doesn't say which of its edges
+// meet at a corner. But it does say which unit is just beyond each end of an edge. So a walk around
+// a point takes turns: it steps into the unit beyond, and guesses the corner that leads out again.
+//
+// No seam may be open. Every unit is then convex, which rules out most wrong guesses.
+import ./quilt { End }
+import ./sewing { Unit, Work }
+
+// One end of a unit's edge.
+pub data EdgeEnd {
+  seam: Size,
+  is_left: Bool,
+  end: End,
+  at: Size,  // This many of the side's patches come before it.
+  unit: Unit,
+  // At a joint, this is the next edge along the same side. At the seam's own end, it's the edge on
+  // the other side.
+  beyond: Size,
+  is_joint: Bool,
+}
+
+// The walk around a point, as the edge ends by which it leaves each unit. It begins at a joint.
+//
+// Where one seam runs through, that's the walk's only joint, and it stays on that side of the seam.
+// Where two cross, it passes four: one on each side of each seam, in turn. Every other exit is the
+// end of a seam that stops at the point.
+pub data Walk { exits: List<Size>, joints: List<Size> }
+
+pub fn Walk.is_crossing(self) -> Bool { @joints.size == 4 }
+
+pub fn Walk.stop_count(self) -> Int { @exits.size - @joints.size }
+
+// The walks from one joint, and whether there might be others that pass more stops.
+pub data Traced { walks: List<Walk> = [], is_cut_short: Bool = false }
+
+pub type Outlines {
+  pub readonly ends: List<EdgeEnd> = [],  // The two ends of an edge are side by side.
+  pub readonly effort: Int = 0,           // how many corners have been tried
+  ends_of: Map<Unit, List<Size>> = Map(),
+  corners: Map<Size, Size> = Map(),  // the ends that have been settled, each with the one it meets
+  met: Set<(Size, Size)> = Set(),    // the pairs of seams that meet at a settled point
+}
+
+pub fn other_end(end: Size) -> Size { end ^ 1 }
+
+fn Outlines.add_side(edit self, work: Work, seam: Size, is_left: Bool) {
+  side = if is_left { work.seams[seam].left[..] } else { work.seams[seam].right[..] }
+  var at = 0
+  for patches in side.chunks_by(patch => work.unit_of[patch]) {
+    unit = work.unit_of[patches[0]]
+    for end in End.all {
+      if end is :last { at += patches.size }
+      index = @ends.size
+      is_joint = 0 < at < side.size
+      beyond = if not is_joint { index } else if end is :first { index - 1 } else { index + 1 }
+      @ends_of.get_or_insert(unit, []).push(index)
+      @ends.push(EdgeEnd { seam, is_left, end, at, unit, beyond, is_joint })
+    }
+  }
+}
+
+pub fn Outlines.new(work: Work) -> Outlines {
+  require not work.has_open_seam()
+
+  var outlines = Outlines {}
+  for seam, stage in work.stages {
+    if stage is :sewn { continue }
+    left = outlines.ends.size
+    outlines.add_side(work, seam, true)
+    right = outlines.ends.size
+    outlines.add_side(work, seam, false)
+    for (one, other) in [(left, right), (right - 1, outlines.ends.size - 1)] {
+      outlines.ends[one].beyond = other
+      outlines.ends[other].beyond = one
+    }
+  }
+
+  outlines
+}
+
+pub fn Outlines.unit_count(self) -> Size { @ends_of.size }
+
+pub fn Outlines.is_settled(self, end: Size) -> Bool { @corners.has(end) }
+
+// A unit's outline can only close once it has taken in all of its edges, and that's three at least.
+fn Outlines.can_turn(self, entry: Size, exit: Size) -> Bool {
+  if @is_settled(entry) or @is_settled(exit) { return false }
+  var far = other_end(entry), edge_count = 1
+  while @corners.get(far) is some(next) {
+    far = other_end(next)
+    edge_count += 1
+  }
+
+  far != exit or (edge_count >= 3 and 2 * edge_count == @ends_of[@ends[exit].unit].size)
+}
+
+fn Outlines.lies_along(self, unit: Unit, seam: Size) -> Bool {
+  @ends_of[unit].any(end => @ends[end].seam == seam)
+}
+
+pub fn Outlines.takes_in(self, walk: Walk, seam: Size) -> Bool {
+  walk.exits.any(exit => @ends[exit].seam == seam)
+}
+
+// Two straight seams meet only once, and a unit that touches the point can only lie along two of
+// the seams there.
+fn Outlines.can_take_in(self, walk: Walk, seam: Size) -> Bool {
+  not @takes_in(walk, seam)
+    and not walk.exits.any(exit => @met.has((@ends[exit].seam, seam)))
+    and not walk.exits[1..].any(exit => @lies_along(@ends[exit].unit, seam))
+}
+
+// Whether a walk that isn't back at its first unit can go on by this exit.
+fn Outlines.can_leave(self, walk: Walk, exit: Size) -> Bool {
+  here = @ends[exit]
+  if walk.exits[1..].any(earlier => @ends[earlier].unit == @ends[here.beyond].unit) { return false }
+  if not here.is_joint or walk.joints.size == 1 { return @can_take_in(walk, here.seam) }
+  if walk.is_crossing() { return false }
+
+  // Halfway round, the walk passes the same seam on its other side, going the other way.
+  before = @ends[walk.joints[walk.joints.size - 2]]
+  here.seam == before.seam and here.is_left != before.is_left and here.end != before.end
+}
+
+fn Outlines.walk_on(edit self, edit walk: Walk, edit traced: Traced, limits: Limits) {
+  entry = @ends[walk.exits[walk.exits.size - 1]].beyond
+  (unit, entry_seam) = (@ends[entry].unit, @ends[entry].seam)
+  exits = @ends_of[unit].filter(exit => @ends[exit].seam != entry_seam)
+  @effort += exits.size
+  if @effort > limits.effort { return }
+
+  // If the unit lies along another of the walk's seams, that has to be the way out.
+  taken = exits.filter(exit => @takes_in(walk, @ends[exit].seam))
+  if taken.size > 2 { return }
+  is_back = unit == @ends[walk.exits[0]].unit
+  for exit in if taken.is_empty() { exits } else { taken } {
+    if not @can_turn(entry, exit) { continue }
+    is_joint = @ends[exit].is_joint
+    if is_back {
+      if exit == walk.exits[0] and walk.joints.size is 1 | 4 { traced.walks.push(walk) }
+    } else if @can_leave(walk, exit) {
+      if not is_joint and walk.stop_count() == limits.stop_count {
+        traced.is_cut_short = true
+        continue
+      }
+
+      walk.exits.push(exit)
+      if is_joint { walk.joints.push(exit) }
+      @walk_on(edit walk, edit traced, limits)
+      _ = walk.exits.pop()
+      if is_joint { _ = walk.joints.pop() }
+    }
+  }
+}
+
+// A search leaves out walks with more stops than this, and finds nothing once the effort is spent.
+pub data Limits { stop_count: Int, effort: Int }
+
+// The walks from a joint that agree with what's been settled, shortest first.
+pub fn Outlines.trace(edit self, joint: Size, limits: Limits) -> Traced {
+  var walk = Walk { exits: [joint], joints: [joint] }, traced = Traced {}
+  @walk_on(edit walk, edit traced, limits)
+  traced.walks.sort_by(found => found.stop_count())
+  traced
+}
+
+// Each corner of a walk, as its entry and its exit.
+fn Outlines.corners_of(self, walk: Walk) -> List<(Size, Size)> {
+  List.filled_by(walk.exits.size, at => {
+    (@ends[walk.exits[at]].beyond, walk.exits[(at + 1) % walk.exits.size])
+  })
+}
+
+fn Outlines.meetings_of(self, walk: Walk) -> List<(Size, Size)> {
+  seams = walk.exits.map(exit => @ends[exit].seam)
+  seams.flat_map(one => seams.filter(other => other != one).map(other => (one, other)))
+}
+
+// Whether a walk still agrees with what's been settled.
+pub fn Outlines.fits(self, walk: Walk) -> Bool {
+  @corners_of(walk).all(((entry, exit)) => @can_turn(entry, exit))
+    and not @meetings_of(walk).any(pair => @met.has(pair))
+}
+
+pub fn Outlines.settle(edit self, walk: Walk) {
+  for (entry, exit) in @corners_of(walk) {
+    @corners[entry] = exit
+    @corners[exit] = entry
+  }
+
+  @met.extend(@meetings_of(walk))
+}
+
+pub fn Outlines.unsettle(edit self, walk: Walk) {
+  for (entry, exit) in @corners_of(walk) {
+    _ = @corners.swap_remove(entry)
+    _ = @corners.swap_remove(exit)
+  }
+
+  for pair in @meetings_of(walk) { _ = @met.swap_remove(pair) }
+}
