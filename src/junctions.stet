@@ -64,6 +64,9 @@ pub fn landings(work: Work, crossed: [Crossing] = []) -> List<Landings> {
 // before it on each side of `seam`. Each point is found twice, once for each of its seams.
 pub data Crossing { seam: Size, other: Size, left: Size, right: Size }
 
+// Where the unsewn seams cross, in order along each seam, and the landings of each seam.
+pub data Junctions { crossings: List<Crossing>, landings: List<Landings> }
+
 // Four units meet at a crossing. If a, b | c, d lie along one seam, a, c | b, d lie along the
 // other.
 pub fn crossings(work: Work) -> List<Crossing> {

@@ -1,0 +1,163 @@
+// Works out every point at which the unsewn seams meet, however many of them stop there.
+//
+// Each joint needs one walk around its point, and no two walks can share a corner. The shortest
+// walk is nearly always the right one, so those are settled first. If that leaves a joint with
+// none, the walks near it are taken back, and every choice there is tried.
+import ./junctions { Crossing, Junctions }
+import ./outlines { Limits, Outlines, Walk, other_end }
+import ./sewing { Landings, Work }
+
+// The units weren't found to fit together into one flat quilt.
+pub data Misfit {}
+
+type Survey {
+  outlines: Outlines,
+  joints: List<Size>,
+  crossing_count: Int,  // how many there have to be
+  max_effort: Int,
+  walks: List<Walk> = [],  // those that are settled
+}
+
+fn Survey.new(work: Work) -> Survey {
+  outlines = Outlines(work)
+  ends = List.filled_by(outlines.ends.size, end => Size(end))
+  Survey {
+    joints: ends.filter(end => outlines.ends[end].is_joint and outlines.ends[end].end is :last),
+    // Each seam joins two units into one, and each crossing makes one more seam.
+    crossing_count: outlines.unit_count() - 1 - work.stages.count(stage => stage is :unsewn),
+    // A list with a mistake has no answer, and trying every choice to show that could take years.
+    max_effort: 2_000_000 + 200 * ends.size,
+    outlines,
+  }
+}
+
+fn Survey.unsettled(self, joints: [Size]) -> List<Size> {
+  joints.filter(joint => not @outlines.is_settled(joint))
+}
+
+fn Survey.is_spent(self) -> Bool { @outlines.effort > @max_effort }
+
+fn Survey.settle(edit self, walk: Walk) {
+  @outlines.settle(walk)
+  @walks.push(walk)
+}
+
+// A seam that seems to stop on another may really cross it, and have its end elsewhere. It would
+// then have a joint on each side at that same point. So the walk is in doubt until those two joints
+// are known to have somewhere else to be.
+fn Survey.is_in_doubt(self, walk: Walk, walks_from: Map<Size, List<Walk>>) -> Bool {
+  if walk.is_crossing() { return false }
+  through = @outlines.ends[walk.joints[0]].seam
+  walk.exits[1..].any(stop => {
+    next = [other_end(stop), other_end(@outlines.ends[stop].beyond)]
+    next.all(end => @outlines.ends[end].is_joint and not @outlines.is_settled(end))
+      and next.any(end => {
+        walks_from[min(end, @outlines.ends[end].beyond)].all(
+          other => @outlines.takes_in(other, through)
+        )
+      })
+  })
+}
+
+fn Survey.settle_shortest_first(edit self) {
+  var limits = Limits { stop_count: 1, effort: @max_effort }
+  while not @is_spent() {
+    var walks_from = Map<Size, List<Walk>>(), is_cut_short = false
+    for joint in @unsettled(@joints) {
+      traced = @outlines.trace(joint, limits)
+      is_cut_short = is_cut_short or traced.is_cut_short
+      walks_from[joint] = traced.walks
+    }
+
+    settled_count = @walks.size
+    walks = walks_from.values().flat_map(found => found)
+    for walk in walks.sorted_by(found => (found.stop_count(), not found.is_crossing())) {
+      if @outlines.fits(walk) and not @is_in_doubt(walk, walks_from) { @settle(walk) }
+    }
+
+    if @walks.size > settled_count { continue }
+    if not is_cut_short { return }
+    limits.stop_count += 1 + limits.stop_count / 4
+  }
+}
+
+// Settles all of these joints, or else leaves things as they were and returns false.
+fn Survey.try_every_choice(edit self, joints: [Size]) -> Bool {
+  open = @unsettled(joints)
+  if open.is_empty() {
+    return @walks.count(walk => walk.is_crossing()) == @crossing_count
+  }
+
+  limits = Limits { stop_count: @outlines.ends.size, effort: @max_effort }
+  var fewest = @outlines.trace(open[0], limits).walks
+  for joint in open[1..] {
+    if fewest.size <= 1 { break }
+    walks = @outlines.trace(joint, limits).walks
+    if walks.size < fewest.size { fewest = walks }
+  }
+
+  for walk in fewest {
+    @settle(walk)
+    if @try_every_choice(open) { return true }
+    @outlines.unsettle(walk)
+    _ = @walks.pop()
+  }
+
+  false
+}
+
+// Takes back the walks through any unit that has an unsettled joint, or else all of them.
+fn Survey.take_back(edit self) {
+  var units = Set<Size>()
+  for end, edge_end in @outlines.ends {
+    if edge_end.is_joint and not @outlines.is_settled(end) { units.add(edge_end.unit) }
+  }
+
+  is_near = @walks.map(walk => walk.exits.any(exit => units.has(@outlines.ends[exit].unit)))
+  takes_all = not is_near.has(true)
+  for at, walk in replace(edit @walks, []) {
+    if takes_all or is_near[at] { @outlines.unsettle(walk) } else { @walks.push(walk) }
+  }
+}
+
+fn Survey.of(work: Work) -> Survey {
+  var survey = Survey(work)
+  survey.settle_shortest_first()
+  while not survey.try_every_choice(survey.joints) {
+    if survey.walks.is_empty() or survey.is_spent() { fail Misfit {} }
+    survey.take_back()
+  }
+
+  survey
+}
+
+// A crossing, as each of its two seams sees it.
+fn Survey.crossings_at(self, walk: Walk) -> List<Crossing> {
+  joints = walk.joints.map(joint => @outlines.ends[joint])
+  List.filled_by(2, turn => {
+    (one, opposite) = (joints[turn], joints[turn + 2])
+    (left, right) = if one.is_left { (one.at, opposite.at) } else { (opposite.at, one.at) }
+    Crossing { seam: one.seam, other: joints[1 - turn].seam, left, right }
+  })
+}
+
+// No seam may be open or ready. A seam that stops at a crossing is said to land on just one of the
+// two.
+pub fn find(work: Work) -> Junctions {
+  if work.is_done() { return Junctions { crossings: [], landings: work.landings } }
+
+  survey = Survey.of(work)
+  var crossings = List<Crossing>(), landings = List.filled(work.seams.size, Landings {})
+  for walk in survey.walks {
+    if walk.is_crossing() { crossings.append(survey.crossings_at(walk)) }
+    through = survey.outlines.ends[walk.joints[0]].seam
+    for exit in walk.exits {
+      stop = survey.outlines.ends[exit]
+      if stop.is_joint { continue }
+      edit landing = landings[stop.seam]
+      if stop.end is :first { landing.first = through } else { landing.last = through }
+    }
+  }
+
+  Junctions { crossings: crossings.sorted_by(crossing => (crossing.seam, crossing.left)), landings }
+}
