@@ -1,6 +1,6 @@
 // Two seams that cross can't both be sewn in one run. One runs through, and this module divides the
 // other into shorter seams.
-import ./junctions { Crossing }
+import ./junctions { Crossing, Junctions }
 import ./quilt { Quilt, Seam }
 import ./sewing { Work }
 
@@ -64,16 +64,16 @@ fn number_parts(seams: [Seam]) -> List<Seam> {
   numbered
 }
 
-pub fn without_crossings(listed: Quilt) -> Quilt {
+pub fn without_crossings<E>(listed: Quilt, find: fn(Work) -> Junctions fails E) -> Quilt {
   var quilt = listed
   loop {
     // Crossings show up between units, so triangles have to be joined first.
     var work = Work.new(quilt)
     work.sew_all_that_is_ready()
-    crossings = junctions.crossings(work)
+    Junctions { crossings, landings } = find(work)
     if crossings.is_empty() { return Quilt { ..quilt, seams: number_parts(quilt.seams) } }
 
-    work.set_landings(junctions.landings(work, crossings))
+    work.set_landings(landings)
     var chosen = List.filled(work.seams.size, List<Crossing>())
     for crossing in choose(work, crossings) { chosen[crossing.seam].push(crossing) }
     quilt.seams = []

@@ -3,6 +3,9 @@
 // Wherever one patch gives way to the next along a seam, some other seam ends between the two. That
 // seam is found by the units that it separates, and not by its patches, because triangles may
 // come to a point there without being named on either side.
+//
+// That's quick, and what it finds is right. But it misses any point at which further seams are
+// still unsewn, such as a slanting seam that stops at a crossing. survey.stet finds those too.
 import ./quilt { End, Quilt }
 import ./sewing { Landings, Unit, Work }
 
@@ -64,12 +67,9 @@ pub fn landings(work: Work, crossed: [Crossing] = []) -> List<Landings> {
 // before it on each side of `seam`. Each point is found twice, once for each of its seams.
 pub data Crossing { seam: Size, other: Size, left: Size, right: Size }
 
-// Where the unsewn seams cross, in order along each seam, and the landings of each seam.
-pub data Junctions { crossings: List<Crossing>, landings: List<Landings> }
-
 // Four units meet at a crossing. If a, b | c, d lie along one seam, a, c | b, d lie along the
 // other.
-pub fn crossings(work: Work) -> List<Crossing> {
+fn crossings(work: Work) -> List<Crossing> {
   var joints_of = Map<Unit, List<Joint>>()
   all_joints = joints(work)
   for joint in all_joints {
@@ -95,6 +95,14 @@ pub fn crossings(work: Work) -> List<Crossing> {
   }
 
   found
+}
+
+// Where the unsewn seams cross, in order along each seam, and the landings of each seam.
+pub data Junctions { crossings: List<Crossing>, landings: List<Landings> }
+
+pub fn find(work: Work) -> Junctions {
+  crossed = crossings(work)
+  Junctions { landings: landings(work, crossed), crossings: crossed }
 }
 
 // Finds a seam whose sides were listed from opposite ends. The sign is that the first patch of one

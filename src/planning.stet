@@ -3,10 +3,13 @@ import ./dividing
 import ./junctions
 import ./pinwheels
 import ./quilt { Quilt }
-import ./sewing { Step, Work }
+import ./sewing { Landings, Step, Work }
+import ./survey
 
 // The steps are in order, and the last one makes the quilt top. None of the quilt's seams cross.
-pub data Plan { quilt: Quilt, steps: List<Step> }
+pub type Plan { pub readonly quilt: Quilt, pub readonly steps: List<Step> }
+  claim every seam in 0..@quilt.seams.size { sewing.has_reached(@steps, seam, :sewn) }
+  claim sewing.finishes_follow_starts(@steps)
 
 pub type Obstacle =
   | backward_side(line: Int)
@@ -51,7 +54,7 @@ fn obstacle_to(work: Work, names: [Text]) -> Obstacle {
 }
 
 // Sews every seam, and starts partial seams whenever nothing else is ready.
-fn sew(quilt: Quilt) -> Work {
+fn sew<E>(quilt: Quilt, find_landings: fn(Work) -> List<Landings> fails E) -> Work {
   claim if succeeds { result.seams == quilt.seams and result.is_done() }
 
   var work = Work.new(quilt)
@@ -60,7 +63,7 @@ fn sew(quilt: Quilt) -> Work {
     if work.is_done() { return work }
 
     // A unit with an open seam has a notch in it, which would mislead the search for junctions.
-    if not work.has_open_seam() { work.set_landings(junctions.landings(work)) }
+    if not work.has_open_seam() { work.set_landings(find_landings(work)) }
 
     // What's ready depends on the landings, so ask again.
     if work.ready_moves().is_empty() {
@@ -71,23 +74,31 @@ fn sew(quilt: Quilt) -> Work {
   }
 }
 
-pub fn plan(listed: Quilt) -> Plan {
-  claim if succeeds {
-    every seam in 0..result.quilt.seams.size { sewing.has_reached(result.steps, seam, :sewn) }
-  }
-
-  claim if succeeds { sewing.finishes_follow_starts(result.steps) }
-
-  if junctions.backward_seam(listed) is some(seam) {
-    fail Obstacle.backward_side(listed.seams[seam].line)
-  }
-
-  quilt = dividing.without_crossings(listed)
+fn plan_divided<E>(quilt: Quilt, find_landings: fn(Work) -> List<Landings> fails E) -> Plan {
   names = quilt.patch_names
-  work = sew(quilt)
+  work = sew(quilt, find_landings)
   if work.unit_of.find_where(unit => unit != work.unit_of[0]) is some(apart) {
     fail Obstacle.separate_pieces(names[0], names[apart])
   }
 
   Plan { quilt, steps: work.steps }
+}
+
+// Goes by the junctions that are plain to see, which are usually enough.
+fn quick_plan(listed: Quilt) -> Plan {
+  plan_divided(dividing.without_crossings(listed, junctions.find), work => junctions.landings(work))
+}
+
+// Goes by all of the junctions. There's none if the list has a mistake.
+fn surveyed_plan(listed: Quilt) -> Plan? {
+  quilt = dividing.without_crossings(listed, survey.find) catch _ { return none }
+  plan_divided(quilt, work => survey.find(work).landings) catch _ { return none }
+}
+
+pub fn plan(listed: Quilt) -> Plan {
+  if junctions.backward_seam(listed) is some(seam) {
+    fail Obstacle.backward_side(listed.seams[seam].line)
+  }
+
+  quick_plan(listed) catch obstacle { surveyed_plan(listed) else fail obstacle }
 }
