@@ -110,6 +110,19 @@ test "a missing seam isn't taken for one that ends at a crossing" {
     .starts_with("line 1: \"apron\" and \"shirt\" are next to each other here")
 }
 
+// Whether a seam is completed after each of the others.
+fn is_sewn_after(list: Str, seam: Int, others: [Int]) -> Bool {
+  made = plan(listing.parse(list))
+  numbers = made.steps.map(step => made.quilt.seams[step.seam].number)
+  not numbers[numbers.find(seam) else panic("every seam is sewn")..].any(later => others.has(later))
+}
+
+test "a seam waits for two partial seams that stop at the same point on it" {
+  // Seams 2 and 3 both begin on seam 4, between a and e.
+  list = "c | h, d\ne, d | g, h\ng, f | a\nhem | a, e\nb, f | c, h\nf, a | b\ng, e | f, h, d"
+  expect is_sewn_after(list, 4, [2, 3])
+}
+
 type Width = Int where 4 <= it <= 12
 
 test "a quilter can follow the plan for scattered patches" (size: Width, seed: Int) {
