@@ -2,7 +2,7 @@
 import ./dividing
 import ./junctions
 import ./pinwheels
-import ./quilt { Quilt }
+import ./quilt { End, Quilt }
 import ./sewing { Landings, Step, Work }
 import ./survey
 
@@ -95,10 +95,41 @@ fn surveyed_plan(listed: Quilt) -> Plan? {
   plan_divided(quilt, work => survey.find(work).landings) catch _ { return none }
 }
 
+fn Plan.partial_count(self) -> Int { @steps.count(step => step.action is :start(_)) }
+
+// The work when it first comes to a stop.
+fn whole_seams_sewn(quilt: Quilt) -> Work {
+  var work = Work.new(quilt)
+  work.sew_all_that_is_ready()
+  work
+}
+
+// Whether a step sews the end of a seam that runs into one that's already been completed.
+fn Plan.needs_unpicking(self) -> Bool {
+  landings = survey.find(whole_seams_sewn(@quilt)).landings catch _ { return false }
+  var completed_in = List.filled(@quilt.seams.size, 0), sewn_ends = Set<(Size, End)>()
+  for step in @steps { completed_in[step.seam] = step.sitting }
+  for step in @steps {
+    for end in End.all {
+      if step.action == :start(end.other()) or not sewn_ends.add((step.seam, end)) { continue }
+      if landings[step.seam].at(end) is some(next) and completed_in[next] <= step.sitting {
+        return true
+      }
+    }
+  }
+
+  false
+}
+
+// The quick plan stands unless it's at fault, even if the survey would order things differently.
 pub fn plan(listed: Quilt) -> Plan {
   if junctions.backward_seam(listed) is some(seam) {
     fail Obstacle.backward_side(listed.seams[seam].line)
   }
 
-  quick_plan(listed) catch obstacle { surveyed_plan(listed) else fail obstacle }
+  quick = quick_plan(listed) catch obstacle { return surveyed_plan(listed) else fail obstacle }
+
+  // Until a seam is left open, sides that are whole units can't have a loose end in them.
+  if quick.partial_count() == 0 or not quick.needs_unpicking() { return quick }
+  surveyed_plan(listed) else quick
 }
