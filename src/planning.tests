@@ -123,6 +123,13 @@ test "a seam waits for two partial seams that stop at the same point on it" {
   expect is_sewn_after(list, 4, [2, 3])
 }
 
+test "a list that fits two quilts gets a plan that suits both" {
+  // Between a and b, either seams 2 and 7 stop on seam 4, or 3 and 5 do. The other two reach the
+  // edge.
+  list = "c | d, e\nf, c, e | a\nb | d, g\nhem | a, b\ng | a, f\nc, d | f, g\ne | b, d"
+  expect is_sewn_after(list, 4, [2, 3, 5, 7])
+}
+
 type Width = Int where 4 <= it <= 12
 
 test "a quilter can follow the plan for scattered patches" (size: Width, seed: Int) {
