@@ -124,6 +124,13 @@ fn Outlines.can_leave(self, walk: Walk, exit: Size) -> Bool {
   here.seam == before.seam and here.is_left != before.is_left and here.end != before.end
 }
 
+// If units that touch the point lie on both sides of a seam, the seam has to pass through it.
+fn Outlines.skips_a_seam(self, walk: Walk) -> Bool {
+  ends = walk.exits.flat_map(exit => @ends_of[@ends[exit].unit])
+  sides = Set.of(ends.map(end => (@ends[end].seam, @ends[end].is_left)))
+  sides.any(((seam, is_left)) => sides.has((seam, not is_left)) and not @takes_in(walk, seam))
+}
+
 fn Outlines.walk_on(edit self, edit walk: Walk, edit traced: Traced, limits: Limits) {
   entry = @ends[walk.exits[walk.exits.size - 1]].beyond
   (unit, entry_seam) = (@ends[entry].unit, @ends[entry].seam)
@@ -139,7 +146,8 @@ fn Outlines.walk_on(edit self, edit walk: Walk, edit traced: Traced, limits: Lim
     if not @can_turn(entry, exit) { continue }
     is_joint = @ends[exit].is_joint
     if is_back {
-      if exit == walk.exits[0] and walk.joints.size is 1 | 4 { traced.walks.push(walk) }
+      is_closed = exit == walk.exits[0] and walk.joints.size is 1 | 4
+      if is_closed and not @skips_a_seam(walk) { traced.walks.push(walk) }
     } else if @can_leave(walk, exit) {
       if not is_joint and walk.stop_count() == limits.stop_count {
         traced.is_cut_short = true

@@ -37,6 +37,10 @@ fn Survey.unsettled(self, joints: [Size]) -> List<Size> {
 
 fn Survey.is_spent(self) -> Bool { @outlines.effort > @max_effort }
 
+fn Survey.trace_all(edit self, joint: Size) -> List<Walk> {
+  @outlines.trace(joint, Limits { stop_count: @outlines.ends.size, effort: @max_effort }).walks
+}
+
 fn Survey.settle(edit self, walk: Walk) {
   @outlines.settle(walk)
   @walks.push(walk)
@@ -88,11 +92,10 @@ fn Survey.try_every_choice(edit self, joints: [Size]) -> Bool {
     return @walks.count(walk => walk.is_crossing()) == @crossing_count
   }
 
-  limits = Limits { stop_count: @outlines.ends.size, effort: @max_effort }
-  var fewest = @outlines.trace(open[0], limits).walks
+  var fewest = @trace_all(open[0])
   for joint in open[1..] {
     if fewest.size <= 1 { break }
-    walks = @outlines.trace(joint, limits).walks
+    walks = @trace_all(joint)
     if walks.size < fewest.size { fewest = walks }
   }
 
@@ -131,6 +134,16 @@ fn Survey.of(work: Work) -> Survey {
   survey
 }
 
+// If some units come to a point and also reach the quilt's edge, the list may not show which end of
+// them is which. These are the walks that would fit in a settled one's place, and its own.
+fn Survey.readings_of(edit self, walk: Walk) -> List<Walk> {
+  @outlines.unsettle(walk)
+  var readings = @trace_all(walk.joints[0]).filter(other => other.joints == walk.joints)
+  @outlines.settle(walk)
+  readings.push_unique(walk)
+  readings
+}
+
 // A crossing, as each of its two seams sees it.
 fn Survey.crossings_at(self, walk: Walk) -> List<Crossing> {
   joints = walk.joints.map(joint => @outlines.ends[joint])
@@ -142,16 +155,16 @@ fn Survey.crossings_at(self, walk: Walk) -> List<Crossing> {
 }
 
 // No seam may be open or ready. A seam that stops at a crossing is said to land on just one of the
-// two.
+// two. An end that may be at the edge, or may run into a seam, is taken to run into it.
 pub fn find(work: Work) -> Junctions {
   if work.is_done() { return Junctions { crossings: [], landings: work.landings } }
 
-  survey = Survey.of(work)
+  var survey = Survey.of(work)
   var crossings = List<Crossing>(), landings = List.filled(work.seams.size, Landings {})
-  for walk in survey.walks {
+  for walk in copy survey.walks {
     if walk.is_crossing() { crossings.append(survey.crossings_at(walk)) }
     through = survey.outlines.ends[walk.joints[0]].seam
-    for exit in walk.exits {
+    for exit in survey.readings_of(walk).flat_map(reading => reading.exits) {
       stop = survey.outlines.ends[exit]
       if stop.is_joint { continue }
       edit landing = landings[stop.seam]
