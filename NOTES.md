@@ -1,9 +1,7 @@
 # Notes
 
 ## Open questions about the spec
-- **When is "no whole seam is ready" judged?** Here, at the beginning of a sitting. So if a quilt has twelve separate pinwheel blocks, one sitting starts a partial seam in each. Judged after every single seam, the blocks would be sewn one after another, in sixty sittings and not five.
-- **What if two listed seams cross,** as a nine-patch's do? They can't both be sewn in one run. Here one runs through, and the other becomes shorter seams (3.1, 3.2, …), each of which is completed exactly once.
-- **Are set-in (Y) seams wanted?** The spec speaks only of whole and partial seams, so a quilt that needs one is refused.
+- **What if the patches in a list fit together in two ways?** Where pinwheels come to a point on a seam and also reach the quilt's edge, the list may not show which of their ends run into that seam. Here it waits for them all, so that she never unpicks (rule 4). On her own quilt it may then have been ready before a partial seam is started (rule 3).
 
 ## Rules that must always hold
 1. Every seam is completed exactly once.
@@ -13,8 +11,12 @@
 5. The seams of one sitting can be sewn in any order, because no two of them touch the same unit.
 6. A unit that's continued on another page keeps its letter, and no two units share a letter.
 7. Every partial seam is clearly marked, even on a black-and-white printer.
+8. A correct list of rectangles and triangles, with no set-in seams and its stars listed as README.md says, always gets a plan, in whatever order its lines are.
 
 ## Other rules
+- Whether a whole seam is ready is judged as a sitting begins, so separate pinwheels are started in the same sitting. The owner has settled this, and the next two.
+- One of two seams that cross is sewn as shorter seams (3.1, 3.2, …), each of which is completed exactly once.
+- A quilt that needs a set-in (Y) seam is refused.
 - Names that differ only in capitals, spacing, or a straight or curly apostrophe are the same patch, which keeps its first spelling. A name can't contain a comma or a `|`.
 - Seams are numbered in the order that they're listed. When two ready seams need the same unit, a finish goes first, and otherwise the one listed first.
 - Of two seams that cross, the one listed first runs through, unless the other is further out in the quilt's assembly, which can spare a partial seam.
