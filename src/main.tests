@@ -214,6 +214,51 @@ test "four shaded four-patch blocks get a plan" with scenarios {
   })
 }
 
+test "a seam that runs right across spares a partial seam among triangles" with scenarios {
+  list = """
+    flannel, scarf | bib, tie
+    bib, flannel | gown, scarf, satin
+    gown | tie
+    tie, scarf | apron
+    apron | denim
+    satin, lace | denim, plaid
+    denim, satin | plaid, lace
+    """
+  expected = """
+    My quilt
+    10 patches, 9 seams, 5 sittings.
+    Where two seams cross, one is sewn as shorter seams, such as 1.1 and 1.2.
+
+    Sitting 1
+    [ ] Seam 1.1: sew "flannel" to "bib" to make strip A.
+    [ ] Seam 1.2: sew "scarf" to "tie" to make strip B.
+    [ ] Seam 5: sew "apron" to "denim" to make strip C.
+    [ ] Seam 7.2: sew "satin" to "lace" to make strip D.
+
+    Sitting 2
+    [ ] Seam 3: sew "gown" to strip B to make strip E.
+        "gown" meets "tie".
+    [ ] Seam 7.1: sew strip C to "plaid" to make strip F.
+        "denim" meets "plaid".
+
+    Sitting 3
+    [ ] Seam 4: sew strip E to strip F to make block G.
+        "apron" runs from "tie" to "scarf".
+
+    Sitting 4
+    [ ] Seam 6: sew strip D to block G to make block H.
+        Match "satin" with "denim", and "lace" with "plaid".
+
+    Sitting 5
+    [ ] Seam 2: sew strip A to block H to make the quilt top, J.
+        Match "bib" with "gown", and "flannel" with "satin".
+
+    """
+  with_tool(() => {
+    expect run_command("", input: list) == CommandResult { stdout: expected }
+  })
+}
+
 fn refusal(exit_code: Int, message: Str) -> CommandResult {
   CommandResult { exit_code, stderr: "quilt-order: {message}\n" }
 }
