@@ -165,6 +165,20 @@ test "a quilter can follow the plan for seams at any slant" (size: Squares, seed
   rehearse(plan(listing.parse(cloth.written(seams, edit rng))), seams)
 }
 
+test "at any slant, a partial seam is used only if the layout needs one" (
+  size: Squares,
+  seed: Int,
+) {
+  var rng = random.new(seed)
+
+  // The order of the lines decides which seams run through, so each quilt is listed in several.
+  seams = slants.seams(size, edit rng)
+  for _ in 0..5 {
+    made = plan(listing.parse(cloth.written(seams, edit rng)))
+    expect made.steps.any(step => step.action is :start(_)) == not slants.comes_apart(seams)
+  }
+}
+
 // These once had a seam finished across one that hadn't been begun, because the patches beside it
 // were already in one unit by another way round.
 test "being in one unit isn't enough while seams are open" {

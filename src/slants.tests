@@ -174,3 +174,20 @@ pub fn seams(size: Int, edit rng: random.Rng) -> List<List<Stitch>> {
   pattern.close_up(edit rng)
   pattern.seams(edit rng)
 }
+
+// Whether a quilt comes apart by cutting one seam after another from edge to edge of a piece. A cut
+// may be just the stretch of a seam between two that have been made.
+pub fn comes_apart(quilt: [List<Stitch>]) -> Bool {
+  var inside = Set.of(quilt.flat_map(seam => seam[1..].map(stitch => stitch.from)))
+  loop {
+    inside_count = inside.size
+    for seam in quilt {
+      points = seam.map(stitch => stitch.from) + [seam[seam.size - 1].to]
+      first = points.find_where(point => not inside.has(point)) else continue
+      last = points.find_last_where(point => not inside.has(point)) else continue
+      for point in points[first..last] { _ = inside.swap_remove(point) }
+    }
+
+    if inside.size == inside_count { return inside.is_empty() }
+  }
+}
