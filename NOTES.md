@@ -12,6 +12,7 @@
 6. A unit that's continued on another page keeps its letter, and no two units share a letter.
 7. Every partial seam is clearly marked, even on a black-and-white printer.
 8. A correct list of rectangles and triangles, with no set-in seams and its stars listed as README.md says, always gets a plan, in whatever order its lines are.
+9. If my quilt can be taken apart by one straight listed seam after another, or by the stretches of them between crossings, I'm never given a partial seam.
 
 ## Other rules
 - Whether a whole seam is ready is judged as a sitting begins, so separate pinwheels are started in the same sitting. The owner has settled this, and the next two.

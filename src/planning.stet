@@ -104,6 +104,11 @@ fn whole_seams_sewn(quilt: Quilt) -> Work {
   work
 }
 
+fn quick_search_misses_nothing(listed: Quilt) -> Bool {
+  work = whole_seams_sewn(listed)
+  (survey.find(work) == junctions.find(work)) catch _ { false }
+}
+
 // Whether a step sews the end of a seam that runs into one that's already been completed.
 fn Plan.needs_unpicking(self) -> Bool {
   landings = survey.find(whole_seams_sewn(@quilt)).landings catch _ { return false }
@@ -129,7 +134,11 @@ pub fn plan(listed: Quilt) -> Plan {
 
   quick = quick_plan(listed) catch obstacle { return surveyed_plan(listed) else fail obstacle }
 
-  // Until a seam is left open, sides that are whole units can't have a loose end in them.
-  if quick.partial_count() == 0 or not quick.needs_unpicking() { return quick }
-  surveyed_plan(listed) else quick
+  // A plan of whole seams can't be at fault, since a whole side then has no loose end in it.
+  if quick.partial_count() == 0 or quick_search_misses_nothing(listed) { return quick }
+
+  // Missing a junction can let the wrong seam run through a crossing, which makes a pinwheel.
+  surveyed = surveyed_plan(listed) else return quick
+  is_at_fault = quick.partial_count() > surveyed.partial_count() or quick.needs_unpicking()
+  if is_at_fault { surveyed } else { quick }
 }
