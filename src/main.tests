@@ -259,6 +259,43 @@ test "a seam that runs right across spares a partial seam among triangles" with 
   })
 }
 
+test "a square in a square is a block" with scenarios {
+  list = """
+    gown | tie
+    gown | apron
+    gown | scarf
+    gown | shirt
+    tie, scarf | flannel
+    """
+  expected = """
+    My quilt
+    6 patches, 5 seams, 5 sittings.
+
+    Sitting 1
+    [ ] Seam 1: sew "gown" to "tie" to make strip A.
+
+    Sitting 2
+    [ ] Seam 2: sew strip A to "apron" to make strip B.
+        "gown" meets "apron".
+
+    Sitting 3
+    [ ] Seam 3: sew strip B to "scarf" to make block C.
+        "gown" meets "scarf".
+
+    Sitting 4
+    [ ] Seam 4: sew block C to "shirt" to make block D.
+        "gown" meets "shirt".
+
+    Sitting 5
+    [ ] Seam 5: sew block D to "flannel" to make the quilt top, E.
+        "flannel" runs from "tie" to "scarf".
+
+    """
+  with_tool(() => {
+    expect run_command("", input: list) == CommandResult { stdout: expected }
+  })
+}
+
 fn refusal(exit_code: Int, message: Str) -> CommandResult {
   CommandResult { exit_code, stderr: "quilt-order: {message}\n" }
 }
