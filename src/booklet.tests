@@ -1,10 +1,11 @@
 // These tests read the finished SVG, as the quilter does.
 import random
 import ./assembly { assemble }
-import ./cloth
+import ./cloth { Stitch }
 import ./instructions
 import ./listing
 import ./planning
+import ./slants
 
 fn assembled(list: Str) -> Assembly { assemble(planning.plan(listing.parse(list))) }
 
@@ -101,6 +102,33 @@ test "a letter means the same patches on every page and in the written order" (
   drawn = read_branches(pages(assembly))
   expect drawn == read_order(assembly)
   expect drawn.values().has(assembly.quilt.patch_names.sorted())
+}
+
+// Whether these patches, which are all in one piece of cloth, touch each other only in a chain.
+fn is_a_chain(patches: [Text], stitches: [Stitch]) -> Bool {
+  var touching = Set.of(stitches.map(stitch => stitch.patches))
+  touching.retain(((one, other)) => patches.has(one) and patches.has(other))
+  touching.size == patches.size - 1
+    and patches.all(patch => touching.count(((one, other)) => patch == one or patch == other) <= 2)
+}
+
+type Squares = Int where 2 <= it <= 6
+
+test "only a chain of patches is called a strip, in the order and on the pages" (
+  size: Squares,
+  seed: Int,
+) {
+  var rng = random.new(seed)
+  seams = slants.seams(size, edit rng)
+  stitches = seams.flat_map(seam => seam)
+  assembly = assembled(cloth.written(seams, edit rng))
+  (order, patches_in) = (instructions.plain_text(assembly), read_order(assembly))
+  cards = pages(assembly).flat_map(svg => cards_on(svg)).map(card => words_in(card))
+  for unit in assembly.units[..assembly.units.size - 1] {
+    is_strip = unit.open_seam_count == 0 and is_a_chain(patches_in[unit.letter], stitches)
+    expect order.contains("to make strip {unit.letter}.") == is_strip
+    expect cards.has(["strip", unit.letter]) == is_strip
+  }
 }
 
 test "no print is under 18 points" {
