@@ -13,6 +13,7 @@
 7. Every partial seam is clearly marked, even on a black-and-white printer.
 8. A correct list of rectangles and triangles, with no set-in seams and its stars listed as README.md says, always gets a plan, in whatever order its lines are.
 9. If my quilt can be taken apart by one straight listed seam after another, or by the stretches of them between crossings, I'm never given a partial seam.
+10. Nothing is called a strip in which one patch is sewn to three others.
 
 ## Other rules
 - Whether a whole seam is ready is judged as a sitting begins, so separate pinwheels are started in the same sitting. The owner has settled this, and the next two.
@@ -23,7 +24,6 @@
 - Of two seams that cross, the one listed first runs through, unless the other is further out in the quilt's assembly, which can spare a partial seam.
 - A pinwheel inside another is sewn first. Pinwheels that share seams get one start per sitting.
 - Every step makes a newly lettered unit, including a start and a finish. Letters run A to Z and then AA, and skip I, O and any that's a patch's name.
-- A strip is patches joined end to end, one patch wide. The last unit is the quilt top, and any other is a block.
 - A unit is only ever continued on a later page, and both pages name the other.
 - In the branches, a name of more than eight lines loses its middle. A title is cut to one line. The steps always give names in full.
 - Saving replaces the pages of an earlier run, and removes any that are left over. It never replaces or removes another file: if one has a new page's name, nothing is saved.

@@ -35,6 +35,9 @@ None of those seams can be sewn whole at first, so the order begins:
 - Two seams may cross, as in a nine-patch. One of them is then sewn as shorter seams, such as 3.1 and 3.2. Where three or more cross at one point, as in a star, list one from end to end, and each of the others as two seams that stop there.
 - Set-in (Y) seams can't be planned.
 
+## Strips and blocks
+A unit is called a strip if each of its seams has one patch on each side, and no patch in it is sewn to more than two others. The last unit is the quilt top, and any other is a block. The list can't show whether a patch's two neighbors are on opposite edges, so a strip may turn a corner.
+
 ## What's proved, and what's tested
 These are proved of every plan that the program makes:
 - Every seam of the plan is completed exactly once. It's either sewn whole, or started once and finished once, in a later sitting.

@@ -51,10 +51,12 @@ fn letters(count: Size, patch_names: [Text]) -> List<Text> {
   found
 }
 
-// A strip is one patch wide, so it's made by joining patches and strips end to end.
-fn makes_strip(seam: Seam, pieces: [Piece], earlier: [Unit]) -> Bool {
+// A strip is one patch wide, so it's made by joining patches and strips end to end. `seam_counts`
+// has the seams that each patch is in so far, including this one.
+fn makes_strip(seam: Seam, pieces: [Piece], earlier: [Unit], seam_counts: [Int]) -> Bool {
   has_block = pieces.any(piece => piece is :unit(at) and earlier[at].kind is :block)
-  seam.left.size == 1 and seam.right.size == 1 and not has_block
+  not has_block
+    and [seam.left, seam.right].all(side => side.size == 1 and seam_counts[side[0]] <= 2)
 }
 
 fn open_seams_after(action: Action, pieces: [Piece], earlier: [Unit]) -> Int {
@@ -76,15 +78,16 @@ fn pieces_of(step: Step, patch_count: Size) -> List<Piece> {
 }
 
 pub fn assemble(plan: Plan) -> Assembly {
-  var units = List<Unit>()
+  var units = List<Unit>(), seam_counts = List.filled(plan.quilt.patch_names.size, 0)
   for index, letter in letters(plan.steps.size, plan.quilt.patch_names) {
     step = plan.steps[index]
     seam = plan.quilt.seams[step.seam]
     pieces = pieces_of(step, plan.quilt.patch_names.size)
+    for patch in seam.left + seam.right { seam_counts[patch] += 1 }
 
     kind: Kind = if index == plan.steps.size - 1 {
       :top
-    } else if makes_strip(seam, pieces, units) {
+    } else if makes_strip(seam, pieces, units, seam_counts) {
       :strip
     } else {
       :block
