@@ -20,13 +20,14 @@ fn outermost_seams(runs_into: graph.Graph, crossings: [Crossing]) -> List<Bool> 
 // Whether a crossing's `seam` leads back to itself or to the other, so that it can't be left until
 // last.
 fn leads_back(runs_into: graph.Graph, crossing: Crossing) -> Bool {
+  // allow(slow-guard): a seam has only two ends to check
   is_reached = runs_into.reached(runs_into.successors(crossing.seam).map(next => Int(next)))
   is_reached[crossing.seam] or is_reached[crossing.other]
 }
 
 // Chooses at least one crossing at which to divide its `seam`. The rest are looked at again
 // afterward.
-fn choose(take work: Work, found: Junctions) -> List<Crossing> {
+fn choose(take work: Work, found: Junctions, max_one_by_one: Int?) -> List<Crossing> {
   crossings = found.crossings
   work.set_landings(junctions.landings(work, crossings))
   seems_outermost = outermost_seams(work.runs_into(), crossings)
@@ -47,6 +48,10 @@ fn choose(take work: Work, found: Junctions) -> List<Crossing> {
   if not safe.is_empty() { return safe }
 
   // No seam is outermost in a pinwheel, which needs a partial seam whichever runs through.
+  if max_one_by_one is some(most) and crossings.size / 2 > most {
+    return crossings.filter(crossing => crossing.other < crossing.seam)
+  }
+
   first = crossings.min_by(crossing => crossing.other) else panic("there's a crossing")
   crossings.filter(crossing => crossing.other == first.other)
 }
@@ -82,7 +87,13 @@ fn number_parts(seams: [Seam]) -> List<Seam> {
   numbered
 }
 
-pub fn without_crossings<E>(listed: Quilt, find: fn(Work) -> Junctions fails E) -> Quilt {
+// In pinwheels, one seam at a time runs through, and `find` is asked again after each. If more than
+// `max_one_by_one` crossings are left, they're all decided at once by the order of the list.
+pub fn without_crossings<E>(
+  listed: Quilt,
+  find: fn(Work) -> Junctions fails E,
+  max_one_by_one: Int? = none,
+) -> Quilt {
   var quilt = listed
   loop {
     // Crossings show up between units, so triangles have to be joined first.
@@ -92,7 +103,7 @@ pub fn without_crossings<E>(listed: Quilt, find: fn(Work) -> Junctions fails E) 
     if found.crossings.is_empty() { return Quilt { ..quilt, seams: number_parts(quilt.seams) } }
 
     var chosen = List.filled(work.seams.size, List<Crossing>())
-    for crossing in choose(work, found) { chosen[crossing.seam].push(crossing) }
+    for crossing in choose(work, found, max_one_by_one) { chosen[crossing.seam].push(crossing) }
     quilt.seams = []
     for index, seam in work.seams { quilt.seams.append(divide(seam, chosen[index])) }
   }

@@ -54,7 +54,7 @@ fn obstacle_to(work: Work, names: [Text]) -> Obstacle {
 }
 
 // Sews every seam, and starts partial seams whenever nothing else is ready.
-fn sew<E>(quilt: Quilt, find_landings: fn(Work) -> List<Landings> fails E) -> Work {
+fn sew(quilt: Quilt, find_landings: fn(Work) -> List<Landings>) -> Work {
   claim if succeeds { result.seams == quilt.seams and result.is_done() }
 
   var work = Work.new(quilt)
@@ -74,7 +74,7 @@ fn sew<E>(quilt: Quilt, find_landings: fn(Work) -> List<Landings> fails E) -> Wo
   }
 }
 
-fn plan_divided<E>(quilt: Quilt, find_landings: fn(Work) -> List<Landings> fails E) -> Plan {
+fn plan_divided(quilt: Quilt, find_landings: fn(Work) -> List<Landings>) -> Plan {
   names = quilt.patch_names
   work = sew(quilt, find_landings)
   if work.unit_of.find_where(unit => unit != work.unit_of[0]) is some(apart) {
@@ -91,8 +91,13 @@ fn quick_plan(listed: Quilt) -> Plan {
 
 // Goes by all of the junctions. There's none if the list has a mistake.
 fn surveyed_plan(listed: Quilt) -> Plan? {
-  quilt = dividing.without_crossings(listed, survey.find) catch _ { return none }
-  plan_divided(quilt, work => survey.find(work).landings) catch _ { return none }
+  // A survey is too slow to repeat for each of thousands of crossings.
+  quilt = dividing.without_crossings(listed, survey.find, max_one_by_one: 100) catch _ {
+    return none
+  }
+
+  found = survey.find(whole_seams_sewn(quilt)) catch _ { return none }
+  plan_divided(quilt, _ => found.landings) catch _ { return none }
 }
 
 fn Plan.partial_count(self) -> Int { @steps.count(step => step.action is :start(_)) }

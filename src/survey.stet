@@ -10,11 +10,16 @@ import ./sewing { Landings, Work }
 // The units weren't found to fit together into one flat quilt.
 pub data Misfit {}
 
+// A list with a mistake has no answer, and trying every choice to show that could take years. So
+// each stage of a survey may only try so many corners.
+const base_effort = 1_000_000
+const effort_per_end = 200
+
 type Survey {
   outlines: Outlines,
   joints: List<Size>,
   crossing_count: Int,  // how many there have to be
-  max_effort: Int,
+  max_effort: Int = 0,
   walks: List<Walk> = [],  // those that are settled
 }
 
@@ -25,14 +30,16 @@ fn Survey.new(work: Work) -> Survey {
     joints: ends.filter(end => outlines.ends[end].is_joint and outlines.ends[end].end is :last),
     // Each seam joins two units into one, and each crossing makes one more seam.
     crossing_count: outlines.unit_count() - 1 - work.stages.count(stage => stage is :unsewn),
-    // A list with a mistake has no answer, and trying every choice to show that could take years.
-    max_effort: 2_000_000 + 200 * ends.size,
     outlines,
   }
 }
 
 fn Survey.unsettled(self, joints: [Size]) -> List<Size> {
   joints.filter(joint => not @outlines.is_settled(joint))
+}
+
+fn Survey.begin_stage(edit self, end_count: Size) {
+  @max_effort = @outlines.effort + base_effort + effort_per_end * end_count
 }
 
 fn Survey.is_spent(self) -> Bool { @outlines.effort > @max_effort }
@@ -125,7 +132,9 @@ fn Survey.take_back(edit self) {
 
 fn Survey.of(work: Work) -> Survey {
   var survey = Survey(work)
+  survey.begin_stage(survey.outlines.ends.size)
   survey.settle_shortest_first()
+  survey.begin_stage(survey.unsettled(survey.joints).size)
   while not survey.try_every_choice(survey.joints) {
     if survey.walks.is_empty() or survey.is_spent() { fail Misfit {} }
     survey.take_back()
@@ -160,6 +169,7 @@ pub fn find(work: Work) -> Junctions {
   if work.is_done() { return Junctions { crossings: [], landings: work.landings } }
 
   var survey = Survey.of(work)
+  survey.begin_stage(survey.outlines.ends.size)
   var crossings = List<Crossing>(), landings = List.filled(work.seams.size, Landings {})
   for walk in copy survey.walks {
     if walk.is_crossing() { crossings.append(survey.crossings_at(walk)) }
