@@ -110,6 +110,25 @@ test "a missing seam isn't taken for one that ends at a crossing" {
     .starts_with("line 1: \"apron\" and \"shirt\" are next to each other here")
 }
 
+test "any number of seams may end at a crossing" {
+  // One corner of a four-patch is a fan. Another seam crosses its blades, so none can be sewn
+  // first.
+  count = each(1, 2, 5, 40)
+  var lines: List<Text> = [
+    "gown, scarf | outer 0, inner 0, shirt",
+    "gown, inner {count}, outer {count} | scarf, shirt",
+    ["inner", "outer"]
+      .map(part => List.filled_by(count + 1, at => "{part} {at}").join(", "))
+      .join(" | "),
+  ]
+  for at in 0..count {
+    lines.push("inner {at}, outer {at} | inner {at + 1}, outer {at + 1}")
+  }
+
+  if each(false, true) { lines.reverse() }
+  expect plan(listing.parse(lines.join("\n"))).partial_count() == 0
+}
+
 // Whether a seam is completed after each of the others.
 fn is_sewn_after(list: Str, seam: Int, others: [Int]) -> Bool {
   made = plan(listing.parse(list))

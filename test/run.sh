@@ -28,6 +28,18 @@ grep -qx '10,000 patches, 9,999 seams, 14 sittings.' order
 [ "$(grep -o '^\[ \] Seam [0-9.]*' order | sort -u | wc -l)" -eq 9999 ]
 check_pages pages
 
+# A row of 1,666 blocks, in each of which a slanting seam ends at a crossing.
+awk 'BEGIN {
+  for (at = 0; at < 1666; at++) {
+    block = "gown@, scarf@ | apron@, shirt@\ngown@, bib@ | scarf@, shirt@\nbib@, shirt@ | tie@\napron@ | bib@, tie@"
+    gsub("@", at, block)
+    print block
+    if (at) print "scarf" at - 1 ", shirt" at - 1 " | gown" at ", apron" at
+  }
+}' > triangles
+"$PROGRAM" triangles > order
+grep -q '^9,996 patches, 9,995 seams, ' order
+
 # A pinwheel with awkward names replaces all of those pages.
 cat > pinwheel <<'LIST'
 title: Ma & Pa's <quilt>
