@@ -32,7 +32,7 @@ None of those seams can be sewn whole at first, so the order begins:
 
 - The title is optional, and a line that begins with `#` is a note.
 - Triangles are fine. Leave a patch off a seam that it only touches with its point.
-- Two seams may cross, as in a nine-patch. One of them is then sewn as shorter seams, such as 3.1 and 3.2. Where three or more cross at one point, as in a star, list one from end to end, and each of the others as two seams that stop there.
+- Two seams may cross, as in a nine-patch, and other seams may end at that point. One of the two is then sewn as shorter seams, such as 3.1 and 3.2. Where three or more cross at one point, as in a star, list one from end to end, and each of the others as two seams that stop there.
 - Set-in (Y) seams can't be planned.
 
 ## Strips and blocks
@@ -45,10 +45,12 @@ These are proved of every plan that the program makes:
 - A partial seam is started only in a sitting that begins with no seam ready in that sense.
 - No two steps of a sitting pick up the same unit.
 
-Those proofs take it as given which unit each patch is in, where the seams run into each other, and how crossing seams were divided. Working those out is only tested: plans for generated quilts of rectangles and triangles are sewn in a model that has real coordinates, which checks the four rules again.
+Those proofs take it as given which unit each patch is in, where the seams run into each other, and how crossing seams were divided. Working those out is only tested: plans for generated quilts of rectangles, triangles and other patches with seams at many slants are sewn in a model that has real coordinates, which checks the four rules again.
 
 These are only tested, too:
-- Such a quilt always gets a plan, and gets a partial seam only if its layout needs one. The number of partial seams isn't promised to be the least possible.
+- Such a quilt always gets a plan. The search for where its seams meet gives up in the end, so that a list with a mistake is refused promptly, but no correct list has been seen to reach that point.
+- It gets a partial seam only if it can't be taken apart by one listed seam after another, or by their stretches between crossings. The number of partial seams isn't promised to be the least possible.
+- Only a chain of patches is called a strip.
 - A letter means the same patches on every page and in the written order. The tests read that back from the SVG.
 - Partial seams are marked, and boxes stay on their page and clear of each other.
 - Reading the list, the wording, and saving the pages, with quilts of up to 10,000 patches.
