@@ -149,6 +149,22 @@ test "a list that fits two quilts gets a plan that suits both" {
   expect is_sewn_after(list, 4, [2, 3, 5, 7])
 }
 
+test "a seam doesn't wait for ends that straight seams couldn't bring to it" {
+  // Seam 6 is ready after 1 and 8. Seams 2 and 4 can't both stop on it, with a pinwheel between.
+  list = """
+    a, b | c
+    d, e, f | g
+    f, b | e, h
+    h, b | d
+    b | f, a
+    c, i | hem
+    g, f | a
+    i | a, g
+    e | h, d
+    """
+  expect outline(list) == "start 2 / 7 / 5 / 1 / 8 / 6 / start 3 / 4 / 9 / finish 3 / finish 2"
+}
+
 type Width = Int where 4 <= it <= 12
 
 test "a quilter can follow the plan for scattered patches" (size: Width, seed: Int) {
