@@ -3,8 +3,10 @@
 // Each joint needs one walk around its point, and no two walks can share a corner. The shortest
 // walk is nearly always the right one, so those are settled first. If that leaves a joint with
 // none, the walks near it are taken back, and every choice there is tried.
+import graph
 import ./junctions { Crossing, Junctions }
 import ./outlines { Limits, Outlines, Walk, other_end }
+import ./quilt { End }
 import ./sewing { Landings, Work }
 
 // The units weren't found to fit together into one flat quilt.
@@ -143,14 +145,53 @@ fn Survey.of(work: Work) -> Survey {
   survey
 }
 
+// The ends of the seams that stop at a walk's point.
+fn Survey.stops_of(self, walk: Walk) -> List<(Size, End)> {
+  stops = walk.exits.map(exit => @outlines.ends[exit]).filter(end => not end.is_joint)
+  stops.map(stop => (stop.seam, stop.end))
+}
+
+// Whether straight seams could make `reading` in place of the settled `walk`. If two of its stops
+// only reach the quilt's edge through this point and one other, they'd have to lie on one line.
+fn Survey.can_be_cut(self, reading: Walk, walk: Walk) -> Bool {
+  // The nodes are the ends of the seams, then the points, and last the edge. Each leads to those
+  // that it holds in place.
+  end_count = 2 * (@outlines.ends[@outlines.ends.size - 1].seam + 1)
+  edge = end_count + @walks.size
+  var holders = List.filled(end_count, edge), holds = List.filled(edge + 1, List<Int>())
+  for at, settled in @walks {
+    if settled == walk { continue }
+    for (seam, end) in @stops_of(settled) { holders[node_of(seam, end)] = end_count + at }
+    for joint in settled.joints {
+      for end in End.all {
+        holds[node_of(@outlines.ends[joint].seam, end)].push(end_count + at)
+      }
+    }
+  }
+
+  stops = @stops_of(reading)
+  for node, holder in holders {
+    if not stops.any(((seam, end)) => node_of(seam, end) == node) { holds[holder].push(node) }
+  }
+
+  dominators = graph.Graph.of_lists(holds).dominators(edge)
+  anchors = stops.filter_map(((seam, end)) => {
+    dominators.tree.successors(edge)
+      .find_where(top => dominators.dominates(top, node_of(seam, end.other())))
+  })
+
+  Set.of(anchors).size == stops.size
+}
+
+fn node_of(seam: Size, end: End) -> Size { 2 * seam + Int(end) }
+
 // If some units come to a point and also reach the quilt's edge, the list may not show which end of
 // them is which. These are the walks that would fit in a settled one's place, and its own.
 fn Survey.readings_of(edit self, walk: Walk) -> List<Walk> {
   @outlines.unsettle(walk)
-  var readings = @trace_all(walk.joints[0]).filter(other => other.joints == walk.joints)
+  rivals = @trace_all(walk.joints[0]).filter(other => other != walk and other.joints == walk.joints)
   @outlines.settle(walk)
-  readings.push_unique(walk)
-  readings
+  rivals.filter(rival => @can_be_cut(rival, walk)) + [walk]
 }
 
 // A crossing, as each of its two seams sees it.
@@ -174,11 +215,8 @@ pub fn find(work: Work) -> Junctions {
   for walk in copy survey.walks {
     if walk.is_crossing() { crossings.append(survey.crossings_at(walk)) }
     through = survey.outlines.ends[walk.joints[0]].seam
-    for exit in survey.readings_of(walk).flat_map(reading => reading.exits) {
-      stop = survey.outlines.ends[exit]
-      if stop.is_joint { continue }
-      edit landing = landings[stop.seam]
-      if stop.end is :first { landing.first = through } else { landing.last = through }
+    for (seam, end) in survey.readings_of(walk).flat_map(reading => survey.stops_of(reading)) {
+      if end is :first { landings[seam].first = through } else { landings[seam].last = through }
     }
   }
 
