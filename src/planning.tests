@@ -214,6 +214,13 @@ test "at any slant, a partial seam is used only if the layout needs one" (
   }
 }
 
+// This once had a partial seam started early, as if a divided seam might have ended at the edge.
+test "a divided seam still ends where it crossed" {
+  var rng = random.new(13666)
+  seams = slants.seams(5, edit rng)
+  rehearse(plan(listing.parse(cloth.written(seams, edit rng))), seams)
+}
+
 // These once had a seam finished across one that hadn't been begun, because the patches beside it
 // were already in one unit by another way round.
 test "being in one unit isn't enough while seams are open" {
