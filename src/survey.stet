@@ -6,7 +6,7 @@
 import graph
 import ./junctions { Crossing, Junctions }
 import ./outlines { Limits, Outlines, Walk, other_end }
-import ./quilt { End }
+import ./quilt { End, Seam }
 import ./sewing { Landings, Work }
 
 // The units weren't found to fit together into one flat quilt.
@@ -185,13 +185,20 @@ fn Survey.can_be_cut(self, reading: Walk, walk: Walk) -> Bool {
 
 fn node_of(seam: Size, end: End) -> Size { 2 * seam + Int(end) }
 
+// Whether an end is where its seam was divided, and so can't be at the edge.
+fn is_divided_at(seams: [Seam], seam: Size, end: End) -> Bool {
+  seams.get(if end is :first { seam - 1 } else { seam + 1 })?.number == seams[seam].number
+}
+
 // If some units come to a point and also reach the quilt's edge, the list may not show which end of
 // them is which. These are the walks that would fit in a settled one's place, and its own.
-fn Survey.readings_of(edit self, walk: Walk) -> List<Walk> {
+fn Survey.readings_of(edit self, walk: Walk, seams: [Seam]) -> List<Walk> {
   @outlines.unsettle(walk)
   rivals = @trace_all(walk.joints[0]).filter(other => other != walk and other.joints == walk.joints)
   @outlines.settle(walk)
-  rivals.filter(rival => @can_be_cut(rival, walk)) + [walk]
+  fixed = @stops_of(walk).filter(((seam, end)) => is_divided_at(seams, seam, end))
+  rivals.filter(rival => fixed.all(stop => @stops_of(rival).has(stop)) and @can_be_cut(rival, walk))
+    + [walk]
 }
 
 // A crossing, as each of its two seams sees it.
@@ -215,7 +222,8 @@ pub fn find(work: Work) -> Junctions {
   for walk in copy survey.walks {
     if walk.is_crossing() { crossings.append(survey.crossings_at(walk)) }
     through = survey.outlines.ends[walk.joints[0]].seam
-    for (seam, end) in survey.readings_of(walk).flat_map(reading => survey.stops_of(reading)) {
+    readings = survey.readings_of(walk, work.seams)
+    for (seam, end) in readings.flat_map(reading => survey.stops_of(reading)) {
       if end is :first { landings[seam].first = through } else { landings[seam].last = through }
     }
   }
