@@ -1,7 +1,7 @@
 # Notes
 
 ## Open questions about the spec
-- **What if the patches in a list fit together in two ways?** Where pinwheels come to a point on a seam and also reach the quilt's edge, the list may not show which of their ends run into that seam. Here it waits for them all, so that she never unpicks (rule 4). On her own quilt it may then have been ready before a partial seam is started (rule 3).
+- **What if the patches in a list fit together in two ways?** Where pinwheels come to a point on a seam and also reach the quilt's edge, the list may not show which of their ends run into that seam. Here it waits for every end that the program can't rule out, so that she never unpicks (rule 4). It judges by whole units, so it may wait for one that the patches inside them would rule out. On her own quilt it may then have been ready before a partial seam is started (rule 3).
 
 ## Rules that must always hold
 1. Every seam is completed exactly once.

@@ -45,7 +45,7 @@ These are proved of every plan that the program makes:
 - A partial seam is started only in a sitting that begins with no seam ready in that sense.
 - No two steps of a sitting pick up the same unit.
 
-Those proofs take it as given which unit each patch is in, where the seams run into each other, and how crossing seams were divided. Working those out is only tested: plans for generated quilts of rectangles, triangles and other patches with seams at many slants are sewn in a model that has real coordinates, which checks the four rules again.
+Those proofs take it as given which unit each patch is in, where the seams run into each other, and how crossing seams were divided. Working those out is only tested: plans for generated quilts of rectangles, triangles and other patches with seams at many slants are sewn in a model that has real coordinates, which checks the four rules again. One exception is known, in about one generated quilt of 30,000. If the program can't tell which ends run into a seam, it waits for them all, and may start a partial seam while that one could have been sewn.
 
 These are only tested, too:
 - Such a quilt always gets a plan. The search for where its seams meet gives up in the end, so that a list with a mistake is refused promptly, but no correct list has been seen to reach that point.
