@@ -2,7 +2,7 @@
 // other into shorter seams.
 import graph
 import ./junctions { Crossing, Junctions }
-import ./quilt { Quilt, Seam }
+import ./quilt { Quilt, Seam, are_same_seams, have_own_labels, side_of, sides_add_up }
 import ./sewing { Work }
 
 // A seam is outermost if it doesn't run into a crossed seam, even by way of others. It can be left
@@ -58,8 +58,18 @@ fn choose(take work: Work, found: Junctions, max_one_by_one: Int?) -> List<Cross
 
 // `crossings` are in order along the seam's left side.
 fn divide(seam: Seam, crossings: [Crossing]) -> List<Seam> {
+  claim are_same_seams(result, [seam])
+
   var parts = List<Seam>(), left = 0, right = 0
   for crossing in crossings {
+    invariant 0 <= left <= seam.left.size and 0 <= right <= seam.right.size
+    invariant every part in parts { part.number == seam.number }
+    invariant every number: Int {
+      side_of(parts, number, true) == (if number == seam.number { seam.left[..left] } else { [] })
+        and side_of(parts, number, false)
+          == (if number == seam.number { seam.right[..right] } else { [] })
+    }
+
     // In a muddled list they may be out of order on the right. Planning then reports that joint.
     if crossing.left <= left or crossing.right <= right { continue }
     parts.push(Seam {
@@ -76,12 +86,63 @@ fn divide(seam: Seam, crossings: [Crossing]) -> List<Seam> {
   parts
 }
 
-fn number_parts(seams: [Seam]) -> List<Seam> {
-  var numbered = List<Seam>()
-  for parts in seams.chunks_by(seam => seam.number) {
-    for index, seam in parts {
-      numbered.push(if parts.size == 1 { seam } else { Seam { ..seam, part: index + 1 } })
+// `chosen` has the crossings at which to divide each seam.
+fn divide_all(seams: [Seam], chosen: [List<Crossing>]) -> List<Seam> {
+  claim are_same_seams(result, seams)
+
+  var divided = List<Seam>()
+  for index, seam in seams {
+    invariant are_same_seams(divided, seams[..index])
+
+    parts = divide(seam, chosen[index])
+    prove every number: Int {
+      side_of(divided + parts, number, true) == side_of(seams[..index + 1], number, true)
+        and side_of(divided + parts, number, false) == side_of(seams[..index + 1], number, false)
+    } by {
+      sides_add_up(divided, parts, number, true)
+      sides_add_up(divided, parts, number, false)
     }
+
+    divided.append(parts)
+  }
+
+  divided
+}
+
+fn number_parts(seams: [Seam]) -> List<Seam> {
+  claim are_same_seams(result, seams)
+  claim have_own_labels(result)
+
+  var part_counts = Map<Int, Int>(), seen_counts = Map<Int, Int>(), numbered = List<Seam>()
+  for index, seam in seams {
+    invariant every number: Int {
+      (part_counts.get(number) else 0) == seams[..index].count(other => other.number == number)
+    }
+
+    part_counts.increment(seam.number)
+  }
+
+  for index, seam in seams {
+    invariant numbered.size == index
+    invariant are_same_seams(numbered, seams[..index])
+    invariant every number: Int {
+      (seen_counts.get(number) else 0) == seams[..index].count(other => other.number == number)
+    }
+
+    invariant every at, done in numbered { done.number == seams[at].number }
+    invariant every done in numbered {
+      if done.part is some(part) {
+        1 <= part <= (seen_counts.get(done.number) else 0)
+      } else {
+        part_counts.get(done.number) == 1 and seen_counts.get(done.number) == 1
+      }
+    }
+
+    invariant have_own_labels(numbered)
+
+    seen_counts.increment(seam.number)
+    part: Int? = if part_counts[seam.number] == 1 { none } else { seen_counts[seam.number] }
+    numbered.push(Seam { ..seam, part })
   }
 
   numbered
@@ -94,8 +155,12 @@ pub fn without_crossings<E>(
   find: fn(Work) -> Junctions fails E,
   max_one_by_one: Int? = none,
 ) -> Quilt {
+  claim if succeeds { result.is_same_as(listed) and have_own_labels(result.seams) }
+
   var quilt = listed
   loop {
+    invariant quilt.is_same_as(listed)
+
     // Crossings show up between units, so triangles have to be joined first.
     var work = Work.new(quilt)
     work.sew_all_that_is_ready()
@@ -104,7 +169,6 @@ pub fn without_crossings<E>(
 
     var chosen = List.filled(work.seams.size, List<Crossing>())
     for crossing in choose(work, found, max_one_by_one) { chosen[crossing.seam].push(crossing) }
-    quilt.seams = []
-    for index, seam in work.seams { quilt.seams.append(divide(seam, chosen[index])) }
+    quilt.seams = divide_all(quilt.seams, chosen)
   }
 }

@@ -74,6 +74,11 @@ fn title_in(text: Str) -> Text? {
 }
 
 pub fn parse(list: Str) -> Quilt {
+  // Each line has a number of its own, so none can pass for a part of another.
+  claim if succeeds {
+    every at, seam in result.seams { seam.number == at + 1 }
+  }
+
   var patches = Patches {}, seams = List<Seam>()
   var title: Text? = none
   for index, written in list.lines() {

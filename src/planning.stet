@@ -2,12 +2,13 @@
 import ./dividing
 import ./junctions
 import ./pinwheels
-import ./quilt { End, Quilt }
+import ./quilt { End, Quilt, have_own_labels }
 import ./sewing { Landings, Step, Work }
 import ./survey
 
 // The steps are in order, and the last one makes the quilt top. None of the quilt's seams cross.
 pub type Plan { pub readonly quilt: Quilt, pub readonly steps: List<Step> }
+  claim have_own_labels(@quilt.seams)
   claim every seam in 0..@quilt.seams.size { sewing.has_reached(@steps, seam, :sewn) }
   claim sewing.finishes_follow_starts(@steps)
 
@@ -75,6 +76,9 @@ fn sew(quilt: Quilt, find_landings: fn(Work) -> List<Landings>) -> Work {
 }
 
 fn plan_divided(quilt: Quilt, find_landings: fn(Work) -> List<Landings>) -> Plan {
+  proved require have_own_labels(quilt.seams)
+  claim if succeeds { result.quilt == quilt }
+
   names = quilt.patch_names
   work = sew(quilt, find_landings)
   if work.unit_of.find_where(unit => unit != work.unit_of[0]) is some(apart) {
@@ -133,6 +137,8 @@ fn Plan.needs_unpicking(self) -> Bool {
 
 // The quick plan stands unless it's at fault, even if the survey would order things differently.
 pub fn plan(listed: Quilt) -> Plan {
+  claim if succeeds { result.quilt.is_same_as(listed) }
+
   if junctions.backward_seam(listed) is some(seam) {
     fail Obstacle.backward_side(listed.seams[seam].line)
   }

@@ -1,0 +1,28 @@
+import ./junctions
+import ./listing
+
+// Writes seams out as a list, with their labels.
+fn written(seams: [Seam], names: [Text]) -> List<Text> {
+  seams.map(seam => {
+    sides = [seam.left, seam.right].map(side => side.map(patch => names[patch]).join(" "))
+    "{seam.label()}: {sides.join(" | ")}"
+  })
+}
+
+// a b
+// x b
+// c d
+// e f
+test "a seam is divided where others cross it, and its parts are numbered along it" {
+  listed = listing.parse("x, b | c, d\nc, d | e, f\na, x, c, e | b, d, f\na | x")
+  quilt = without_crossings(listed, junctions.find)
+  expect written(quilt.seams, quilt.patch_names)
+    == ["1: x b | c d", "2: c d | e f", "3.1: a x | b", "3.2: c | d", "3.3: e | f", "4: a | x"]
+}
+
+test "crossings that are out of order on one side don't divide a seam twice" {
+  listed = listing.parse("a, b, c | d, e, f")
+  crossings = [(1, 2), (2, 1)].map(((left, right)) => Crossing { seam: 0, other: 1, left, right })
+  expect written(divide(listed.seams[0], crossings), listed.patch_names)
+    == ["1: a | d e", "1: b c | f"]
+}
