@@ -11,6 +11,10 @@ pub type Plan { pub readonly quilt: Quilt, pub readonly steps: List<Step> }
   claim have_own_labels(@quilt.seams)
   claim every seam in 0..@quilt.seams.size { sewing.has_reached(@steps, seam, :sewn) }
   claim sewing.finishes_follow_starts(@steps)
+  claim every patch in 0..@quilt.patch_names.size {
+    sewing.unit_after(@steps, @quilt.patch_names.size, patch)
+      == sewing.unit_after(@steps, @quilt.patch_names.size, 0)
+  }
 
 pub type Obstacle =
   | backward_side(line: Int)
@@ -56,7 +60,11 @@ fn obstacle_to(work: Work, names: [Text]) -> Obstacle {
 
 // Sews every seam, and starts partial seams whenever nothing else is ready.
 fn sew(quilt: Quilt, find_landings: fn(Work) -> List<Landings>) -> Work {
-  claim if succeeds { result.seams == quilt.seams and result.is_done() }
+  claim if succeeds {
+    result.seams == quilt.seams
+      and result.unit_of.size == quilt.patch_names.size
+      and result.is_done()
+  }
 
   var work = Work.new(quilt)
   loop {

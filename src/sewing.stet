@@ -59,6 +59,16 @@ pub spec fn finishes_follow_starts(steps: [Step]) -> Bool {
   }
 }
 
+// The unit that a patch is in after some steps. This goes by the steps alone: each makes a new unit
+// of all that was in the units it picked up, and leaves every other patch where it was.
+pub spec fn unit_after(steps: [Step], patch_count: Int, patch: Int) -> Int {
+  claim if patch < patch_count { result < patch_count + steps.size }
+
+  last = steps.last() else return patch
+  before = unit_after(steps[..steps.size - 1], patch_count, patch)
+  if before == last.left or before == last.right { patch_count + steps.size - 1 } else { before }
+}
+
 pub type Work {
   pub readonly seams: List<Seam>,
   pub readonly stages: List<Stage>,       // by seam
@@ -71,6 +81,7 @@ pub type Work {
   claim every seam, stage in @stages { has_reached(@steps, seam, stage) }
   claim every step in @steps { step.sitting <= @sitting_count }
   claim finishes_follow_starts(@steps)
+  claim every patch, unit in @unit_of { unit == unit_after(@steps, @unit_of.size, patch) }
 
 spec fn Work.is_whole(self, side: [Size]) -> Bool {
   every patch in side { @unit_of.get(patch) == @unit_of.get(side[0]) }
@@ -242,38 +253,44 @@ fn Work.next_sitting(self, moves: [Move]) -> List<Step> {
   steps
 }
 
-fn Work.record(edit self, step: Step) {
-  proved require step.seam < @stages.size and step.sitting == @sitting_count
-  proved require if step.action is :finish {
-    @stages[step.seam] is :started(_) and is_started_before(@steps, step.seam, step.sitting)
-  } else {
-    @stages[step.seam] is :unsewn
-  }
-
-  @stages[step.seam] = if step.action is :start(end) { :started(end) } else { :sewn }
-  @steps.push(step)
-}
-
 // Makes as many of the moves as are independent, preferring the earlier ones. Every step of a plan
 // is made here.
 pub fn Work.sew_sitting(edit self, moves: [Move]) {
   proved require every move in moves { @allows(move.seam, move.action) }
-  claim @seams == old @seams
+  claim @seams == old @seams and @unit_of.size == (old @unit_of).size
   claim @steps == old @steps + (old self).next_sitting(moves)
 
   sitting = @next_sitting(moves)
   @sitting_count += 1
+  spec first_made = @unit_of.size + @steps.size
+  prove every unit in @unit_of { unit < first_made }
+  prove every step in sitting { step.left < first_made and step.right < first_made }
   var becomes = List.filled_by(@unit_of.size + @steps.size, unit => unit)
   for done, step in sitting {
     invariant @steps == old @steps + sitting[..done]
+    invariant @stages.size == @seams.size
+    invariant every seam, stage in @stages { has_reached(@steps, seam, stage) }
+    invariant finishes_follow_starts(@steps)
     invariant every at in done..sitting.size {
       @stages[sitting[at].seam] == (old @stages)[sitting[at].seam]
+    }
+
+    invariant becomes.size == first_made
+    invariant every unit, next in becomes { next == unit or next >= first_made }
+    invariant every at in done..sitting.size {
+      becomes[sitting[at].left] == sitting[at].left
+        and becomes[sitting[at].right] == sitting[at].right
+    }
+
+    invariant every patch, unit in @unit_of {
+      becomes[unit] == unit_after(@steps, @unit_of.size, patch)
     }
 
     made = @unit_of.size + @steps.size
     becomes[step.left] = made
     becomes[step.right] = made
-    @record(step)
+    @stages[step.seam] = if step.action is :start(end) { :started(end) } else { :sewn }
+    @steps.push(step)
   }
 
   for edit unit in @unit_of { unit = becomes[unit] }
