@@ -3,17 +3,25 @@ import ./dividing
 import ./junctions
 import ./pinwheels
 import ./quilt { End, Quilt, have_own_labels }
+import ./rules
 import ./sewing { Landings, Step, Work }
 import ./survey
 
 // The steps are in order, and the last one makes the quilt top. None of the quilt's seams cross.
-pub type Plan { pub readonly quilt: Quilt, pub readonly steps: List<Step> }
+pub type Plan {
+  pub readonly quilt: Quilt,
+  pub readonly steps: List<Step>,
+  pub readonly landings: ProofOnly<List<List<Landings>>>,  // by sitting, as they were then known
+}
   claim have_own_labels(@quilt.seams)
-  claim every seam in 0..@quilt.seams.size { sewing.has_reached(@steps, seam, :sewn) }
-  claim sewing.finishes_follow_starts(@steps)
+  claim every seam in 0..@quilt.seams.size { rules.has_reached(@steps, seam, :sewn) }
+  claim rules.finishes_follow_starts(@steps)
+  claim rules.every_step_is_allowed(@quilt.seams, @quilt.patch_names.size, @steps, @landings)
+  claim rules.whole_seams_come_first(@quilt.seams, @quilt.patch_names.size, @steps)
+  claim rules.sittings_are_independent(@steps)
   claim every patch in 0..@quilt.patch_names.size {
-    sewing.unit_after(@steps, @quilt.patch_names.size, patch)
-      == sewing.unit_after(@steps, @quilt.patch_names.size, 0)
+    rules.unit_after(@steps, @quilt.patch_names.size, patch)
+      == rules.unit_after(@steps, @quilt.patch_names.size, 0)
   }
 
 pub type Obstacle =
@@ -58,6 +66,16 @@ fn obstacle_to(work: Work, names: [Text]) -> Obstacle {
   :no_order(work.seams[stuck].line)
 }
 
+// The work when it first comes to a stop.
+fn whole_seams_sewn(quilt: Quilt) -> Work {
+  claim result.seams == quilt.seams and result.unit_of.size == quilt.patch_names.size
+  claim rules.run_out_of_whole_seams(quilt.seams, quilt.patch_names.size, result.steps)
+
+  var work = Work.new(quilt)
+  work.sew_all_that_is_ready()
+  work
+}
+
 // Sews every seam, and starts partial seams whenever nothing else is ready.
 fn sew(quilt: Quilt, find_landings: fn(Work) -> List<Landings>) -> Work {
   claim if succeeds {
@@ -66,10 +84,14 @@ fn sew(quilt: Quilt, find_landings: fn(Work) -> List<Landings>) -> Work {
       and result.is_done()
   }
 
-  var work = Work.new(quilt)
-  loop {
-    work.sew_all_that_is_ready()
-    if work.is_done() { return work }
+  claim if succeeds {
+    rules.whole_seams_come_first(quilt.seams, quilt.patch_names.size, result.steps)
+  }
+
+  var work = whole_seams_sewn(quilt)
+  spec first_steps = work.steps
+  while not work.is_done() {
+    invariant first_steps.is_prefix_of(work.steps)
 
     // A unit with an open seam has a notch in it, which would mislead the search for junctions.
     if not work.has_open_seam() { work.set_landings(find_landings(work)) }
@@ -80,7 +102,12 @@ fn sew(quilt: Quilt, find_landings: fn(Work) -> List<Landings>) -> Work {
       if starts.is_empty() { fail obstacle_to(work, quilt.patch_names) }
       work.sew_sitting(starts)
     }
+
+    work.sew_all_that_is_ready()
   }
+
+  prove work.steps[..first_steps.size] == first_steps
+  work
 }
 
 fn plan_divided(quilt: Quilt, find_landings: fn(Work) -> List<Landings>) -> Plan {
@@ -93,7 +120,7 @@ fn plan_divided(quilt: Quilt, find_landings: fn(Work) -> List<Landings>) -> Plan
     fail Obstacle.separate_pieces(names[0], names[apart])
   }
 
-  Plan { quilt, steps: work.steps }
+  Plan { quilt, steps: work.steps, landings: work.landings_then }
 }
 
 // Goes by the junctions that are plain to see, which are usually enough.
@@ -113,13 +140,6 @@ fn surveyed_plan(listed: Quilt) -> Plan? {
 }
 
 fn Plan.partial_count(self) -> Int { @steps.count(step => step.action is :start(_)) }
-
-// The work when it first comes to a stop.
-fn whole_seams_sewn(quilt: Quilt) -> Work {
-  var work = Work.new(quilt)
-  work.sew_all_that_is_ready()
-  work
-}
 
 fn quick_search_misses_nothing(listed: Quilt) -> Bool {
   work = whole_seams_sewn(listed)

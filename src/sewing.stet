@@ -2,6 +2,7 @@
 // ready to be sewn next.
 import graph
 import ./quilt { End, Quilt, Seam }
+import ./rules { Table, are_apart, finishes_follow_starts, has_reached, stage_after, unit_after }
 
 // A piece of work that can be picked up. The first units are the patches themselves, with their own
 // numbers, and each step then makes the next one.
@@ -25,50 +26,6 @@ pub data Move { seam: Size, action: Action }
 // are the same unit.
 pub data Step { sitting: Int, seam: Size, action: Action, left: Unit, right: Unit }
 
-spec fn whole_count(steps: [Step], seam: Int) -> Int {
-  steps.count(step => step.seam == seam and step.action is :whole)
-}
-
-spec fn start_count(steps: [Step], seam: Int) -> Int {
-  steps.count(step => step.seam == seam and step.action is :start(_))
-}
-
-spec fn finish_count(steps: [Step], seam: Int) -> Int {
-  steps.count(step => step.seam == seam and step.action is :finish)
-}
-
-// A sewn seam was sewn whole once, or else it was started once and finished once.
-pub spec fn has_reached(steps: [Step], seam: Int, stage: Stage) -> Bool {
-  counts = (whole_count(steps, seam), start_count(steps, seam), finish_count(steps, seam))
-  match stage {
-    :unsewn => counts == (0, 0, 0)
-    :started(_) => counts == (0, 1, 0)
-    :sewn => counts == (1, 0, 0) or counts == (0, 1, 1)
-  }
-}
-
-pub spec fn is_started_before(steps: [Step], seam: Int, sitting: Int) -> Bool {
-  any step in steps {
-    step.seam == seam and step.action is :start(_) and step.sitting < sitting
-  }
-}
-
-pub spec fn finishes_follow_starts(steps: [Step]) -> Bool {
-  every step in steps {
-    if step.action is :finish { is_started_before(steps, step.seam, step.sitting) }
-  }
-}
-
-// The unit that a patch is in after some steps. This goes by the steps alone: each makes a new unit
-// of all that was in the units it picked up, and leaves every other patch where it was.
-pub spec fn unit_after(steps: [Step], patch_count: Int, patch: Int) -> Int {
-  claim if patch < patch_count { result < patch_count + steps.size }
-
-  last = steps.last() else return patch
-  before = unit_after(steps[..steps.size - 1], patch_count, patch)
-  if before == last.left or before == last.right { patch_count + steps.size - 1 } else { before }
-}
-
 pub type Work {
   pub readonly seams: List<Seam>,
   pub readonly stages: List<Stage>,       // by seam
@@ -76,43 +33,21 @@ pub type Work {
   pub readonly unit_of: List<Unit>,       // by patch
   pub readonly steps: List<Step> = [],
   sitting_count: Int = 0,
+  pub readonly landings_then: ProofOnly<List<List<Landings>>> = proof_only([]),  // by sitting
 }
   claim @stages.size == @seams.size and @landings.size == @seams.size
   claim every seam, stage in @stages { has_reached(@steps, seam, stage) }
   claim every step in @steps { step.sitting <= @sitting_count }
   claim finishes_follow_starts(@steps)
   claim every patch, unit in @unit_of { unit == unit_after(@steps, @unit_of.size, patch) }
+  claim every seam, stage in @stages { stage == stage_after(@steps, seam) }
+  claim @landings_then.size == @sitting_count
+  claim every step in @steps { step.sitting >= 1 }
+  claim rules.every_step_is_allowed(@seams, @unit_of.size, @steps, @landings_then)
+  claim rules.sittings_are_independent(@steps)
 
-spec fn Work.is_whole(self, side: [Size]) -> Bool {
-  every patch in side { @unit_of.get(patch) == @unit_of.get(side[0]) }
-}
-
-spec fn Work.hangs_loose_on(self, other: Int, seam: Int) -> Bool {
-  (@landings[other].first == seam and @stages[other] is :unsewn | :started(:last))
-    or (@landings[other].last == seam and @stages[other] is :unsewn | :started(:first))
-}
-
-// Whether a seam could be completed now.
-pub spec fn Work.is_ready(self, seam: Int) -> Bool {
-  (left, right) = (@seams[seam].left, @seams[seam].right)
-  @stages[seam] is not :sewn
-    and @is_whole(left)
-    and @is_whole(right)
-    and (@stages[seam] is :started(_) or @unit_of.get(left[0]) != @unit_of.get(right[0]))
-    and every other in 0..@seams.size { not @hangs_loose_on(other, seam) }
-}
-
-pub spec fn Work.has_nothing_ready(self) -> Bool {
-  every seam in 0..@seams.size { not @is_ready(seam) }
-}
-
-// The rules for each move of a sitting, judged as the sitting begins.
-pub spec fn Work.allows(self, seam: Size, action: Action) -> Bool {
-  seam < @seams.size and match action {
-    :whole => @stages[seam] is :unsewn and @is_ready(seam)
-    :start(_) => @stages[seam] is :unsewn and @has_nothing_ready()
-    :finish => @stages[seam] is :started(_) and @is_ready(seam)
-  }
+pub spec fn Work.table(self) -> Table {
+  Table { seams: @seams, patch_count: @unit_of.size, done: @steps, landings: @landings }
 }
 
 pub fn Work.new(quilt: Quilt) -> Work {
@@ -165,9 +100,7 @@ pub fn Work.runs_into(self) -> graph.Graph {
 // one unit doesn't show that, since two neighbors may be joined only by way of other patches.
 fn Work.held_up_seams(self) -> List<Bool> {
   claim result.size == @seams.size
-  claim every seam, is_held in result {
-    is_held == any other in 0..@seams.size { @hangs_loose_on(other, seam) }
-  }
+  claim every seam, is_held in result { is_held == @table().has_loose_end_on(seam) }
 
   var is_held_up = List.filled(@seams.size, false)
   for seam in 0..@seams.size {
@@ -182,8 +115,9 @@ fn Work.held_up_seams(self) -> List<Bool> {
 // The moves that would complete a seam. Finishes come first, so that no seam stays open for longer
 // than it has to.
 pub fn Work.ready_moves(self) -> List<Move> {
-  claim every move in result { @allows(move.seam, move.action) }
-  claim if result.is_empty() { @has_nothing_ready() }
+  claim every move in result { @table().allows(move.seam, move.action) }
+  claim every move in result { move.action is not :start(_) }
+  claim if result.is_empty() { @table().has_nothing_ready() }
 
   is_held_up = @held_up_seams()
   var finishes = List<Move>(), wholes = List<Move>()
@@ -201,23 +135,6 @@ pub fn Work.ready_moves(self) -> List<Move> {
   finishes + wholes
 }
 
-spec fn are_apart(one: Step, other: Step) -> Bool {
-  one.seam != other.seam
-    and one.left != other.left
-    and one.left != other.right
-    and one.right != other.left
-    and one.right != other.right
-}
-
-// Whether a step names the units that hold the patches where its sewing begins.
-spec fn Work.is_in_hand(self, step: Step) -> Bool {
-  seam = @seams.get(step.seam) else return false
-  is_from_last = step.action is :start(:last)
-  left = seam.left[if is_from_last { seam.left.size - 1 } else { 0 }]
-  right = seam.right[if is_from_last { seam.right.size - 1 } else { 0 }]
-  @unit_of.get(left) == step.left and @unit_of.get(right) == step.right
-}
-
 // The step that a move would be in the next sitting.
 fn Work.step_for(self, move: Move) -> Step {
   (left, right) = @units_at(move.seam, if move.action is :start(end) { end } else { :first })
@@ -226,12 +143,13 @@ fn Work.step_for(self, move: Move) -> Step {
 
 // Takes each move that touches neither the seam nor a unit of one that's already been taken.
 fn Work.next_sitting(self, moves: [Move]) -> List<Step> {
-  proved require every move in moves { @allows(move.seam, move.action) }
+  proved require every move in moves { @table().allows(move.seam, move.action) }
   claim every step in result {
-    @allows(step.seam, step.action) and step.sitting == @sitting_count + 1
+    @table().allows(step.seam, step.action) and step.sitting == @sitting_count + 1
   }
 
-  claim every step in result { @is_in_hand(step) }
+  claim every step in result { @table().is_in_hand(step) }
+  claim every step in result { moves.any(move => move.action == step.action) }
   claim every later in 0..result.size {
     every earlier in 0..later { are_apart(result[earlier], result[later]) }
   }
@@ -256,12 +174,13 @@ fn Work.next_sitting(self, moves: [Move]) -> List<Step> {
 // Makes as many of the moves as are independent, preferring the earlier ones. Every step of a plan
 // is made here.
 pub fn Work.sew_sitting(edit self, moves: [Move]) {
-  proved require every move in moves { @allows(move.seam, move.action) }
+  proved require every move in moves { @table().allows(move.seam, move.action) }
   claim @seams == old @seams and @unit_of.size == (old @unit_of).size
   claim @steps == old @steps + (old self).next_sitting(moves)
 
   sitting = @next_sitting(moves)
   @sitting_count += 1
+  @landings_then = proof_only(@landings_then + [@landings])
   spec first_made = @unit_of.size + @steps.size
   prove every unit in @unit_of { unit < first_made }
   prove every step in sitting { step.left < first_made and step.right < first_made }
@@ -270,6 +189,7 @@ pub fn Work.sew_sitting(edit self, moves: [Move]) {
     invariant @steps == old @steps + sitting[..done]
     invariant @stages.size == @seams.size
     invariant every seam, stage in @stages { has_reached(@steps, seam, stage) }
+    invariant every seam, stage in @stages { stage == stage_after(@steps, seam) }
     invariant finishes_follow_starts(@steps)
     invariant every at in done..sitting.size {
       @stages[sitting[at].seam] == (old @stages)[sitting[at].seam]
@@ -294,10 +214,16 @@ pub fn Work.sew_sitting(edit self, moves: [Move]) {
   }
 
   for edit unit in @unit_of { unit = becomes[unit] }
+  proof rules.one_more_sitting((old self).table(), old @landings_then, sitting)
 }
 
 // Sews sitting after sitting, until no seam is ready.
 pub fn Work.sew_all_that_is_ready(edit self) {
+  claim @seams == old @seams and @landings == old @landings and @unit_of.size == (old @unit_of).size
+  claim (old @steps).is_prefix_of(@steps)
+  claim every step in @steps[(old @steps).size..] { step.action is not :start(_) }
+  claim @table().has_nothing_ready()
+
   loop {
     moves = @ready_moves()
     if moves.is_empty() { return }
