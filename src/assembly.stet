@@ -1,8 +1,11 @@
 // A plan as a tree of lettered units. The letters are given out here, once, so that the written
 // order and every page agree on them.
+part proofs/assembly
+
 import unicode
 import ./planning { Plan }
 import ./quilt { Quilt, Seam }
+import ./rules { unit_after }
 import ./sewing { Action, Step }
 
 // I and O are left out, because on a scrap of paper they look like 1 and 0.
@@ -29,7 +32,46 @@ pub data Unit {
 }
 
 // The units are in the order that they're sewn, so the last is the quilt top.
-pub data Assembly { quilt: Quilt, units: List<Unit> }
+pub type Assembly { pub readonly quilt: Quilt, pub readonly units: List<Unit> }
+  // Following the branches back from the top leads to each patch exactly once.
+  claim @units.is_empty() or every patch in 0..@quilt.patch_names.size {
+    times_in(@units, :unit(@units.size - 1), patch) == 1
+  }
+
+// How many times a patch is reached by following the branches back from a piece.
+spec fn times_in(units: [Unit], piece: Piece, patch: Int) -> Int {
+  decreases units.size
+
+  match piece {
+    :patch(own) => if own == patch { 1 } else { 0 }
+    :unit(at) => if at < units.size {
+      units[at].pieces.sum(inner => times_in(units[..at], inner, patch))
+    } else {
+      0
+    }
+  }
+}
+
+spec fn Piece.stands_for(self, unit: Int, patch_count: Int) -> Bool {
+  match self {
+    :patch(patch) => patch == unit and patch < patch_count
+    :unit(at) => patch_count + at == unit
+  }
+}
+
+spec fn Unit.is_made_by(self, step: Step, quilt: Quilt) -> Bool {
+  patch_count = quilt.patch_names.size
+  @sitting == step.sitting
+    and quilt.seams.get(step.seam) == @seam
+    and @action == step.action
+    and @pieces.size == (if step.action is :finish { 1 } else { 2 })
+    and @pieces[0].stands_for(step.left, patch_count)
+    and (step.action is :finish or @pieces[1].stands_for(step.right, patch_count))
+}
+
+spec fn are_made_by(units: [Unit], steps: [Step], quilt: Quilt) -> Bool {
+  units.size == steps.size and every at, unit in units { unit.is_made_by(steps[at], quilt) }
+}
 
 // Counts A, B, … Z, AA, AB, and so on, from 0.
 fn letter_at(position: Int) -> Text {
@@ -78,8 +120,13 @@ fn pieces_of(step: Step, patch_count: Size) -> List<Piece> {
 }
 
 pub fn assemble(plan: Plan) -> Assembly {
+  claim result.quilt == plan.quilt and are_made_by(result.units, plan.steps, plan.quilt)
+
   var units = List<Unit>(), seam_counts = List.filled(plan.quilt.patch_names.size, 0)
   for index, letter in letters(plan.steps.size, plan.quilt.patch_names) {
+    invariant units.size == index
+      and every at, unit in units { unit.is_made_by(plan.steps[at], plan.quilt) }
+
     step = plan.steps[index]
     seam = plan.quilt.seams[step.seam]
     pieces = pieces_of(step, plan.quilt.patch_names.size)
@@ -103,6 +150,14 @@ pub fn assemble(plan: Plan) -> Assembly {
       pieces,
       open_seam_count,
     })
+  }
+
+  prove every patch in 0..plan.quilt.patch_names.size {
+    if units.size > 0 { times_in(units, :unit(units.size - 1), patch) == 1 }
+  } by {
+    step = plan.steps[units.size - 1]
+    (member, _) = rules.patches_at(plan.quilt.seams[step.seam], step.action)
+    piece_has_its_patches(plan.quilt, plan.steps, units, :unit(units.size - 1), member, patch)
   }
 
   Assembly { quilt: plan.quilt, units }

@@ -58,7 +58,10 @@ fn Knots.leads_out(self, depths: [Int?], seam: Size, landing: Size?) -> Bool {
 data Candidate { move: Move, wait_count: Int }
 
 spec fn is_a_start(work: Work, move: Move) -> Bool {
-  move.action is :start(_) and move.seam < work.seams.size and work.stages[move.seam] is :unsewn
+  move.action is :start(end)
+    and move.seam < work.seams.size
+    and work.stages[move.seam] is :unsewn
+    and not work.table().is_joined_at(move.seam, end)
 }
 
 // Returns one start for each knot that isn't waiting for a seam outside itself.

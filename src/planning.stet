@@ -18,6 +18,7 @@ pub type Plan {
   claim rules.finishes_follow_starts(@steps)
   claim rules.every_step_is_allowed(@quilt.seams, @quilt.patch_names.size, @steps, @landings)
   claim rules.whole_seams_come_first(@quilt.seams, @quilt.patch_names.size, @steps)
+  claim rules.steps_join_units(@quilt.seams, @quilt.patch_names.size, @steps)
   claim rules.sittings_are_independent(@steps)
   claim every patch in 0..@quilt.patch_names.size {
     rules.unit_after(@steps, @quilt.patch_names.size, patch)

@@ -1,6 +1,6 @@
 // The rules that a plan has to keep, as terms for claims. They go by the plan's own steps, and not
 // by what the code kept track of while it made them. Nothing here is ever run.
-import ./quilt { Seam }
+import ./quilt { End, Seam, Side }
 import ./sewing { Action, Landings, Stage, Step }
 
 spec fn whole_count(steps: [Step], seam: Int) -> Int {
@@ -90,25 +90,49 @@ pub spec fn Table.has_nothing_ready(self) -> Bool {
   every seam in 0..@seams.size { not @is_ready(seam) }
 }
 
+// Whether the two patches at one end of a seam are in the same unit.
+pub spec fn Table.is_joined_at(self, seam: Int, end: End) -> Bool {
+  Seam { left, right, .. } = @seams.get(seam) else return false
+  @unit_of(patch_at(left, end)) == @unit_of(patch_at(right, end))
+}
+
+spec fn patch_at(side: Side, end: End) -> Size {
+  side[if end is :first { 0 } else { side.size - 1 }]
+}
+
 // The rules for each move of a sitting, judged as the sitting begins.
 pub spec fn Table.allows(self, seam: Size, action: Action) -> Bool {
   seam < @seams.size and match action {
     :whole => @stage_of(seam) is :unsewn and @is_ready(seam)
-    :start(_) => @stage_of(seam) is :unsewn and @has_nothing_ready()
+    :start(end) =>
+      @stage_of(seam) is :unsewn and not @is_joined_at(seam, end) and @has_nothing_ready()
     :finish => @stage_of(seam) is :started(_) and @is_ready(seam)
   }
+}
+
+// The two patches where the sewing begins.
+pub spec fn patches_at(seam: Seam, action: Action) -> (Size, Size) {
+  end: End = if action is :start(:last) { :last } else { :first }
+  (patch_at(seam.left, end), patch_at(seam.right, end))
 }
 
 // Whether a step names the units that hold the patches where its sewing begins.
 pub spec fn Table.is_in_hand(self, step: Step) -> Bool {
   seam = @seams.get(step.seam) else return false
-  is_from_last = step.action is :start(:last)
-  left = seam.left[if is_from_last { seam.left.size - 1 } else { 0 }]
-  right = seam.right[if is_from_last { seam.right.size - 1 } else { 0 }]
+  (left, right) = patches_at(seam, step.action)
   left < @patch_count
     and right < @patch_count
     and @unit_of(left) == step.left
     and @unit_of(right) == step.right
+}
+
+// Each step picks up units that are still on the table: two of them, or for a finish just one.
+pub spec fn steps_join_units(seams: [Seam], patch_count: Int, steps: [Step]) -> Bool {
+  last = steps.last() else return true
+  done = steps[..steps.size - 1]
+  steps_join_units(seams, patch_count, done)
+    and Table { seams, patch_count, done, landings: [] }.is_in_hand(last)
+    and (last.left == last.right) == (last.action is :finish)
 }
 
 pub spec fn are_apart(one: Step, other: Step) -> Bool {
@@ -154,6 +178,16 @@ pub spec fn run_out_of_whole_seams(seams: [Seam], patch_count: Int, done: [Step]
 // first start leaves the landings out of it.
 pub spec fn whole_seams_come_first(seams: [Seam], patch_count: Int, steps: [Step]) -> Bool {
   any count in 0..steps.size + 1 { run_out_of_whole_seams(seams, patch_count, steps[..count]) }
+}
+
+pub proof fn a_start_joins_its_end(table: Table, seam: Int) {
+  require steps_join_units(table.seams, table.patch_count, table.done)
+  decreases table.done.size
+  claim if table.stage_of(seam) is :started(end) { table.is_joined_at(seam, end) }
+
+  if table.done.size > 0 {
+    a_start_joins_its_end(Table { ..table, done: table.done[..table.done.size - 1] }, seam)
+  }
 }
 
 pub proof fn one_more_sitting(table: Table, landings: [List<Landings>], sitting: [Step]) {

@@ -45,6 +45,7 @@ pub type Work {
   claim every step in @steps { step.sitting >= 1 }
   claim rules.every_step_is_allowed(@seams, @unit_of.size, @steps, @landings_then)
   claim rules.sittings_are_independent(@steps)
+  claim rules.steps_join_units(@seams, @unit_of.size, @steps)
 
 pub spec fn Work.table(self) -> Table {
   Table { seams: @seams, patch_count: @unit_of.size, done: @steps, landings: @landings }
@@ -184,12 +185,17 @@ pub fn Work.sew_sitting(edit self, moves: [Move]) {
   spec first_made = @unit_of.size + @steps.size
   prove every unit in @unit_of { unit < first_made }
   prove every step in sitting { step.left < first_made and step.right < first_made }
+  prove every step in sitting { (step.left == step.right) == (step.action is :finish) } by {
+    rules.a_start_joins_its_end((old self).table(), step.seam)
+  }
+
   var becomes = List.filled_by(@unit_of.size + @steps.size, unit => unit)
   for done, step in sitting {
     invariant @steps == old @steps + sitting[..done]
     invariant @stages.size == @seams.size
     invariant every seam, stage in @stages { has_reached(@steps, seam, stage) }
     invariant every seam, stage in @stages { stage == stage_after(@steps, seam) }
+    invariant rules.steps_join_units(@seams, @unit_of.size, @steps)
     invariant finishes_follow_starts(@steps)
     invariant every at in done..sitting.size {
       @stages[sitting[at].seam] == (old @stages)[sitting[at].seam]
