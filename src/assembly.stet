@@ -33,6 +33,10 @@ pub data Unit {
 
 // The units are in the order that they're sewn, so the last is the quilt top.
 pub type Assembly { pub readonly quilt: Quilt, pub readonly units: List<Unit> }
+  claim every later in 0..@units.size {
+    every earlier in 0..later { @units[earlier].letter != @units[later].letter }
+  }
+
   // Following the branches back from the top leads to each patch exactly once.
   claim @units.is_empty() or every patch in 0..@quilt.patch_names.size {
     times_in(@units, :unit(@units.size - 1), patch) == 1
@@ -73,8 +77,17 @@ spec fn are_made_by(units: [Unit], steps: [Step], quilt: Quilt) -> Bool {
   units.size == steps.size and every at, unit in units { unit.is_made_by(steps[at], quilt) }
 }
 
+// Reads a letter back as a number. No two positions can then have the same one.
+spec fn position_of(letter: [u8]) -> Int {
+  last = letter.last() else return -1
+  digit = last - 'A' - (if last > 'O' { 2 } else if last > 'I' { 1 } else { 0 })
+  (position_of(letter[..letter.size - 1]) + 1) * alphabet.size + digit
+}
+
 // Counts A, B, … Z, AA, AB, and so on, from 0.
-fn letter_at(position: Int) -> Text {
+fn letter_at(position: Size) -> Text {
+  claim position_of(result.bytes) == position
+
   digit = position % alphabet.size
   before = if position < alphabet.size { "" } else { letter_at(position / alphabet.size - 1) }
   "{before}{alphabet[digit..digit + 1]}"
@@ -82,9 +95,16 @@ fn letter_at(position: Int) -> Text {
 
 // Skips any letter that's also the name of a patch.
 fn letters(count: Size, patch_names: [Text]) -> List<Text> {
+  claim result.size == count
+  claim every later in 0..result.size {
+    every earlier in 0..later { result[earlier] != result[later] }
+  }
+
   taken = Set.of(patch_names.map(name => unicode.upper(name)))
   var found = List<Text>(), position = 0
   while found.size < count {
+    invariant every earlier in found { position_of(earlier.bytes) < position }
+
     letter = letter_at(position)
     if not taken.has(letter) { found.push(letter) }
     position += 1
@@ -123,7 +143,9 @@ pub fn assemble(plan: Plan) -> Assembly {
   claim result.quilt == plan.quilt and are_made_by(result.units, plan.steps, plan.quilt)
 
   var units = List<Unit>(), seam_counts = List.filled(plan.quilt.patch_names.size, 0)
-  for index, letter in letters(plan.steps.size, plan.quilt.patch_names) {
+  all_letters = letters(plan.steps.size, plan.quilt.patch_names)
+  for index, letter in all_letters {
+    invariant every at, unit in units { unit.letter == all_letters[at] }
     invariant units.size == index
       and every at, unit in units { unit.is_made_by(plan.steps[at], plan.quilt) }
 
