@@ -15,6 +15,23 @@ pub data Card { look: Look, width: Int, lines: List<Line>, has_open_seam: Bool =
 
 pub fn Card.height(self) -> Int { @lines.sum(line => line.font.line_height()) + 2 * padding }
 
+// Whether this is the card on which a unit is made. It ends with the unit's letter, and if the step
+// is part of a partial seam, it says so in words as well as by its look.
+pub spec fn Card.makes(self, unit: Unit) -> Bool {
+  @lines.size >= 2 and @lines[@lines.size - 1].text == unit.letter and match unit.action {
+    :whole => @look == :unit(unit.kind)
+    :start(_) => @look is :partial and @lines[0].text == "START"
+    :finish => @look is :partial and @lines[0].text == "FINISH"
+  }
+}
+
+// Whether this card takes a unit up again, under the letter that it had on the page that it names.
+pub spec fn Card.continues(self, unit: Unit, page: Int) -> Bool {
+  @lines.size >= 2
+    and @lines[0].text == "{unit.kind.noun} {unit.letter}"
+    and @lines[1].text == "from page {page}"
+}
+
 pub fn for_patch(name: Str) -> Card {
   lines = body.wrap_within(name, leaf_width - 2 * padding, max_name_lines)
   Card { look: :patch, width: leaf_width, lines: lines.map(text => Line { text, font: body }) }
@@ -22,6 +39,8 @@ pub fn for_patch(name: Str) -> Card {
 
 // Stands for a unit that was made on an earlier page.
 pub fn for_continued(unit: Unit, page: Int) -> Card {
+  claim result.continues(unit, page)
+
   has_open_seam = unit.open_seam_count > 0
   var lines: List<Line> = [
     Line { text: "{unit.kind.noun} {unit.letter}", font: letter_font },
@@ -41,6 +60,8 @@ fn partial_lines(word: Str, unit: Unit) -> List<Line> {
 }
 
 pub fn for_unit(unit: Unit) -> Card {
+  claim result.makes(unit)
+
   var lines: List<Line> = match unit.action {
     :whole => []
     :start(_) => partial_lines("START", unit)
