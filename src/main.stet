@@ -50,6 +50,11 @@ fn save_pages(folder: Path, assembled: Assembly) {
 }
 
 fn run(options: Options) {
+  // A list that's refused gets no order and no pages.
+  claim before page_files.save(_, _) { planning.plan returned _ }
+  claim before instructions.plain_text(_) { planning.plan returned _ }
+  claim never uses files except [files.read, page_files.save]
+
   list = read_list(options.file)
   quilt = listing.parse(list) catch e { fail Failure { exit_code: 1, message: e.message() } }
   plan = planning.plan(quilt) catch e { fail Failure { exit_code: 1, message: e.message() } }

@@ -348,3 +348,23 @@ test "someone else's file is never replaced" with scenarios {
     expect read_file("four-patch") == four_patch
   })
 }
+
+test "no page is saved or removed if a later one is in the way" with scenarios {
+  long_strip = List.filled_by(60, at => "patch {at} | patch {at + 1}").join("\n")
+  with_tool(() => {
+    expect run_command("--pages out", input: long_strip).exit_code == 0
+    first_page = read_file("out/page-001.svg")
+    write_file("out/page-002.svg", "my own drawing")
+
+    expect run_command("four-patch --pages out").exit_code == 3
+    expect read_file("out/page-001.svg") == first_page
+    expect read_file("out/page-005.svg") is not none
+  })
+}
+
+test "a wrong command line exits with 2" with scenarios {
+  with_tool(() => {
+    result = run_command(each("four-patch --pages", "four-patch --color", "four-patch another"))
+    expect result.exit_code == 2 and result.stdout == ""
+  })
+}

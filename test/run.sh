@@ -60,3 +60,20 @@ echo 'a | b, c' | "$PROGRAM" --pages refused > order 2> message || code=$?
 [ ! -s order ]
 [ ! -e refused ]
 grep -q 'line 1:' message
+
+# A broken link isn't one of our pages either.
+mkdir linked
+ln -s lost.svg linked/page-001.svg
+code=0
+"$PROGRAM" pinwheel --pages linked > order 2> message || code=$?
+[ "$code" -eq 3 ]
+[ "$(ls linked)" = page-001.svg ]
+[ -L linked/page-001.svg ]
+
+# An order that can't be written out isn't taken for a success.
+if [ -w /dev/full ]; then
+  code=0
+  "$PROGRAM" pinwheel > /dev/full 2> message || code=$?
+  [ "$code" -eq 3 ]
+  grep -q 'the output is incomplete' message
+fi
