@@ -1,12 +1,12 @@
 # Notes
 
 ## Open questions about the spec
-- **What if the patches in a list fit together in two ways?** Where pinwheels come to a point on a seam and also reach the quilt's edge, the list may not show which of their ends run into that seam. Here it waits for every end that the program can't rule out, so that she never unpicks (rule 4). It judges by whole units, so it may wait for one that the patches inside them would rule out. On her own quilt it may then have been ready before a partial seam is started (rule 3).
+None.
 
 ## Rules that must always hold
 1. Every seam is completed exactly once.
 2. A partial seam has one start and, in a later sitting, one finish.
-3. I'm asked to start a partial seam only when no whole seam is ready.
+3. I'm asked to start a partial seam only when no whole seam is ready. If my list fits together in two ways, a seam is ready only once it's ready in both, since never unpicking comes first.
 4. I never have to unpick: a seam is completed only when each of its sides is one whole unit, and never across the open end of a partial seam.
 5. The seams of one sitting can be sewn in any order, because no two of them touch the same unit.
 6. A unit that's continued on another page keeps its letter, and no two units share a letter.

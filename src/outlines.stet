@@ -175,7 +175,7 @@ pub fn Outlines.trace(edit self, joint: Size, limits: Limits) -> Traced {
 }
 
 // Each corner of a walk, as its entry and its exit.
-fn Outlines.corners_of(self, walk: Walk) -> List<(Size, Size)> {
+pub fn Outlines.corners_of(self, walk: Walk) -> List<(Size, Size)> {
   List.filled_by(walk.exits.size, at => {
     (@ends[walk.exits[at]].beyond, walk.exits[(at + 1) % walk.exits.size])
   })

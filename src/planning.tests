@@ -1,7 +1,7 @@
 import random
-import ./cloth
+import ./cloth { Point, Stitch }
 import ./listing
-import ./rehearsal { rehearse }
+import ./rehearsal { Wait, rehearse, waits_in }
 import ./sewing { Action }
 import ./slants
 
@@ -165,6 +165,66 @@ test "a seam doesn't wait for ends that straight seams couldn't bring to it" {
   expect outline(list) == "start 2 / 7 / 5 / 1 / 8 / 6 / start 3 / 4 / 9 / finish 3 / finish 2"
 }
 
+// A seam through some points, with the two patches between each point and the next.
+fn seam_through(points: [Point], patches: [(Text, Text)]) -> List<Stitch> {
+  List.filled_by(patches.size, at => Stitch {
+    patches: patches[at],
+    from: points[at],
+    to: points[at + 1],
+  })
+}
+
+// Three pinwheels in a wedge between a and b, which comes to a point on seam 8, above a hem.
+fn wedge() -> List<List<Stitch>> {
+  [
+    seam_through([(40, 40), (25, 55), (0, 80)], [("a", "c"), ("a", "f")]),
+    seam_through([(60, 40), (70, 50), (100, 80)], [("b", "e"), ("b", "h")]),
+    seam_through([(50, 10), (40, 40), (35, 55)], [("a", "d"), ("c", "d")]),
+    seam_through([(50, 10), (60, 40), (65, 55)], [("b", "d"), ("e", "d")]),
+    seam_through(
+      [(25, 55), (35, 55), (45, 55), (65, 55), (70, 55)],
+      [("c", "f"), ("d", "f"), ("d", "g"), ("e", "g")],
+    ),
+    seam_through([(70, 50), (70, 55), (70, 80)], [("e", "h"), ("g", "h")]),
+    seam_through([(45, 55), (70, 80), (90, 100)], [("f", "g"), ("f", "h")]),
+    seam_through([(0, 10), (50, 10), (100, 10)], [("a", "hem"), ("b", "hem")]),
+  ]
+}
+
+const wedge_list = """
+  a | c, f
+  b | e, h
+  a, c | d
+  b, e | d
+  c, d, e | f, g
+  e, g | h
+  f | g, h
+  a, b | hem
+
+  """
+
+test "a ready seam waits if the wedge beside it might be the other way up" {
+  expect waits_in(plan(listing.parse(wedge_list)), wedge())
+    == [Wait { label: "8", has_reason: true }]
+}
+
+// The tip is cut from f's corner, and would have nowhere to be if the wedge were turned over.
+fn wedge_with_a_tip() -> List<List<Stitch>> {
+  wedge() + [seam_through([(0, 90), (10, 100)], [("f", "tip")])]
+}
+
+test "it doesn't wait if a patch inside the wedge shows which way up it is" {
+  expect waits_in(plan(listing.parse("{wedge_list}f | tip")), wedge_with_a_tip()) == []
+}
+
+test "the rehearsal tells a real early start from a wait that has a reason" {
+  // This plan waits for the ends of a second quilt that the tip rules out.
+  quilt = listing.parse("{wedge_list}f | tip")
+  landings = survey.find(whole_seams_sewn(listing.parse(wedge_list))).landings + [Landings {}]
+  expect waits_in(plan_divided(quilt, _ => landings), wedge_with_a_tip())
+    == [Wait { label: "8", has_reason: false }]
+}
+
 type Width = Int where 4 <= it <= 12
 
 test "a quilter can follow the plan for scattered patches" (size: Width, seed: Int) {
@@ -219,6 +279,16 @@ test "a divided seam still ends where it crossed" {
   var rng = random.new(13666)
   seams = slants.seams(5, edit rng)
   rehearse(plan(listing.parse(cloth.written(seams, edit rng))), seams)
+}
+
+// These once had a partial seam started early, for a reading that fitted the units but not the
+// patches inside them.
+test "a seam doesn't wait for ends that a unit's own seams rule out" {
+  (size, seed) =
+    each((6, 109493), (5, 159385), (5, 91683), (6, 36687), (6, 85860), (5, 91200), (6, 78762))
+  var rng = random.new(seed)
+  seams = slants.seams(size, edit rng)
+  expect waits_in(plan(listing.parse(cloth.written(seams, edit rng))), seams) == []
 }
 
 // These once had a seam finished across one that hadn't been begun, because the patches beside it

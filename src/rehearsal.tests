@@ -2,6 +2,7 @@
 import ./cloth { Point, Stitch }
 import ./planning { Plan }
 import ./sewing { Step }
+import ./turning { Cut }
 
 type Rehearsal {
   plan: Plan,
@@ -52,6 +53,38 @@ fn Rehearsal.can_complete(self, seam: Int) -> Bool {
   })
 }
 
+fn Rehearsal.midway_points(self, seam: Int) -> List<Point> {
+  @stitches_of[seam].map(at => @stitches[at].to).filter(point => @is_midway(seam, point))
+}
+
+// The stitches at a point whose seam was divided there.
+fn Rehearsal.divided_at(self, point: Point) -> List<Int> {
+  numbers = @touching[point].map(at => {
+    @plan.quilt.seams[
+      @stitches_of.find_where(own => own.has(at)) else panic("a stitch has a seam")
+    ].number
+  })
+
+  List
+    .filled_by(numbers.size, at => at)
+    .filter(at => numbers.count(number => number == numbers[at]) > 1)
+    .map(at => @touching[point][at])
+}
+
+// Whether the list also fits another quilt, on which this seam would be sewn across an open end.
+fn Rehearsal.has_reason_to_wait(self, seam: Int) -> Bool {
+  var cut = Cut { stitches: @stitches, through: Map() }
+  for other, own in @stitches_of {
+    for point in @midway_points(other) {
+      cut.through[point] = @touching[point].filter(at => own.has(at))
+    }
+  }
+
+  @midway_points(seam).any(point => {
+    cut.ends_that_might_be_at(point, @divided_at(point)).any(end => not @closed.has(end))
+  })
+}
+
 fn Rehearsal.join(edit self, stitch: Stitch) {
   (kept, merged) = (@piece_of[stitch.patches.0], @piece_of[stitch.patches.1])
   for _, edit piece in @piece_of {
@@ -94,9 +127,14 @@ fn Rehearsal.pieces_for(self, step: Step) -> Set<Int> {
   Set.of(names_of(@plan, patches).map(name => @piece_of[name]))
 }
 
-pub fn rehearse(plan: Plan, seams: [List<Stitch>]) {
+// A seam that was ready as a partial seam was started. It had reason to wait if the list fits
+// another quilt on which it wasn't ready, since never unpicking comes first.
+pub data Wait { label: Text, has_reason: Bool }
+
+// Checks every rule but the one about early starts, and returns the seams that waited.
+pub fn waits_in(plan: Plan, seams: [List<Stitch>]) -> List<Wait> {
   stitches = seams.flat_map(seam => seam)
-  var room = Rehearsal(plan, stitches)
+  var room = Rehearsal(plan, stitches), waits = List<Wait>()
 
   // The plan's seams cover each stitch once.
   expect room.stitches_of.flat_map(own => own).sorted()
@@ -110,7 +148,10 @@ pub fn rehearse(plan: Plan, seams: [List<Stitch>]) {
       expect not in_use.has_any(pieces)
       in_use.add_all(pieces)
       if step.action is :start(_) {
-        for seam in 0..plan.quilt.seams.size { expect not room.can_complete(seam) }
+        for at, seam in plan.quilt.seams {
+          if not room.can_complete(at) { continue }
+          waits.push_unique(Wait { label: seam.label(), has_reason: room.has_reason_to_wait(at) })
+        }
       } else {
         expect room.can_complete(step.seam)
       }
@@ -121,4 +162,9 @@ pub fn rehearse(plan: Plan, seams: [List<Stitch>]) {
 
   expect room.completed.size == plan.quilt.seams.size
   expect Set.of(room.piece_of.values()).size == 1
+  waits
+}
+
+pub fn rehearse(plan: Plan, seams: [List<Stitch>]) {
+  expect waits_in(plan, seams).filter(wait => not wait.has_reason) == []
 }

@@ -4,6 +4,7 @@
 // walk is nearly always the right one, so those are settled first. If that leaves a joint with
 // none, the walks near it are taken back, and every choice there is tried.
 import graph
+import ./insides { Edge, Insides, Link }
 import ./junctions { Crossing, Junctions }
 import ./outlines { Limits, Outlines, Walk, other_end }
 import ./quilt { End, Seam }
@@ -201,6 +202,33 @@ fn Survey.readings_of(edit self, walk: Walk, seams: [Seam]) -> List<Walk> {
     + [walk]
 }
 
+// The edge of the patch that's at one end of a unit's edge.
+fn Survey.edge_at(self, end: Size, seams: [Seam]) -> Edge {
+  here = @outlines.ends[end]
+  side = if here.is_left { seams[here.seam].left[..] } else { seams[here.seam].right[..] }
+  Edge { seam: here.seam, patch: side[if here.end is :first { here.at } else { here.at - 1 }] }
+}
+
+fn Survey.links_of(self, walk: Walk, seams: [Seam]) -> List<Link> {
+  @outlines.corners_of(walk).map(((entry, exit)) => (@edge_at(entry, seams), @edge_at(exit, seams)))
+}
+
+// Drops the readings that the patches inside the units rule out. `readings` is by point. Only the
+// points that have just one are relied on, and a point that would be left with none keeps them all.
+fn Survey.look_inside(self, edit readings: List<List<Walk>>, work: Work) {
+  if readings.all(walks => walks.size == 1) { return }
+
+  certain =
+    readings.filter(walks => walks.size == 1).flat_map(walks => @links_of(walks[0], work.seams))
+  var insides = Insides(work, certain, base_effort + effort_per_end * @outlines.ends.size)
+  for edit walks in readings {
+    if walks.size == 1 { continue }
+    possible =
+      walks.filter(walk => @links_of(walk, work.seams).all(corner => insides.has_room_for(corner)))
+    if not possible.is_empty() { walks = possible }
+  }
+}
+
 // A crossing, as each of its two seams sees it.
 fn Survey.crossings_at(self, walk: Walk) -> List<Crossing> {
   joints = walk.joints.map(joint => @outlines.ends[joint])
@@ -218,12 +246,15 @@ pub fn find(work: Work) -> Junctions {
 
   var survey = Survey.of(work)
   survey.begin_stage(survey.outlines.ends.size)
+  var readings = List<List<Walk>>()
+  for walk in copy survey.walks { readings.push(survey.readings_of(walk, work.seams)) }
+  survey.look_inside(edit readings, work)
+
   var crossings = List<Crossing>(), landings = List.filled(work.seams.size, Landings {})
-  for walk in copy survey.walks {
+  for at, walk in survey.walks {
     if walk.is_crossing() { crossings.append(survey.crossings_at(walk)) }
     through = survey.outlines.ends[walk.joints[0]].seam
-    readings = survey.readings_of(walk, work.seams)
-    for (seam, end) in readings.flat_map(reading => survey.stops_of(reading)) {
+    for (seam, end) in readings[at].flat_map(reading => survey.stops_of(reading)) {
       if end is :first { landings[seam].first = through } else { landings[seam].last = through }
     }
   }
