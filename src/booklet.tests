@@ -175,6 +175,87 @@ test "the checklist has every word of the order, and each step's picture" (
   }
 }
 
+// The sittings in which the written order has a step that begins with these words.
+fn sittings_with(order: Str, words: Str) -> List<Int> {
+  var found = List<Int>(), sitting = 0
+  for line in order.lines() {
+    if line.strip_prefix("Sitting ") is some(number) {
+      sitting = number.to_int() else panic("a sitting has a number")
+    }
+
+    if line.starts_with("[ ] {words}:") { found.push(sitting) }
+  }
+
+  found
+}
+
+// The words that have a bar beside them in the checklist.
+fn barred_words(svgs: [Text]) -> Text {
+  lines = svgs
+    .filter(svg => cards_on(svg).is_empty())
+    .flat_map(svg => svg.lines().map(line => Text(line)))
+  var words = ""
+  for at, line in lines {
+    if line.contains("width=\"8\"") { words.add("{between(lines[at + 1], ">", "</text>")} ") }
+  }
+
+  words
+}
+
+test "each seam is ticked off once, and a partial one is marked wherever it appears" (
+  size: Width,
+  seed: Int,
+  is_hopscotch: Bool,
+) {
+  var rng = random.new(seed)
+  quilt = if is_hopscotch { cloth.hopscotch(size) } else { cloth.scattered(size, edit rng) }
+  assembly = assembled(cloth.written(quilt.seams(may_cross: true), edit rng))
+  (order, svgs) = (instructions.plain_text(assembly), pages(assembly))
+  dark = svgs
+    .flat_map(svg => cards_on(svg))
+    .filter(card => card.contains("fill=\"#9c1c12\""))
+    .map(card => words_in(card).join(" "))
+  barred = barred_words(svgs)
+
+  var partial_count = 0
+  for seam in assembly.quilt.seams {
+    label = seam.label()
+    wholes = sittings_with(order, "Seam {label}")
+    starts = sittings_with(order, "START partial seam {label}")
+    finishes = sittings_with(order, "FINISH partial seam {label}")
+    expect (wholes.size, starts.size, finishes.size) is (1, 0, 0) | (0, 1, 1)
+    if starts.is_empty() { continue }
+
+    partial_count += 1
+    expect starts[0] < finishes[0]
+    for word in ["START", "FINISH"] {
+      expect dark.count(words => words.starts_with("{word} seam {label} ")) == 1
+      expect barred.count("{word} partial seam {label}:") == 1
+    }
+  }
+
+  expect dark.size == 2 * partial_count and not barred.contains("Seam ")
+  expect order.count("[ ] ") == assembly.quilt.seams.size + partial_count
+}
+
+// How light a color such as "#9c1c12" prints in black and white, from 0 to 255.
+fn gray_of(color: Str) -> Int {
+  [red, green, blue] = [1, 3, 5].map(
+    at => Int(color[at..at + 2].parse_digits(16) else panic("a color is in hex"))
+  ) else panic("there are three")
+  (30 * red + 59 * green + 11 * blue) / 100
+}
+
+test "in black and white, a partial seam's cards are the only dark ones" {
+  list = "n | x, y\nw | n, x\nw, x | s\nx, s | y\nn, y | hem, cuff\nhem | cuff"
+  for card in pages(assembled(list)).flat_map(svg => cards_on(svg)) {
+    fills = card.split_text(" fill=\"").list()[1..].map(rest => gray_of(rest))
+    is_partial = words_in(card)[0] is "START" | "FINISH"
+    expect if is_partial { fills[0] < 80 } else { fills[0] > 200 }
+    expect fills[1..].all(ink => (ink - fills[0]).abs() > 170)
+  }
+}
+
 // Most lists like these describe no real quilt.
 test "a muddled list is refused, or is drawn with every patch in the top" (seed: Int) {
   var rng = random.new(seed), lines = List<Text>()

@@ -1,3 +1,6 @@
+import random
+import ./cloth
+
 test "reads a title and seams, and skips notes and blank lines" {
   list = "# for Ada\nTitle: Sunday best\n\napron | tie\r\napron, tie | Tom's shirt #2\n"
   expect parse(list) == Quilt {
@@ -49,4 +52,19 @@ test "any list is refused, or has just the patches that its seams name" (tokens:
   quilt = parse(tokens.map(token => token.text).join("")) catch _ { return }
   named = Set.of(quilt.seams.flat_map(seam => seam.left + seam.right))
   expect named.size == quilt.patch_names.size and named.all(patch => patch < named.size)
+}
+
+type Width = Int where 4 <= it <= 12
+
+test "each seam has the patches of its line, in order" (size: Width, seed: Int) {
+  var rng = random.new(seed)
+  list = cloth.written(cloth.scattered(size, edit rng).seams(may_cross: true), edit rng)
+  quilt = parse(list)
+  lines = quilt.seams.map(seam => {
+    [seam.left, seam.right]
+      .map(side => side.map(patch => quilt.patch_names[patch]).join(", "))
+      .join(" | ")
+  })
+
+  expect lines.join("\n") == list
 }

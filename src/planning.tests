@@ -252,6 +252,16 @@ test "with seams that cross, a partial seam is used only if the layout needs one
   expect made.steps.any(step => step.action is :start(_)) == scattered.needs_partial_seam()
 }
 
+// A large quilt's crossings are all decided at once, which these sizes wouldn't otherwise reach.
+test "a quilter can follow the plan if crossings are decided all at once" (size: Width, seed: Int) {
+  var rng = random.new(seed)
+  seams = cloth.scattered(size, edit rng).seams(may_cross: true)
+  listed = listing.parse(cloth.written(seams, edit rng))
+  quilt = dividing.without_crossings(listed, survey.find, max_one_by_one: 0)
+  found = survey.find(whole_seams_sewn(quilt))
+  rehearse(plan_divided(quilt, _ => found.landings), seams)
+}
+
 type Squares = Int where 2 <= it <= 6
 
 test "a quilter can follow the plan for seams at any slant" (size: Squares, seed: Int) {
