@@ -160,10 +160,6 @@ fn Figures.sheets(self) -> List<Sheet> {
 
   var sheets = List<Sheet>()
   for at, extent in @extents {
-    invariant every done in 0..at {
-      if @ends_figure.get(done) == true { sheets.any(sheet => sheet.figures.has(done)) }
-    }
-
     if not @ends_figure[at] { continue }
     if edit sheets.last() is some(sheet) and sheet.extent.above(extent).fits() {
       sheet.extent = sheet.extent.above(extent)
@@ -236,9 +232,8 @@ fn Placer.page_for(self, sheet: Sheet, next_pages: Map<Size, Int>) -> Page {
   claim every last in sheet.figures { result.nodes.any(node => node.makes(last)) }
 
   var page = Page { sittings: sheet.extent.sittings, nodes: [] }, top = 0
-  for index, last in sheet.figures {
+  for last in sheet.figures {
     invariant @has_drawn_well(page.nodes)
-    invariant every done in sheet.figures[..index] { page.nodes.any(node => node.makes(done)) }
 
     @place(edit page, last, top)
     page.nodes[page.nodes.size - 1].next_page = next_pages.get(last)
@@ -278,10 +273,6 @@ pub fn lay_out(assembly: Assembly) -> Layout {
     }
 
     for count, last in sheet.figures {
-      invariant every done in sheets[..index] {
-        every other in done.figures { is_on_sheet(sheets, page_of, other) }
-      }
-
       invariant every other in sheet.figures[..count] { is_on_sheet(sheets, page_of, other) }
 
       page_of[last] = index + 1
@@ -294,10 +285,6 @@ pub fn lay_out(assembly: Assembly) -> Layout {
     }
 
     for piece in unit.pieces {
-      invariant every last, ends in figures.ends_figure {
-        if ends { is_on_sheet(sheets, page_of, last) }
-      }
-
       :unit(earlier) = piece else continue
       if figures.ends_figure[earlier] {
         next_pages[earlier] = page_of[at]

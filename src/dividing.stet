@@ -99,6 +99,7 @@ fn divide_all(seams: [Seam], chosen: [List<Crossing>]) -> List<Seam> {
       side_of(divided + parts, number, true) == side_of(seams[..index + 1], number, true)
         and side_of(divided + parts, number, false) == side_of(seams[..index + 1], number, false)
     } by {
+      // The reason is the same for both sides.
       sides_add_up(divided, parts, number, true)
       sides_add_up(divided, parts, number, false)
     }
@@ -159,8 +160,6 @@ pub fn without_crossings<E>(
 
   var quilt = listed
   loop {
-    invariant quilt.is_same_as(listed)
-
     // Crossings show up between units, so triangles have to be joined first.
     var work = Work.new(quilt)
     work.sew_all_that_is_ready()

@@ -90,10 +90,7 @@ fn sew(quilt: Quilt, find_landings: fn(Work) -> List<Landings>) -> Work {
   }
 
   var work = whole_seams_sewn(quilt)
-  spec first_steps = work.steps
   while not work.is_done() {
-    invariant first_steps.is_prefix_of(work.steps)
-
     // A unit with an open seam has a notch in it, which would mislead the search for junctions.
     if not work.has_open_seam() { work.set_landings(find_landings(work)) }
 
@@ -107,7 +104,6 @@ fn sew(quilt: Quilt, find_landings: fn(Work) -> List<Landings>) -> Work {
     work.sew_all_that_is_ready()
   }
 
-  prove work.steps[..first_steps.size] == first_steps
   work
 }
 

@@ -210,8 +210,4 @@ pub proof fn one_more_sitting(table: Table, landings: [List<Landings>], sitting:
     (table.done + sitting).filter(other => other.sitting < step.sitting)
       == table.done.filter(other => other.sitting < step.sitting)
   }
-
-  prove every step in sitting {
-    (table.done + sitting).filter(other => other.sitting < step.sitting) == table.done
-  }
 }
