@@ -39,18 +39,31 @@ None of those seams can be sewn whole at first, so the order begins:
 A unit is called a strip if each of its seams has one patch on each side, and no patch in it is sewn to more than two others. The last unit is the quilt top, and any other is a block. The list can't show whether a patch's two neighbors are on opposite edges, so a strip may turn a corner.
 
 ## What's proved, and what's tested
-These are proved of every plan that the program makes:
-- Every seam of the plan is completed exactly once. It's either sewn whole, or started once and finished once, in a later sitting.
+These are proved of every plan that the program makes, whichever of its two searches found it. Most are stated in src/rules.stet.
+- The plan's seams are the ones that were read from your list. The parts of a divided seam add up to it, patch for patch on both sides, and no two have the same label.
+- Every seam is completed exactly once. It's either sewn whole, or started once and finished once, in a later sitting.
+- A step's new unit holds just the patches of the units that it joined, and following the steps back from the quilt top leads to each patch exactly once.
 - A seam is completed only when each of its sides is in one unit, and no unsewn end that was found to run into it is left.
-- A partial seam is started only in a sitting that begins with no seam ready in that sense.
+- A partial seam is started only in a sitting that begins with no seam ready in that sense. The first is started only after the work has run out of seams that join two whole sides, whatever ends were found.
 - No two steps of a sitting pick up the same unit.
+- No two units share a letter.
 
-Those proofs take it as given which unit each patch is in, where the seams run into each other, and how crossing seams were divided. Working those out is only tested: plans for generated quilts of rectangles, triangles and other patches with seams at many slants are sewn in a model that has real coordinates, which checks the four rules again. One exception is known, in about one generated quilt of 30,000. If the program can't tell which ends run into a seam, it waits for them all, and may start a partial seam while that one could have been sewn.
+These are proved of the cards that are laid out on the pages of branches:
+- Every unit has a card with its letter, whose branches come from just the pieces that were joined.
+- A unit that's continued keeps its letter, and is made on the page that its card names.
+- The card for a start or a finish says START or FINISH.
 
-These are only tested, too:
-- Such a quilt always gets a plan. The search for where its seams meet gives up in the end, so that a list with a mistake is refused promptly, but no correct list has been seen to reach that point.
+And these are proved of saving:
+- A list that's refused gets no order and no pages.
+- A file is replaced or removed only after it has been recognized as a page from this program. If the program reports that another file is in the way, it has saved and removed nothing. Recognizing a page is only tested, and another program could change a file after it's been looked at.
+
+The proofs don't say that a list gets a plan at all. They take as given where the seams run into each other, and at which patches a crossed seam is divided. They stop before the order is put into words and the cards are written as SVG.
+
+The rest is only tested. Plans for generated quilts of rectangles, triangles and other patches with seams at many slants are sewn in a model that has real coordinates.
+- In that model you never have to unpick, and no partial seam is started while a whole seam is ready. If a list fits together in two ways, a seam waits for the ends of both. The test accepts such a wait only if it can draw the second quilt, though that may bend a divided seam where it was divided.
+- Such a quilt always gets a plan. The search for where its seams meet gives up in the end, so that a list with a mistake is refused promptly, but no correct list has been seen to reach that point. The search for a reason to rule out a second quilt has a limit too, and the seam then waits.
 - It gets a partial seam only if it can't be taken apart by one listed seam after another, or by their stretches between crossings. The number of partial seams isn't promised to be the least possible.
 - Only a chain of patches is called a strip.
-- A letter means the same patches on every page and in the written order. The tests read that back from the SVG.
-- Partial seams are marked, and boxes stay on their page and clear of each other.
+- The written order has each seam once, and a letter means the same patches there as on every page. The tests read that back from the text and the SVG.
+- Partial seams are marked in the order, the branches and the steps, and stand out in black and white. Boxes stay on their page and clear of each other.
 - Reading the list, the wording, and saving the pages, with quilts of up to 10,000 patches.

@@ -16,10 +16,14 @@ pub type Plan {
   claim have_own_labels(@quilt.seams)
   claim every seam in 0..@quilt.seams.size { rules.has_reached(@steps, seam, :sewn) }
   claim rules.finishes_follow_starts(@steps)
+
+  // However the plan was made, nothing is sewn before it's ready, or started while a seam is ready.
   claim rules.every_step_is_allowed(@quilt.seams, @quilt.patch_names.size, @steps, @landings)
   claim rules.whole_seams_come_first(@quilt.seams, @quilt.patch_names.size, @steps)
   claim rules.steps_join_units(@quilt.seams, @quilt.patch_names.size, @steps)
   claim rules.sittings_are_independent(@steps)
+
+  // The patches all end up in one unit.
   claim every patch in 0..@quilt.patch_names.size {
     rules.unit_after(@steps, @quilt.patch_names.size, patch)
       == rules.unit_after(@steps, @quilt.patch_names.size, 0)

@@ -1,5 +1,5 @@
 // The rules that a plan has to keep, as terms for claims. They go by the plan's own steps, and not
-// by what the code kept track of while it made them. Nothing here is ever run.
+// by what the code kept track of while it made them. None of this is in the built program.
 import ./quilt { End, Seam, Side }
 import ./sewing { Action, Landings, Stage, Step }
 

@@ -36,13 +36,16 @@ pub type Work {
   pub readonly landings_then: ProofOnly<List<List<Landings>>> = proof_only([]),  // by sitting
 }
   claim @stages.size == @seams.size and @landings.size == @seams.size
-  claim every seam, stage in @stages { has_reached(@steps, seam, stage) }
-  claim every step in @steps { step.sitting <= @sitting_count }
-  claim finishes_follow_starts(@steps)
+  claim @landings_then.size == @sitting_count
+  claim every step in @steps { 1 <= step.sitting <= @sitting_count }
+
+  // What's kept track of is what the steps would give.
   claim every patch, unit in @unit_of { unit == unit_after(@steps, @unit_of.size, patch) }
   claim every seam, stage in @stages { stage == stage_after(@steps, seam) }
-  claim @landings_then.size == @sitting_count
-  claim every step in @steps { step.sitting >= 1 }
+  claim every seam, stage in @stages { has_reached(@steps, seam, stage) }
+
+  // The steps so far have kept the rules.
+  claim finishes_follow_starts(@steps)
   claim rules.every_step_is_allowed(@seams, @unit_of.size, @steps, @landings_then)
   claim rules.sittings_are_independent(@steps)
   claim rules.steps_join_units(@seams, @unit_of.size, @steps)
