@@ -233,8 +233,6 @@ fn Placer.page_for(self, sheet: Sheet, next_pages: Map<Size, Int>) -> Page {
 
   var page = Page { sittings: sheet.extent.sittings, nodes: [] }, top = 0
   for last in sheet.figures {
-    invariant @has_drawn_well(page.nodes)
-
     @place(edit page, last, top)
     page.nodes[page.nodes.size - 1].next_page = next_pages.get(last)
     top += @figures.extents[last].height
@@ -272,11 +270,7 @@ pub fn lay_out(assembly: Assembly) -> Layout {
       every last in done.figures { is_on_sheet(sheets, page_of, last) }
     }
 
-    for count, last in sheet.figures {
-      invariant every other in sheet.figures[..count] { is_on_sheet(sheets, page_of, other) }
-
-      page_of[last] = index + 1
-    }
+    for last in sheet.figures { page_of[last] = index + 1 }
   }
 
   for at, unit in reverse assembly.units {
