@@ -54,6 +54,18 @@ test "sides that are listed from opposite ends are refused" {
     == "line 3: list both sides of this seam from the same end"
 }
 
+test "a wrong name isn't taken for a pinwheel" {
+  // The last line should be "a, b, c | hem".
+  expect outline("a | b\nb | c\ncuff | hem\na, b, cuff | hem")
+    .starts_with("line 4: this seam doesn't fit with the others")
+}
+
+test "a side whose patches are out of order is refused" {
+  // The first line should be "a, b, c | d, e, f".
+  expect outline("a, c, b | d, e, f\na | b\nb | c\nd | e\ne | f")
+    .starts_with("line 1: this seam doesn't fit with the others")
+}
+
 // w n n
 // w c e
 // s s e
