@@ -35,6 +35,7 @@ pub type Obstacle =
   | sides_already_joined(line: Int, left: Text, right: Text)
   | nothing_between(line: Int, one: Text, other: Text)
   | no_order(line: Int)
+  | misfit(line: Int)
 
 pub fn Obstacle.message(self) -> Text {
   match self {
@@ -51,6 +52,9 @@ pub fn Obstacle.message(self) -> Text {
     :no_order(line) =>
       "line {line}: this seam's sides never become whole units, and no partial seam was found "
         + "that would help"
+    :misfit(line) =>
+      "line {line}: this seam doesn't fit with the others. Is a name wrong or out of order, "
+        + "here or on a seam nearby?"
   }
 }
 
@@ -142,11 +146,6 @@ fn surveyed_plan(listed: Quilt) -> Plan? {
 
 fn Plan.partial_count(self) -> Int { @steps.count(step => step.action is :start(_)) }
 
-fn quick_search_misses_nothing(listed: Quilt) -> Bool {
-  work = whole_seams_sewn(listed)
-  (survey.find(work) == junctions.find(work)) catch _ { false }
-}
-
 // Whether a step sews the end of a seam that runs into one that's already been completed.
 fn Plan.needs_unpicking(self) -> Bool {
   landings = survey.find(whole_seams_sewn(@quilt)).landings catch _ { return false }
@@ -175,7 +174,12 @@ pub fn plan(listed: Quilt) -> Plan {
   quick = quick_plan(listed) catch obstacle { return surveyed_plan(listed) else fail obstacle }
 
   // A plan of whole seams can't be at fault, since a whole side then has no loose end in it.
-  if quick.partial_count() == 0 or quick_search_misses_nothing(listed) { return quick }
+  if quick.partial_count() == 0 { return quick }
+
+  // To the quick search, a slip in the list can look like a pinwheel.
+  work = whole_seams_sewn(listed)
+  found = survey.find(work) catch misfit { fail Obstacle.misfit(listed.seams[misfit.seam].line) }
+  if found == junctions.find(work) { return quick }
 
   // Missing a junction can let the wrong seam run through a crossing, which makes a pinwheel.
   surveyed = surveyed_plan(listed) else return quick

@@ -10,8 +10,8 @@ import ./outlines { Limits, Outlines, Walk, other_end }
 import ./quilt { End, Seam }
 import ./sewing { Landings, Work }
 
-// The units weren't found to fit together into one flat quilt.
-pub data Misfit {}
+// The units weren't found to fit together into one flat quilt. `seam` is where that first showed.
+pub data Misfit { seam: Size }
 
 // A list with a mistake has no answer, and trying every choice to show that could take years. So
 // each stage of a survey may only try so many corners.
@@ -137,9 +137,13 @@ fn Survey.of(work: Work) -> Survey {
   var survey = Survey(work)
   survey.begin_stage(survey.outlines.ends.size)
   survey.settle_shortest_first()
-  survey.begin_stage(survey.unsettled(survey.joints).size)
+  left_over = survey.unsettled(survey.joints)
+
+  // If every joint has a walk, only the count of crossings can be wrong, and any seam will do.
+  misfit = Misfit { seam: survey.outlines.ends[left_over.first() else 0].seam }
+  survey.begin_stage(left_over.size)
   while not survey.try_every_choice(survey.joints) {
-    if survey.walks.is_empty() or survey.is_spent() { fail Misfit {} }
+    if survey.walks.is_empty() or survey.is_spent() { fail misfit }
     survey.take_back()
   }
 
