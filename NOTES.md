@@ -27,4 +27,4 @@ None.
 - A unit is only ever continued on a later page, and both pages name the other.
 - In the branches, a name of more than eight lines loses its middle. A title is cut to one line. The steps always give names in full.
 - Saving replaces the pages of an earlier run, and removes any that are left over. It never replaces or removes another file: if one has a new page's name, nothing is saved.
-- A list that doesn't make one quilt top is refused, with no order and no pages.
+- A list that doesn't join up into one quilt top is refused, with no order and no pages. So is one whose seams are found not to fit together, as when two names are swapped. The message gives a line at or near the slip. A slip that describes some other quilt can't be noticed, and a few others aren't.

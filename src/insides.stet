@@ -1,4 +1,4 @@
-// Checks a guess at a unit's corners against the patches inside it.
+// Checks a unit's sides, or a guess at its corners, against the patches inside it.
 //
 // The unit is taken apart, last seam first. Wherever its outline passes from one half to the other,
 // that seam has to end. So each half gets an outline of its own, and is checked in turn. A corner
@@ -132,4 +132,29 @@ pub fn Insides.has_room_for(edit self, corner: Link) -> Bool {
   var links = copy @links_of.get(unit) else []
   links.push(corner)
   @fits_unit(unit, links)
+}
+
+// This keeps the check prompt on a very large quilt, whose last seams are then taken on trust.
+const base_effort = 1_000_000
+const effort_per_patch = 200
+
+// Finds a seam whose patches can't lie along it in the order given, in the units that hold them.
+pub fn disordered_seam(work: Work) -> Size? {
+  require not work.has_open_seam()
+
+  // Small units come first, so that the seam that's found is close to the slip.
+  var insides = Insides(work, [], base_effort + effort_per_patch * work.unit_of.size)
+  for step in work.steps {
+    seam = work.seams[step.seam]
+    fits = insides.fits_unit(step.left, links_along(step.seam, seam.left))
+      and insides.fits_unit(step.right, links_along(step.seam, seam.right))
+    if not fits { return step.seam }
+  }
+
+  // These are along the seams that are still unsewn.
+  for unit, links in copy insides.links_of {
+    if not insides.fits_unit(unit, links) { return links[0].0.seam }
+  }
+
+  none
 }

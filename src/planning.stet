@@ -1,5 +1,6 @@
 // Finds the order of sewing, or says why there is none.
 import ./dividing
+import ./insides
 import ./junctions
 import ./pinwheels
 import ./quilt { End, Quilt, have_own_labels }
@@ -164,12 +165,8 @@ fn Plan.needs_unpicking(self) -> Bool {
 }
 
 // The quick plan stands unless it's at fault, even if the survey would order things differently.
-pub fn plan(listed: Quilt) -> Plan {
+fn better_plan(listed: Quilt) -> Plan {
   claim if succeeds { result.quilt.is_same_as(listed) }
-
-  if junctions.backward_seam(listed) is some(seam) {
-    fail Obstacle.backward_side(listed.seams[seam].line)
-  }
 
   quick = quick_plan(listed) catch obstacle { return surveyed_plan(listed) else fail obstacle }
 
@@ -185,4 +182,21 @@ pub fn plan(listed: Quilt) -> Plan {
   surveyed = surveyed_plan(listed) else return quick
   is_at_fault = quick.partial_count() > surveyed.partial_count() or quick.needs_unpicking()
   if is_at_fault { surveyed } else { quick }
+}
+
+pub fn plan(listed: Quilt) -> Plan {
+  claim if succeeds { result.quilt.is_same_as(listed) }
+
+  if junctions.backward_seam(listed) is some(seam) {
+    fail Obstacle.backward_side(listed.seams[seam].line)
+  }
+
+  made = better_plan(listed)
+
+  // A side is whole as soon as its patches are in one unit, in whatever order they were listed.
+  if insides.disordered_seam(whole_seams_sewn(made.quilt)) is some(seam) {
+    fail Obstacle.misfit(made.quilt.seams[seam].line)
+  }
+
+  made
 }
