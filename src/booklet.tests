@@ -138,6 +138,13 @@ test "no print is under 18 points" {
   }
 }
 
+test "a page asks for a whole sheet, so that a browser doesn't shrink it to fit its own margins" {
+  for svg in pages(assembled("a | b")) {
+    expect svg.contains(" width=\"11in\" height=\"8.5in\" viewBox=\"0 0 792 612\" ")
+    expect svg.contains("<style>@page \{ size: 11in 8.5in; margin: 0 }</style>")
+  }
+}
+
 // The words of the checklist's steps, with the page that each step says its picture is on.
 fn read_checklist(svgs: [Text]) -> List<(Text, Int)> {
   var steps = List<(Text, Int)>()
