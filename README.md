@@ -8,7 +8,7 @@ Build it with `stet build`, which writes tmp/main. Then:
     tmp/main examples/pinwheel.txt                            # prints the order
     tmp/main examples/memory-quilt.txt --pages tmp/pages      # also saves the pages
 
-With no file, it reads standard input. The pages are page-001.svg, page-002.svg and so on: first the branches, and then the steps to tick off. Open them in a browser, and print them on Letter paper, sideways. Nothing on them is smaller than 18 points.
+With no file, it reads standard input. The pages are page-001.svg, page-002.svg and so on: first the branches, and then the steps to tick off. Open them in a browser, and print them on Letter paper, sideways. Nothing on them is smaller than 18 points, as long as you leave the browser's scale and margins as they are.
 
 It exits with 1 for a mistake in the list, 2 if the command line is wrong or the list can't be read, and 3 if the output can't be saved.
 

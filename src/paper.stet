@@ -13,6 +13,13 @@ pub const partial_color = "#9c1c12"
 // Every page begins with this, which is how a later run knows the files that it may replace.
 pub const signature = "<?xml version=\"1.0\" encoding=\"UTF-8\"?>\n<!-- A page by quilt-order -->\n"
 
+// A page has margins of its own. Without the style, a browser adds more, and shrinks the print.
+const opening = """
+  <svg xmlns="http://www.w3.org/2000/svg" width="11in" height="8.5in" viewBox="0 0 792 612" font-family="Arial, Helvetica, 'Liberation Sans', sans-serif">
+  <style>@page \{ size: 11in 8.5in; margin: 0 }</style>
+
+  """
+
 const title_font = Font { size: 26, is_bold: true }
 const page_number_width = 180
 
@@ -45,13 +52,11 @@ pub fn svg(title: Str, number: Int, count: Int, contents: Contents) -> Text {
     text(contents.footer, body, left, bottom + 10),
   ]
   page: Html = """
-    <svg xmlns="http://www.w3.org/2000/svg" width="11in" height="8.5in" viewBox="0 0 792 612" font-family="Arial, Helvetica, 'Liberation Sans', sans-serif">
     <title>{title}, page {number}</title>
     <rect width="792" height="612" fill="#ffffff"/>
     <line x1="{left}" y1="66" x2="{right}" y2="66" stroke="{ink}" stroke-width="2"/>
     <line x1="{left}" y1="{bottom + 5}" x2="{right}" y2="{bottom + 5}" stroke="{ink}" stroke-width="1"/>
-    {margins}{contents.shapes}</svg>
-
+    {margins}{contents.shapes}
     """
-  "{signature}{page.xml()}"
+  "{signature}{opening}{page.xml()}</svg>\n"
 }
