@@ -38,6 +38,15 @@ test "a mistake is reported with its line" {
   expect mistake_in("a\u{1b}[2J | b") == "line 1: there's a character here that can't be printed"
 }
 
+test "a seam isn't dropped because its first patch begins with #" {
+  expect mistake_in("apron | #1\n#1 | #2").starts_with("line 2: is this a note or a seam?")
+  expect mistake_in("#1 | apron\napron | tie").starts_with("line 1: is this a note or a seam?")
+}
+
+test "a note ends with its line, though that's a word processor's line break" {
+  expect parse("apron | tie\n# the border\u{2028}apron, tie | hem").seams.size == 2
+}
+
 table Token | text: Str {
   seam      | "a, b | c\n"
   name      | "é d"
