@@ -77,3 +77,41 @@ test "each seam has the patches of its line, in order" (size: Width, seed: Int) 
 
   expect lines.join("\n") == list
 }
+
+const line_breaks: List<Text> = [
+  "\n",
+  "\r\n",
+  "\r",
+  "\u{b}",
+  "\u{c}",
+  "\u{85}",
+  "\u{2028}",
+  "\u{2029}",
+]
+
+const notes: List<Text> = [
+  "#", "# tile 1 | tile 2", "#tile 1 | tile 2", "#1 comes first", "## 1 | 2",
+]
+
+test "no seam is lost among notes, however lines end and patches are numbered" (
+  size: Width,
+  seed: Int,
+  has_hashes: Bool,
+) {
+  var rng = random.new(seed), list = ""
+  seams = cloth.scattered(size, edit rng).seams()
+  plain = cloth.written(seams, edit rng)
+  for line in (if has_hashes { plain.replace("upper ", "#") } else { plain }).lines() {
+    for written in [notes[rng.below(notes.size)][..], line] {
+      list.add(written + line_breaks[rng.below(line_breaks.size)])
+    }
+  }
+
+  // Refusing the list is right too, but only if a name might be taken for a note.
+  quilt = parse(list) catch _ {
+    expect has_hashes
+    return
+  }
+
+  expect quilt.seams.map(seam => seam.line) == List.filled_by(seams.size, at => 2 * at + 2)
+}
