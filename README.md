@@ -30,7 +30,7 @@ None of those seams can be sewn whole at first, so the order begins:
         Line up "apron" with "gown" at the end away from "tie".
         Sew from there, and stop halfway along the shorter patch.
 
-- The title is optional, and a line that begins with `#` is a note.
+- The title is optional, and a line that begins with `#` is a note. So don't begin a patch's name with `#`.
 - Triangles are fine. Leave a patch off a seam that it only touches with its point.
 - Two seams may cross, as in a nine-patch, and other seams may end at that point. One of the two is then sewn as shorter seams, such as 3.1 and 3.2. Where three or more cross at one point, as in a star, list one from end to end, and each of the others as two seams that stop there.
 - Set-in (Y) seams can't be planned.

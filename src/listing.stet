@@ -11,6 +11,7 @@ pub type Mistake =
   | repeated_patch(line: Int, name: Text)
   | second_title(line: Int)
   | control_character(line: Int)
+  | note_or_seam(line: Int)
 
 pub fn Mistake.message(self) -> Text {
   match self {
@@ -22,6 +23,9 @@ pub fn Mistake.message(self) -> Text {
       "line {line}: \"{name}\" is in this seam twice. Give each patch a name of its own"
     :second_title(line) => "line {line}: the quilt already has a title"
     :control_character(line) => "line {line}: there's a character here that can't be printed"
+    :note_or_seam(line) =>
+      "line {line}: is this a note or a seam? If it's a note, begin it with ##. If it's a seam, "
+        + "rename its first patch, so that it doesn't begin with #"
   }
 }
 
@@ -73,6 +77,23 @@ fn title_in(text: Str) -> Text? {
   single_spaced(try rest)
 }
 
+// A line ends wherever an editor or a word processor would show that it does.
+fn lines_of(list: Str) -> List<Text> {
+  unicode
+    .split_where(
+      list.replace("\r\n", "\n"),
+      c => c is '\n'..='\r' | '\u{85}' | '\u{2028}' | '\u{2029}',
+    )
+    .map(line => single_spaced(line))
+}
+
+// Whether a note could be a seam whose first patch has a name such as "#1".
+fn may_be_a_seam(note: Str, patches: Patches) -> Bool {
+  (left, some(_)) = note.cut('|') else return false
+  name = left.cut(',').0
+  (name.get(1) is some(second) and second.is_digit()) or patches.by_key.has(patch_key(name))
+}
+
 pub fn parse(list: Str) -> Quilt {
   // Each line has a number of its own, so none can pass for a part of another.
   claim if succeeds {
@@ -81,9 +102,9 @@ pub fn parse(list: Str) -> Quilt {
 
   var patches = Patches {}, seams = List<Seam>()
   var title: Text? = none
-  for index, written in list.lines() {
+  lines = lines_of(list)
+  for index, text in lines {
     line = index + 1
-    text = single_spaced(written)
     if text.is_empty() or text.starts_with("#") { continue }
     if text.char_list().any(c => c.is_unsafe_to_print()) { fail Mistake.control_character(line) }
 
@@ -93,6 +114,10 @@ pub fn parse(list: Str) -> Quilt {
     } else {
       seams.push(parse_seam(text, seams.size + 1, line, edit patches))
     }
+  }
+
+  if lines.find_where(text => text.starts_with("#") and may_be_a_seam(text, patches)) is some(at) {
+    fail Mistake.note_or_seam(at + 1)
   }
 
   if seams.is_empty() { fail Mistake.no_seams }

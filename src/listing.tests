@@ -41,6 +41,7 @@ test "a mistake is reported with its line" {
 test "a seam isn't dropped because its first patch begins with #" {
   expect mistake_in("apron | #1\n#1 | #2").starts_with("line 2: is this a note or a seam?")
   expect mistake_in("#1 | apron\napron | tie").starts_with("line 1: is this a note or a seam?")
+  expect mistake_in("apron | #B\n#b, apron | hem").starts_with("line 2: is this a note or a seam?")
 }
 
 test "a note ends with its line, though that's a word processor's line break" {
