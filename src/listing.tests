@@ -18,6 +18,11 @@ test "capitals, spaces and curly apostrophes don't make another patch" {
     == ["Tom's Shirt", "tie", "é", "hem"]
 }
 
+test "an apostrophe that begins a name may be curled the other way" {
+  expect parse("'70s dress | tie\n‘70s dress, tie | hem").patch_names
+    == ["'70s dress", "tie", "hem"]
+}
+
 test "a quilt needs no title" {
   expect parse("title: page | b").title == "My quilt"
   expect parse("title:\na | b").title == "My quilt"
