@@ -121,3 +121,27 @@ test "no seam is lost among notes, however lines end and patches are numbered" (
 
   expect quilt.seams.map(seam => seam.line) == List.filled_by(seams.size, at => 2 * at + 2)
 }
+
+// Types a text again, with whatever capitals, spaces and curls a word processor might give it.
+fn retyped(text: Str, edit rng: random.Rng) -> Text {
+  var typed = ""
+  for c in text.chars {
+    forms: List<Char> = match c {
+      '\'' => ['\'', '‘', '’']
+      '"' => ['"', '“', '”']
+      ' ' => [' ', '\t', '\u{a0}']
+      else => [c, unicode.upper_char(c)]
+    }
+
+    typed.push_char(forms[rng.below(forms.size)])
+  }
+
+  typed
+}
+
+test "a list is the same quilt however each name is typed" (size: Width, seed: Int) {
+  var rng = random.new(seed)
+  list = cloth.written(cloth.scattered(size, edit rng).seams(), edit rng)
+    .replace("tile", "Zoé's '70s \"best\" 2\" square")
+  expect parse(retyped(list, edit rng)).seams == parse(list).seams
+}
