@@ -19,7 +19,7 @@ None.
 - Whether a whole seam is ready is judged as a sitting begins, so separate pinwheels are started in the same sitting. The owner has settled this, and the next two.
 - One of two seams that cross is sewn as shorter seams (3.1, 3.2, …), each of which is completed exactly once.
 - A quilt that needs a set-in (Y) seam is refused.
-- Names that differ only in capitals, spacing, or a straight or curly apostrophe are the same patch, which keeps its first spelling. A name can't contain a comma or a `|`.
+- Names that differ only in capitals, the amount of space between words, or straight or curly apostrophes and quotes are the same patch, which keeps its first spelling. A name can't contain a comma or a `|`.
 - A note that might be a seam is refused, and never skipped. That's one with a `|`, whose first name is a patch in the list or begins like `#1`.
 - A word processor's line break or page break ends a line.
 - Seams are numbered in the order that they're listed. When two ready seams need the same unit, a finish goes first, and otherwise the one listed first.

@@ -41,8 +41,10 @@ fn Patches.find_or_add(edit self, name: Str) -> Size {
   patch
 }
 
-// Word processors curl some apostrophes and not others, which mustn't make two patches of one.
-fn patch_key(name: Str) -> Text { unicode.name_key(name.replace("’", "'")) }
+// Word processors curl some quotes and not others, which mustn't make two patches of one.
+fn patch_key(name: Str) -> Text {
+  unicode.name_key(name.replace("‘", "'").replace("’", "'").replace("“", "\"").replace("”", "\""))
+}
 
 fn single_spaced(text: Str) -> Text { unicode.words(text).join(" ") }
 
