@@ -1,7 +1,10 @@
 # Notes
 
 ## Open questions about the spec
-None.
+1. Should a quilt get as few partial seams as possible? Today, where seams cross inside a pinwheel, the order of the lines decides. One quilt of 10 patches gets one or two, and one with 24 lines gets from two to five. The alternative is to try each crossing both ways, which is slower.
+2. Where three seams cross, may the program divide the one that's listed as running through? Today it doesn't, so nine half-square triangle units can get a partial seam that a list by rows wouldn't. README.md says how to avoid that.
+3. Should a unit's letter be skipped if a patch is called "block B"? Today only a patch called "B" does that, so a page can show both the patch "block B" and the unit block B.
+4. Should a sawtooth edge be planned? Today `hem | point 1, point 2` is refused if no seam joins the two points, as if one were missing. Listing a seam for each point works. Allowing it would also let a forgotten seam through.
 
 ## Rules that must always hold
 1. Every seam is completed exactly once.

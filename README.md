@@ -13,7 +13,7 @@ With no file, it reads standard input. The pages are page-001.svg, page-002.svg 
 It exits with 1 for a mistake in the list, 2 if the command line is wrong or the list can't be read, and 3 if the output can't be saved.
 
 ## Listing the seams
-Give each patch a name of its own. Write one line for each straight seam, from end to end: the patches along one side, a `|`, and the patches along the other. Separate names with commas, and **list both sides from the same end.** The seams can be in any order.
+Give each patch a name of its own. Write one line for each straight seam, from end to end: the patches along one side, a `|`, and the patches along the other. Give the names in order, with commas between them, and **list both sides from the same end.** The seams can be in any order.
 
     +----------+-----------------+
     |          |      apron      |        title: Ada's pinwheel
@@ -32,7 +32,7 @@ None of those seams can be sewn whole at first, so the order begins:
 
 - The title is optional, and a line that begins with `#` is a note. So don't begin a patch's name with `#`.
 - Triangles are fine. Leave a patch off a seam that it only touches with its point.
-- Two seams may cross, as in a nine-patch, and other seams may end at that point. One of the two is then sewn as shorter seams, such as 3.1 and 3.2. Where three or more cross at one point, as in a star, list one from end to end, and each of the others as two seams that stop there.
+- Two seams may cross, as in a nine-patch, and other seams may end at that point. One of the two is then sewn as shorter seams, such as 3.1 and 3.2. Where three or more cross at one point, as in a star, list one from end to end, and each of the others as two seams that stop there. Let the same direction run through at every such point, such as the rows, or you may get partial seams that you don't need.
 - Set-in (Y) seams can't be planned.
 
 ## Strips and blocks
@@ -57,13 +57,15 @@ And these are proved of saving:
 - A list that's refused gets no order and no pages.
 - A file is replaced or removed only after it has been recognized as a page from this program. If the program reports that another file is in the way, it has saved and removed nothing. Recognizing a page is only tested, and another program could change a file after it's been looked at.
 
-The proofs don't say that a list gets a plan at all. They take as given where the seams run into each other, and at which patches a crossed seam is divided. They stop before the order is put into words and the cards are written as SVG.
+The proofs don't say that a list gets a plan at all. They take as given where the seams run into each other, and at which patches a crossed seam is divided. They stop before the order is put into words and the cards are written as SVG, and they leave out the names on the patches' cards and the "to page" notes.
 
 The rest is only tested. Plans for generated quilts of rectangles, triangles and other patches with seams at many slants are sewn in a model that has real coordinates.
 - In that model you never have to unpick, and no partial seam is started while a whole seam is ready. If a list fits together in two ways, a seam waits for the ends of both. The test accepts such a wait only if it can draw the second quilt, though that may bend a divided seam where it was divided.
 - Such a quilt always gets a plan. The search for where its seams meet gives up in the end, so that a list with a mistake is refused promptly, but no correct list has been seen to reach that point. The search for a reason to rule out a second quilt has a limit too, and the seam then waits.
 - It gets a partial seam only if it can't be taken apart by one listed seam after another, or by their stretches between crossings. The number of partial seams isn't promised to be the least possible.
+- A list is refused if it lacks a seam between its patches, sews two patches together twice, or puts a patch between two that have a seam to themselves. Many other slips are noticed too, but one that describes some other quilt gets that quilt's plan, so check your list. The check on the order of a side has a limit, and may not reach the last seams of a very large quilt.
 - Only a chain of patches is called a strip.
 - The written order has each seam once, and a letter means the same patches there as on every page. The tests read that back from the text and the SVG.
 - Partial seams are marked in the order, the branches and the steps, and stand out in black and white. Boxes stay on their page and clear of each other.
 - Reading the list, the wording, and saving the pages, with quilts of up to 10,000 patches.
+- Each page prints on one sheet, at its full size. That's measured in Chromium alone, by slow/print.py.
