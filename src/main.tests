@@ -259,6 +259,166 @@ test "a seam that runs right across spares a partial seam among triangles" with 
   })
 }
 
+test "the other seam is divided at a crossing, if that spares a partial seam" with scenarios {
+  list = """
+    apron, bib | gown, tie
+    gown | shirt, lace
+    lace, tie, denim | scarf
+    shirt | lace, scarf
+    apron, gown, lace | bib, tie
+    bib, tie | denim
+    """
+  expected = """
+    My quilt
+    8 patches, 7 seams (1 partial), 7 sittings.
+    Where two seams cross, one is sewn as shorter seams, such as 1.1 and 1.2.
+
+    Sitting 1
+    [ ] Seam 1.1: sew "apron" to "gown" to make strip A.
+    [ ] Seam 1.2: sew "bib" to "tie" to make strip B.
+
+    Sitting 2
+    [ ] Seam 6: sew strip B to "denim" to make block C.
+        "denim" runs from "bib" to "tie".
+
+    Sitting 3
+    [ ] START partial seam 2: sew strip A to "lace", part way, to make block D.
+        Line up "gown" with "lace" at the end away from "shirt".
+        Sew from there, and stop halfway along the shorter patch.
+
+    Sitting 4
+    [ ] Seam 5: sew block D to block C to make block E.
+        Match "apron" with "bib", and "lace" with "tie".
+
+    Sitting 5
+    [ ] Seam 3: sew block E to "scarf" to make block F.
+        "scarf" runs from "lace" to "denim".
+
+    Sitting 6
+    [ ] Seam 4: sew "shirt" to block F to make block G.
+        "shirt" runs from "lace" to "scarf".
+
+    Sitting 7
+    [ ] FINISH partial seam 2: close it in block G to make the quilt top, H.
+        "gown" runs from "shirt" to "lace".
+        Sew on from where you stopped.
+
+    """
+  with_tool(() => {
+    expect run_command("", input: list) == CommandResult { stdout: expected }
+  })
+}
+
+test "the same quilt, with its lines in the opposite order" with scenarios {
+  list = """
+    bib, tie | denim
+    apron, gown, lace | bib, tie
+    shirt | lace, scarf
+    lace, tie, denim | scarf
+    gown | shirt, lace
+    apron, bib | gown, tie
+    """
+  expected = """
+    My quilt
+    8 patches, 7 seams (1 partial), 7 sittings.
+    Where two seams cross, one is sewn as shorter seams, such as 6.1 and 6.2.
+
+    Sitting 1
+    [ ] Seam 6.1: sew "apron" to "gown" to make strip A.
+    [ ] Seam 6.2: sew "bib" to "tie" to make strip B.
+
+    Sitting 2
+    [ ] Seam 1: sew strip B to "denim" to make block C.
+        "denim" runs from "bib" to "tie".
+
+    Sitting 3
+    [ ] START partial seam 2: sew "lace" to block C, part way, to make block D.
+        Line up "lace" with "tie" at the end away from "gown".
+        Sew from there, and stop halfway along the shorter patch.
+
+    Sitting 4
+    [ ] Seam 4: sew block D to "scarf" to make block E.
+        "scarf" runs from "lace" to "denim".
+
+    Sitting 5
+    [ ] Seam 3: sew "shirt" to block E to make block F.
+        "shirt" runs from "lace" to "scarf".
+
+    Sitting 6
+    [ ] Seam 5: sew strip A to block F to make block G.
+        "gown" runs from "shirt" to "lace".
+
+    Sitting 7
+    [ ] FINISH partial seam 2: close it in block G to make the quilt top, H.
+        Match "apron" with "bib", and "lace" with "tie".
+        Sew on from where you stopped.
+
+    """
+  with_tool(() => {
+    expect run_command("", input: list) == CommandResult { stdout: expected }
+  })
+}
+
+test "dividing the other seam at one crossing may spare two partial seams" with scenarios {
+  list = """
+    apron | denim, bib, lace
+    bib, lace, shirt | gown, plaid
+    plaid | satin, tie
+    denim, gown, satin | scarf
+    denim | bib, gown
+    bib | lace
+    apron, lace, gown | shirt, plaid, satin
+    satin, scarf | tie
+    """
+  expected = """
+    My quilt
+    10 patches, 9 seams (1 partial), 9 sittings.
+    Where two seams cross, one is sewn as shorter seams, such as 2.1 and 2.2.
+
+    Sitting 1
+    [ ] Seam 2.2: sew "shirt" to "plaid" to make strip A.
+    [ ] Seam 6: sew "bib" to "lace" to make strip B.
+
+    Sitting 2
+    [ ] Seam 2.1: sew strip B to "gown" to make block C.
+        "gown" runs from "bib" to "lace".
+
+    Sitting 3
+    [ ] Seam 5: sew "denim" to block C to make block D.
+        "denim" runs from "bib" to "gown".
+
+    Sitting 4
+    [ ] Seam 1: sew "apron" to block D to make block E.
+        "apron" runs from "denim" to "lace".
+
+    Sitting 5
+    [ ] START partial seam 3: sew strip A to "satin", part way, to make block F.
+        Line up "plaid" with "satin" at the end away from "tie".
+        Sew from there, and stop halfway along the shorter patch.
+
+    Sitting 6
+    [ ] Seam 7: sew block E to block F to make block G.
+        Match "apron" with "shirt", and "gown" with "satin".
+
+    Sitting 7
+    [ ] Seam 4: sew block G to "scarf" to make block H.
+        "scarf" runs from "denim" to "satin".
+
+    Sitting 8
+    [ ] Seam 8: sew block H to "tie" to make block J.
+        "tie" runs from "satin" to "scarf".
+
+    Sitting 9
+    [ ] FINISH partial seam 3: close it in block J to make the quilt top, K.
+        "plaid" runs from "satin" to "tie".
+        Sew on from where you stopped.
+
+    """
+  with_tool(() => {
+    expect run_command("", input: list) == CommandResult { stdout: expected }
+  })
+}
+
 test "a square in a square is a block" with scenarios {
   list = """
     gown | tie
