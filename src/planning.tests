@@ -1,7 +1,7 @@
 import random
 import ./cloth { Point, Stitch }
 import ./listing
-import ./rehearsal { Wait, rehearse, waits_in }
+import ./rehearsal { Wait, divided_the_other_way, rehearse, waits_in }
 import ./sewing { Action }
 import ./slants
 
@@ -293,6 +293,30 @@ test "at any slant, a partial seam is used only if the layout needs one" (
   for _ in 0..5 {
     made = plan(listing.parse(cloth.written(seams, edit rng)))
     expect made.steps.any(step => step.action is :start(_)) == not slants.comes_apart(seams)
+  }
+}
+
+// The crossings are found by their coordinates. The other quilts have none left to choose at.
+fn expect_none_to_spare(list: Str, seams: [List<Stitch>]) {
+  made = plan(listing.parse(list))
+  rehearse(made, seams)
+  if made.quilt.patch_names.size > 150 { return }
+  for other in divided_the_other_way(made, seams) {
+    expect plan(other).partial_count() >= made.partial_count()
+  }
+}
+
+test "no partial seam can be spared by dividing the other seam at a crossing" (
+  size: Width,
+  seed: Int,
+) {
+  var rng = random.new(seed)
+  for seams in [
+    cloth.scattered(size, edit rng).seams(may_cross: true),
+    slants.seams(size / 2, edit rng),
+  ] {
+    // The order of the lines decides where the search begins.
+    for _ in 0..3 { expect_none_to_spare(cloth.written(seams, edit rng), seams) }
   }
 }
 

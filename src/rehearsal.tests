@@ -1,6 +1,7 @@
 // Sews a plan in cloth that has coordinates, and expects that a quilter could follow it.
 import ./cloth { Point, Stitch }
 import ./planning { Plan }
+import ./quilt { Quilt, Seam }
 import ./sewing { Step }
 import ./turning { Cut }
 
@@ -167,4 +168,38 @@ pub fn waits_in(plan: Plan, seams: [List<Stitch>]) -> List<Wait> {
 
 pub fn rehearse(plan: Plan, seams: [List<Stitch>]) {
   expect waits_in(plan, seams).filter(wait => not wait.has_reason) == []
+}
+
+// The two parts of a seam, on either side of a point that's midway along it.
+fn Rehearsal.halves(self, at: Int, point: Point) -> List<Seam> {
+  seam = @plan.quilt.seams[at]
+  own = @stitches_of[at].map(stitch => @stitches[stitch])
+  last = own.find_where(stitch => stitch.to == point) else panic("the point is on the seam")
+  near = own[..last + 1].flat_map(stitch => [stitch.patches.0, stitch.patches.1])
+  sides = [seam.left, seam.right].map(side => {
+    side.chunks_by(patch => near.has(@plan.quilt.patch_names[patch])).map(half => copy half)
+  })
+
+  [0, 1].map(half => Seam { ..seam, left: sides[0][half], right: sides[1][half] })
+}
+
+// For each point at which the plan divides a seam, the quilt with the other one divided there.
+pub fn divided_the_other_way(plan: Plan, seams: [List<Stitch>]) -> List<Quilt> {
+  room = Rehearsal(plan, seams.flat_map(seam => seam))
+  var quilts = List<Quilt>()
+  for through in 0..plan.quilt.seams.size {
+    for point in room.midway_points(through) {
+      stitches = room.divided_at(point).filter(at => not room.stitches_of[through].has(at))
+      first = room.stitches_of.find_where(own => own.any(at => stitches.has(at))) else continue
+      var parts = plan.quilt.seams.map(seam => List.filled(1, seam))
+      (one, other) = (plan.quilt.seams[first], plan.quilt.seams[first + 1])
+      parts[first] = [Seam { ..one, left: one.left + other.left, right: one.right + other.right }]
+      parts[first + 1] = []
+      parts[through] = room.halves(through, point)
+      quilts.push(Quilt { ..plan.quilt, seams: parts.flat_map(part => part) })
+    }
+  }
+
+  expect quilts.size == plan.quilt.seams.size - seams.size
+  quilts
 }
