@@ -1,10 +1,8 @@
 # Notes
 
 ## Open questions about the spec
-1. Should a quilt get as few partial seams as possible? Today, where seams cross inside a pinwheel, the order of the lines decides. One quilt of 10 patches gets one or two, and one with 24 lines gets from two to five. The alternative is to try each crossing both ways, which is slower.
-2. Where three seams cross, may the program divide the one that's listed as running through? Today it doesn't, so nine half-square triangle units can get a partial seam that a list by rows wouldn't. README.md says how to avoid that.
-3. Should a unit's letter be skipped if a patch is called "block B"? Today only a patch called "B" does that, so a page can show both the patch "block B" and the unit block B.
-4. Should a sawtooth edge be planned? Today `hem | point 1, point 2` is refused if no seam joins the two points, as if one were missing. Listing a seam for each point works. Allowing it would also let a forgotten seam through.
+1. Should a unit's letter be skipped if a patch is called "block B"? Today only a patch called "B" does that, so a page can show both the patch "block B" and the unit block B.
+2. Should a sawtooth edge be planned? Today `hem | point 1, point 2` is refused if no seam joins the two points, as if one were missing. Listing a seam for each point works. Allowing it would also let a forgotten seam through.
 
 ## Rules that must always hold
 1. Every seam is completed exactly once.
@@ -17,6 +15,7 @@
 8. A correct list of rectangles and triangles, with no set-in seams and its stars listed as README.md says, always gets a plan, in whatever order its lines are.
 9. If my quilt can be taken apart by one straight listed seam after another, or by the stretches of them between crossings, I'm never given a partial seam.
 10. Nothing is called a strip in which one patch is sewn to three others.
+11. In a quilt of up to 150 patches, I can't spare a partial seam by dividing the other seam at any one crossing.
 
 ## Other rules
 - Whether a whole seam is ready is judged as a sitting begins, so separate pinwheels are started in the same sitting. The owner has settled this, and the next two.
@@ -26,7 +25,7 @@
 - A note that might be a seam is refused, and never skipped. That's one with a `|`, whose first name is a patch in the list or begins like `#1`.
 - A word processor's line break or page break ends a line.
 - Seams are numbered in the order that they're listed. When two ready seams need the same unit, a finish goes first, and otherwise the one listed first.
-- Of two seams that cross, the one listed first runs through, unless the other is further out in the quilt's assembly, which can spare a partial seam.
+- Of two seams that cross, the one listed first runs through, unless the other is further out in the quilt's assembly, which can spare a partial seam. In a quilt of up to 150 patches, the crossings are then tried the other way one at a time, in the order of the list, and a change is kept only if it gives fewer partial seams.
 - A pinwheel inside another is sewn first. Pinwheels that share seams get one start per sitting.
 - Every step makes a newly lettered unit, including a start and a finish. Letters run A to Z and then AA, and skip I, O and any that's a patch's name.
 - A unit is only ever continued on a later page, and both pages name the other.

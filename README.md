@@ -35,6 +35,13 @@ None of those seams can be sewn whole at first, so the order begins:
 - Two seams may cross, as in a nine-patch, and other seams may end at that point. One of the two is then sewn as shorter seams, such as 3.1 and 3.2. Where three or more cross at one point, as in a star, list one from end to end, and each of the others as two seams that stop there. Let the same direction run through at every such point, such as the rows, or you may get partial seams that you don't need.
 - Set-in (Y) seams can't be planned.
 
+## How many partial seams
+In a quilt of up to 150 patches, you can't spare a partial seam by dividing the other seam at any one point where two listed seams cross. The program has tried each of them both ways.
+- That isn't always the least number possible. Changing several crossings at once may spare more, and so may listing the lines in another order.
+- Where three or more seams cross, the one that you list as running through does so.
+- In a larger quilt, the crossings aren't tried both ways.
+- At 150 patches it usually takes less than a second. Only one contrived kind of list is known to take more than a few: eight or more wedges of pinwheels that meet at one point, and could each be either way up. That can take minutes.
+
 ## Strips and blocks
 A unit is called a strip if each of its seams has one patch on each side, and no patch in it is sewn to more than two others. The last unit is the quilt top, and any other is a block. The list can't show whether a patch's two neighbors are on opposite edges, so a strip may turn a corner.
 
@@ -47,6 +54,9 @@ These are proved of every plan that the program makes, whichever of its two sear
 - A partial seam is started only in a sitting that begins with no seam ready in that sense. The first is started only after the work has run out of seams that join two whole sides, whatever ends were found.
 - No two steps of a sitting pick up the same unit.
 - No two units share a letter.
+
+This is proved of the search for fewer partial seams:
+- It only stops when changing any one of the crossings that it was given would spare none, and it only gives up the first order for one with fewer. Finding the crossings, dividing the other seam at one, and running the search on every quilt of up to 150 patches are only tested.
 
 These are proved of the cards that are laid out on the pages of branches:
 - Every unit has a card with its letter, whose branches come from just the pieces that were joined.
@@ -62,7 +72,8 @@ The proofs don't say that a list gets a plan at all. They take as given where th
 The rest is only tested. Plans for generated quilts of rectangles, triangles and other patches with seams at many slants are sewn in a model that has real coordinates.
 - In that model you never have to unpick, and no partial seam is started while a whole seam is ready. If a list fits together in two ways, a seam waits for the ends of both. The test accepts such a wait only if it can draw the second quilt, though that may bend a divided seam where it was divided.
 - Such a quilt always gets a plan. The search for where its seams meet gives up in the end, so that a list with a mistake is refused promptly, but no correct list has been seen to reach that point. The search for a reason to rule out a second quilt has a limit too, and the seam then waits.
-- It gets a partial seam only if it can't be taken apart by one listed seam after another, or by their stretches between crossings. The number of partial seams isn't promised to be the least possible.
+- It gets a partial seam only if it can't be taken apart by one listed seam after another, or by their stretches between crossings.
+- With up to 150 patches, it gets no fewer if the other seam is divided at any one crossing. The test finds the crossings by their coordinates.
 - A list is refused if it lacks a seam between its patches, sews two patches together twice, or puts a patch between two that have a seam to themselves. Many other slips are noticed too, but one that describes some other quilt gets that quilt's plan, so check your list. The check on the order of a side has a limit, and may not reach the last seams of a very large quilt.
 - Only a chain of patches is called a strip.
 - The written order has each seam once, and a letter means the same patches there as on every page. The tests read that back from the text and the SVG.

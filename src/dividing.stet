@@ -171,3 +171,42 @@ pub fn without_crossings<E>(
     quilt.seams = divide_all(quilt.seams, chosen)
   }
 }
+
+// A crossing, as the seam that's divided there sees it, and as the one that runs through does.
+pub data Choice { divided: Crossing, through: Crossing }
+
+fn Choice.other_way(self) -> Choice { Choice { divided: @through, through: @divided } }
+
+pub fn with_one_changed(choices: [Choice], at: Size) -> List<Choice> {
+  var changed = copy choices
+  changed[at] = choices[at].other_way()
+  changed
+}
+
+// What was chosen at each of the listed quilt's crossings, to make the divided one.
+pub fn choices_in(divided: Quilt, listed: Quilt, crossings: [Crossing]) -> List<Choice> {
+  var part_ends = Set<(Int, Int)>()
+  for parts in divided.seams.chunks_by(seam => seam.number) {
+    for at, part in parts {
+      part_ends.add((part.number, parts[..at + 1].sum(seam => seam.left.size)))
+    }
+  }
+
+  by_seams = Map.of(crossings, crossing => ((crossing.seam, crossing.other), crossing))
+  crossings.filter(crossing => crossing.seam < crossing.other).map(crossing => {
+    choice = Choice { divided: crossing, through: by_seams[(crossing.other, crossing.seam)] }
+    is_divided = part_ends.has((listed.seams[crossing.seam].number, crossing.left))
+    if is_divided { choice } else { choice.other_way() }
+  })
+}
+
+pub fn as_chosen(listed: Quilt, choices: [Choice]) -> Quilt {
+  claim result.is_same_as(listed)
+
+  var chosen = List.filled(listed.seams.size, List<Crossing>())
+  for choice in choices.sorted_by(choice => choice.divided.left) {
+    chosen[choice.divided.seam].push(choice.divided)
+  }
+
+  Quilt { ..listed, seams: divide_all(listed.seams, chosen) }
+}

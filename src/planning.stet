@@ -1,12 +1,15 @@
 // Finds the order of sewing, or says why there is none.
-import ./dividing
+import ./dividing { Choice, with_one_changed }
 import ./insides
-import ./junctions
+import ./junctions { Junctions }
 import ./pinwheels
 import ./quilt { End, Quilt, have_own_labels }
 import ./rules
 import ./sewing { Landings, Step, Work }
 import ./survey
+
+// Trying a crossing the other way takes a whole plan, which is too slow for a larger quilt.
+const max_patches_to_retry = 150
 
 // The steps are in order, and the last one makes the quilt top. None of the quilt's seams cross.
 pub type Plan {
@@ -164,6 +167,10 @@ fn Plan.needs_unpicking(self) -> Bool {
   false
 }
 
+fn all_junctions(work: Work) -> Junctions {
+  survey.find(work) catch misfit { fail Obstacle.misfit(work.seams[misfit.seam].line) }
+}
+
 // The quick plan stands unless it's at fault, even if the survey would order things differently.
 fn better_plan(listed: Quilt) -> Plan {
   claim if succeeds { result.quilt.is_same_as(listed) }
@@ -175,13 +182,48 @@ fn better_plan(listed: Quilt) -> Plan {
 
   // To the quick search, a slip in the list can look like a pinwheel.
   work = whole_seams_sewn(listed)
-  found = survey.find(work) catch misfit { fail Obstacle.misfit(listed.seams[misfit.seam].line) }
-  if found == junctions.find(work) { return quick }
+  if all_junctions(work) == junctions.find(work) { return quick }
 
   // Missing a junction can let the wrong seam run through a crossing, which makes a pinwheel.
   surveyed = surveyed_plan(listed) else return quick
   is_at_fault = quick.partial_count() > surveyed.partial_count() or quick.needs_unpicking()
   if is_at_fault { surveyed } else { quick }
+}
+
+// Only a list with a slip can have a plan for some choices and none for others.
+fn plan_for(listed: Quilt, choices: [Choice]) -> Plan? {
+  claim if result is some(made) { made.quilt.is_same_as(listed) }
+
+  better_plan(dividing.as_chosen(listed, choices)) catch _ { return none }
+}
+
+// Whether dividing the other seam at one crossing would give fewer partial seams than `made` has.
+spec fn can_spare_at(listed: Quilt, made: Plan, choices: [Choice], at: Size) -> Bool {
+  plan_for(listed, with_one_changed(choices, at)) is some(other)
+    and other.partial_count() < made.partial_count()
+}
+
+// Divides the other seam wherever that spares a partial seam, one crossing at a time. `choices`
+// begin as those of the first plan, and end as those of the result.
+fn with_fewer_partials(listed: Quilt, first: Plan, edit choices: List<Choice>) -> Plan {
+  claim every at in 0..choices.size { not can_spare_at(listed, result, choices, at) }
+  claim (result == first and choices == old choices)
+    or (result.partial_count() < first.partial_count() and plan_for(listed, choices) == result)
+
+  var best = first
+  loop {
+    var has_spared = false
+    for at in 0..choices.size {
+      changed = with_one_changed(choices, at)
+      if plan_for(listed, changed) is some(other) and other.partial_count() < best.partial_count() {
+        best = other
+        choices = changed
+        has_spared = true
+      }
+    }
+
+    if not has_spared { return best }
+  }
 }
 
 pub fn plan(listed: Quilt) -> Plan {
@@ -198,5 +240,8 @@ pub fn plan(listed: Quilt) -> Plan {
     fail Obstacle.misfit(made.quilt.seams[seam].line)
   }
 
-  made
+  if made.partial_count() == 0 or listed.patch_names.size > max_patches_to_retry { return made }
+  crossings = all_junctions(whole_seams_sewn(listed)).crossings
+  var choices = dividing.choices_in(made.quilt, listed, crossings)
+  with_fewer_partials(listed, made, edit choices)
 }

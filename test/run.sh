@@ -40,6 +40,21 @@ awk 'BEGIN {
 "$PROGRAM" triangles > order
 grep -q '^9,996 patches, 9,995 seams, ' order
 
+# The largest quilt whose crossings are tried both ways: 15 blocks that need one partial seam each,
+# and would get three by the order of their lines.
+awk 'BEGIN {
+  for (at = 0; at < 15; at++) {
+    block = "apron@ | denim@, bib@, lace@\nbib@, lace@, shirt@ | gown@, plaid@\nplaid@ | satin@, tie@\n" \
+      "denim@, gown@, satin@ | scarf@\ndenim@ | bib@, gown@\nbib@ | lace@\n" \
+      "apron@, lace@, gown@ | shirt@, plaid@, satin@\nsatin@, scarf@ | tie@"
+    gsub("@", at, block)
+    print block
+    if (at) print "shirt" at - 1 ", plaid" at - 1 ", tie" at - 1 " | apron" at ", denim" at ", scarf" at
+  }
+}' > blocks
+"$PROGRAM" blocks > order
+grep -q '^150 patches, 149 seams (15 partial), ' order
+
 # A pinwheel with awkward names replaces all of those pages.
 cat > pinwheel <<'LIST'
 title: Ma & Pa's <quilt>
