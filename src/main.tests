@@ -460,6 +460,47 @@ fn refusal(exit_code: Int, message: Str) -> CommandResult {
   CommandResult { exit_code, stderr: "quilt-order: {message}\n" }
 }
 
+test "a character that can't be seen doesn't make a correct list wrong" with scenarios {
+  list = "apron | tie\nscarf | shirt\napron\u{200b}, t\u{2060}ie | \u{feff}scarf, sh\u{ad}irt\n"
+  expected = """
+    My quilt
+    4 patches, 3 seams, 2 sittings.
+
+    Sitting 1
+    [ ] Seam 1: sew "apron" to "tie" to make strip A.
+    [ ] Seam 2: sew "scarf" to "shirt" to make strip B.
+
+    Sitting 2
+    [ ] Seam 3: sew strip A to strip B to make the quilt top, C.
+        Match "apron" with "scarf", and "tie" with "shirt".
+
+    """
+  with_tool(() => {
+    expect run_command("", input: list) == CommandResult { stdout: expected }
+  })
+}
+
+test "a zero-width space doesn't make a second tie, and is no name by itself" with scenarios {
+  expected = """
+    My quilt
+    3 patches, 2 seams, 2 sittings.
+
+    Sitting 1
+    [ ] Seam 1: sew "apron" to "tie" to make strip A.
+
+    Sitting 2
+    [ ] Seam 2: sew strip A to "scarf" to make the quilt top, B.
+        "tie" meets "scarf".
+
+    """
+  with_tool(() => {
+    expect run_command("", input: "apron | tie\ntie\u{200b} | scarf\n")
+      == CommandResult { stdout: expected }
+    expect run_command("", input: "apron | tie\ntie | \u{200b}\n")
+      == refusal(1, "line 2: a patch's name is missing beside a comma or the |")
+  })
+}
+
 test "a list that can't be read or sewn prints only the reason" with scenarios {
   with_tool(() => {
     expect run_command("lost") == refusal(2, "\"lost\": no such file or folder")
