@@ -122,7 +122,12 @@ test "no seam is lost among notes, however lines end and patches are numbered" (
   expect quilt.seams.map(seam => seam.line) == List.filled_by(seams.size, at => 2 * at + 2)
 }
 
-// Types a text again, with whatever capitals, spaces and curls a word processor might give it.
+// The characters that don't show, and don't count when names are compared.
+const unseen: List<Char> = "\u{ad}\u{200b}\u{200c}\u{200d}\u{2060}\u{feff}".char_list()
+  + List.filled_by(16, at => Char.of(u32(0xfe00 + at)) else panic("it's a variation selector"))
+
+// Types a text again, with whatever capitals, spaces, curls and unseen characters a word processor
+// might give it.
 fn retyped(text: Str, edit rng: random.Rng) -> Text {
   var typed = ""
   for c in text.chars {
@@ -133,6 +138,7 @@ fn retyped(text: Str, edit rng: random.Rng) -> Text {
       else => [c, unicode.upper_char(c)]
     }
 
+    if rng.chance(0.1) { typed.push_char(unseen[rng.below(unseen.size)]) }
     typed.push_char(forms[rng.below(forms.size)])
   }
 
@@ -144,4 +150,23 @@ test "a list is the same quilt however each name is typed" (size: Width, seed: I
   list = cloth.written(cloth.scattered(size, edit rng).seams(), edit rng)
     .replace("tile", "Zoé's '70s \"best\" 2\" square")
   expect parse(retyped(list, edit rng)).seams == parse(list).seams
+}
+
+test "an unseen character doesn't count, wherever it is in a name" {
+  c = each(unseen)
+  for name in ["{c} é d", "e{c}\u{301} d", "é {c} d", "é d {c}"] {
+    expect parse("{name} | tie\né d, tie | hem").patch_names == [name, "tie", "hem"]
+  }
+
+  expect mistake_in("a | {c} {c}").starts_with("line 1: a patch's name is missing")
+  expect mistake_in("a | a{c}").starts_with("line 1: \"a\" is in this seam twice")
+  for list in ["a | #b\n#{c}b | hem", "a | b\n#{c}1 | a"] {
+    expect mistake_in(list).starts_with("line 2: is this a note or a seam?")
+  }
+}
+
+test "an unseen character isn't a space, and one that turns the text around is refused" {
+  expect parse("a b | a\u{200b}b").patch_names.size == 2
+  expect mistake_in("a | b{each('\u{200e}', '\u{200f}', '\u{202e}', '\u{2066}')}")
+    == "line 1: there's a character here that can't be printed"
 }
