@@ -22,6 +22,7 @@
 - One of two seams that cross is sewn as shorter seams (3.1, 3.2, …), each of which is completed exactly once.
 - A quilt that needs a set-in (Y) seam is refused.
 - Names that differ only in capitals, the amount of space between words, or straight or curly apostrophes and quotes are the same patch, which keeps its first spelling. A name can't contain a comma or a `|`.
+- When names are compared, the soft hyphen (U+00AD), the zero-width space, non-joiner and joiner (U+200B to U+200D), the word joiner (U+2060), the variation selectors (U+FE00 to U+FE0F) and U+FEFF are ignored. A name with nothing but those and spaces is a missing name.
 - A note that might be a seam is refused, and never skipped. That's one with a `|`, whose first name is a patch in the list or begins like `#1`.
 - A word processor's line break or page break ends a line.
 - Seams are numbered in the order that they're listed. When two ready seams need the same unit, a finish goes first, and otherwise the one listed first.

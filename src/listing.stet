@@ -32,8 +32,7 @@ pub fn Mistake.message(self) -> Text {
 // The patches that have been named so far. Each keeps the spelling that it first had.
 type Patches { names: List<Text> = [], by_key: Map<Text, Size> = Map() }
 
-fn Patches.find_or_add(edit self, name: Str) -> Size {
-  key = patch_key(name)
+fn Patches.find_or_add(edit self, name: Str, key: Str) -> Size {
   if @by_key.get(key) is some(patch) { return patch }
   patch = @names.size
   @by_key[key] = patch
@@ -41,9 +40,23 @@ fn Patches.find_or_add(edit self, name: Str) -> Size {
   patch
 }
 
-// Word processors curl some quotes and not others, which mustn't make two patches of one.
+fn is_unseen(c: Char) -> Bool {
+  c is '\u{ad}' | '\u{200b}'..='\u{200d}' | '\u{2060}' | '\u{fe00}'..='\u{fe0f}' | '\u{feff}'
+}
+
+// Word processors curl some quotes and not others, and paste in characters that don't show. Neither
+// may make two patches of one.
 fn patch_key(name: Str) -> Text {
-  unicode.name_key(name.replace("‘", "'").replace("’", "'").replace("“", "\"").replace("”", "\""))
+  var seen = ""
+  for c in name.chars {
+    match c {
+      '‘' | '’' => seen.push('\'')
+      '“' | '”' => seen.push('"')
+      else => if not is_unseen(c) { seen.push_char(c) }
+    }
+  }
+
+  unicode.name_key(single_spaced(seen))
 }
 
 fn single_spaced(text: Str) -> Text { unicode.words(text).join(" ") }
@@ -52,8 +65,9 @@ fn parse_side(text: Str, line: Int, edit patches: Patches) -> Side {
   var side = List<Size>()
   for written in text.split(',') {
     name = single_spaced(written)
-    if name.is_empty() { fail Mistake.missing_name(line) }
-    side.push(patches.find_or_add(name))
+    key = patch_key(name)
+    if key.is_empty() { fail Mistake.missing_name(line) }
+    side.push(patches.find_or_add(name, key))
   }
 
   side
@@ -92,8 +106,8 @@ fn lines_of(list: Str) -> List<Text> {
 // Whether a note could be a seam whose first patch has a name such as "#1".
 fn may_be_a_seam(note: Str, patches: Patches) -> Bool {
   (left, some(_)) = note.cut('|') else return false
-  name = left.cut(',').0
-  (name.get(1) is some(second) and second.is_digit()) or patches.by_key.has(patch_key(name))
+  key = patch_key(left.cut(',').0)
+  (key.get(1) is some(second) and second.is_digit()) or patches.by_key.has(key)
 }
 
 pub fn parse(list: Str) -> Quilt {
