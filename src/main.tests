@@ -456,6 +456,46 @@ test "a square in a square is a block" with scenarios {
   })
 }
 
+test "the units of a sampler skip the letters of its blocks" with scenarios {
+  list = "block A | block B\nblock C | block D\nblock A, block B | block C, block D\n"
+  expected = """
+    My quilt
+    4 patches, 3 seams, 2 sittings.
+
+    Sitting 1
+    [ ] Seam 1: sew "block A" to "block B" to make strip E.
+    [ ] Seam 2: sew "block C" to "block D" to make strip F.
+
+    Sitting 2
+    [ ] Seam 3: sew strip E to strip F to make the quilt top, G.
+        Match "block A" with "block C", and "block B" with "block D".
+
+    """
+  with_tool(() => {
+    expect run_command("", input: list) == CommandResult { stdout: expected }
+  })
+}
+
+test "a letter is only skipped for a whole name, however that's typed" with scenarios {
+  list = "STRIP  a | shirt B\nshirt B | c\nc | block D border\n"
+  expected = """
+    My quilt
+    4 patches, 3 seams, 2 sittings.
+
+    Sitting 1
+    [ ] Seam 1: sew "STRIP a" to "shirt B" to make strip B.
+    [ ] Seam 3: sew "c" to "block D border" to make strip D.
+
+    Sitting 2
+    [ ] Seam 2: sew strip B to strip D to make the quilt top, E.
+        "shirt B" meets "c".
+
+    """
+  with_tool(() => {
+    expect run_command("", input: list) == CommandResult { stdout: expected }
+  })
+}
+
 fn refusal(exit_code: Int, message: Str) -> CommandResult {
   CommandResult { exit_code, stderr: "quilt-order: {message}\n" }
 }
