@@ -3,6 +3,7 @@
 part proofs/assembly
 
 import unicode
+import ./listing { patch_key }
 import ./planning { Plan }
 import ./quilt { Quilt, Seam }
 import ./rules { unit_after }
@@ -37,10 +38,23 @@ pub type Assembly { pub readonly quilt: Quilt, pub readonly units: List<Unit> }
     every earlier in 0..later { @units[earlier].letter != @units[later].letter }
   }
 
+  // No strip or block is called what a patch is, and no patch's name is a unit's letter.
+  claim every unit in @units {
+    not is_a_name(unit.letter, @quilt.patch_names)
+      and (unit.kind is :top or not is_a_name(called(unit.kind, unit.letter), @quilt.patch_names))
+  }
+
   // Following the branches back from the top leads to each patch exactly once.
   claim @units.is_empty() or every patch in 0..@quilt.patch_names.size {
     times_in(@units, :unit(@units.size - 1), patch) == 1
   }
+
+// What a strip or a block is called.
+pub fn called(kind: Kind, letter: Str) -> Text { "{kind.noun} {letter}" }
+
+spec fn is_a_name(words: Str, patch_names: [Text]) -> Bool {
+  any name in patch_names { patch_key(name) == patch_key(words) }
+}
 
 // How many times a patch is reached by following the branches back from a piece.
 spec fn times_in(units: [Unit], piece: Piece, patch: Int) -> Int {

@@ -131,6 +131,33 @@ test "only a chain of patches is called a strip, in the order and on the pages" 
   }
 }
 
+test "no unit is called what a patch is, in the order or on the pages" (size: Width, seed: Int) {
+  var rng = random.new(seed)
+  var quilt = listing.parse(cloth.written(cloth.scattered(size, edit rng).seams(), edit rng))
+
+  // Each patch is named after a letter that a unit would have had.
+  var letters = assemble(planning.plan(quilt)).units.map(unit => unit.letter)
+  rng.shuffle(edit letters)
+  for at, letter in letters.first_items(quilt.patch_names.size) {
+    words = ["", "block ", "Strip ", "BLOCK \u{200b} ", "\u{feff}"]
+    quilt.patch_names[at] = words[rng.below(words.size)] + letter.lower_ascii()
+  }
+
+  assembly = assemble(planning.plan(quilt))
+  var unit_names = instructions.plain_text(assembly)
+    .lines()
+    .filter_map(line => { Text((try line.cut_text(" to make ").1).trim_suffix(".")) })
+
+  for card in pages(assembly).flat_map(svg => cards_on(svg)) {
+    if not card.contains("fill=\"#fff6e3\"") {
+      unit_names.append(words_in(card) + [words_in(card).join(" ")])
+    }
+  }
+
+  patch_keys = Set.of(quilt.patch_names.map(name => listing.patch_key(name)))
+  expect unit_names.filter(name => patch_keys.has(listing.patch_key(name))) == []
+}
+
 test "no print is under 18 points" {
   svg = pages(assembled("n | x, y\nw | n, x\nw, x | s\nx, s | y\nn, y | hem")).join("")
   for line in svg.lines().filter(line => line.contains("<text")) {

@@ -46,7 +46,7 @@ fn is_unseen(c: Char) -> Bool {
 
 // Word processors curl some quotes and not others, and paste in characters that don't show. Neither
 // may make two patches of one.
-fn patch_key(name: Str) -> Text {
+pub fn patch_key(name: Str) -> Text {
   var seen = ""
   for c in name.chars {
     match c {
