@@ -1,8 +1,7 @@
 # Notes
 
 ## Open questions about the spec
-1. Should a unit's letter be skipped if a patch is called "block B"? Today only a patch called "B" does that, so a page can show both the patch "block B" and the unit block B.
-2. Should a sawtooth edge be planned? Today `hem | point 1, point 2` is refused if no seam joins the two points, as if one were missing. Listing a seam for each point works. Allowing it would also let a forgotten seam through.
+1. Should a sawtooth edge be planned? Today `hem | point 1, point 2` is refused if no seam joins the two points, as if one were missing. Listing a seam for each point works. Allowing it would also let a forgotten seam through.
 
 ## Rules that must always hold
 1. Every seam is completed exactly once.
@@ -16,6 +15,7 @@
 9. If my quilt can be taken apart by one straight listed seam after another, or by the stretches of them between crossings, I'm never given a partial seam.
 10. Nothing is called a strip in which one patch is sewn to three others.
 11. In a quilt of up to 150 patches, I can't spare a partial seam by dividing the other seam at any one crossing.
+12. No strip or block is ever called what one of my patches is called.
 
 ## Other rules
 - Whether a whole seam is ready is judged as a sitting begins, so separate pinwheels are started in the same sitting. The owner has settled this, and the next two.
@@ -28,7 +28,7 @@
 - Seams are numbered in the order that they're listed. When two ready seams need the same unit, a finish goes first, and otherwise the one listed first.
 - Of two seams that cross, the one listed first runs through, unless the other is further out in the quilt's assembly, which can spare a partial seam. In a quilt of up to 150 patches, the crossings are then tried the other way one at a time, in the order of the list, and a change is kept only if it gives fewer partial seams.
 - A pinwheel inside another is sewn first. Pinwheels that share seams get one start per sitting.
-- Every step makes a newly lettered unit, including a start and a finish. Letters run A to Z and then AA, and skip I, O and any that's a patch's name.
+- Every step makes a newly lettered unit, including a start and a finish. Letters run A to Z and then AA, and skip I, O and any that's a patch's whole name, by itself or after "block" or "strip". That's compared as names are, and goes for every kind of unit.
 - A unit is only ever continued on a later page, and both pages name the other.
 - In the branches, a name of more than eight lines loses its middle. A title is cut to one line. The steps always give names in full.
 - Saving replaces the pages of an earlier run, and removes any that are left over. It never replaces or removes another file: if one has a new page's name, nothing is saved.

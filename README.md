@@ -45,6 +45,8 @@ In a quilt of up to 150 patches, you can't spare a partial seam by dividing the 
 ## Strips and blocks
 A unit is called a strip if each of its seams has one patch on each side, and no patch in it is sewn to more than two others. The last unit is the quilt top, and any other is a block. The list can't show whether a patch's two neighbors are on opposite edges, so a strip may turn a corner.
 
+Each unit gets the next letter. If one of your patches is called "B", "block B" or "strip B", the letter B is skipped.
+
 ## What's proved, and what's tested
 These are proved of every plan that the program makes, whichever of its two searches found it. Most are stated in src/rules.stet.
 - The plan's seams are the ones that were read from your list. The parts of a divided seam add up to it, patch for patch on both sides, and no two have the same label.
@@ -54,6 +56,7 @@ These are proved of every plan that the program makes, whichever of its two sear
 - A partial seam is started only in a sitting that begins with no seam ready in that sense. The first is started only after the work has run out of seams that join two whole sides, whatever ends were found.
 - No two steps of a sitting pick up the same unit.
 - No two units share a letter.
+- No strip or block is called what a patch is called, and no unit's letter is a patch's name. How names are compared is only tested.
 
 This is proved of the search for fewer partial seams:
 - It only stops when changing any one of the crossings that it was given would spare none, and it only gives up the first order for one with fewer. Finding the crossings, dividing the other seam at one, and running the search on every quilt of up to 150 patches are only tested.

@@ -2,7 +2,6 @@
 // order and every page agree on them.
 part proofs/assembly
 
-import unicode
 import ./listing { patch_key }
 import ./planning { Plan }
 import ./quilt { Quilt, Seam }
@@ -107,20 +106,29 @@ fn letter_at(position: Size) -> Text {
   "{before}{alphabet[digit..digit + 1]}"
 }
 
-// Skips any letter that's also the name of a patch.
+// Skips any letter that's the name of a patch, by itself or as a strip's or a block's.
 fn letters(count: Size, patch_names: [Text]) -> List<Text> {
   claim result.size == count
   claim every later in 0..result.size {
     every earlier in 0..later { result[earlier] != result[later] }
   }
 
-  taken = Set.of(patch_names.map(name => unicode.upper(name)))
+  claim every letter in result {
+    not is_a_name(letter, patch_names)
+      and not is_a_name(called(:strip, letter), patch_names)
+      and not is_a_name(called(:block, letter), patch_names)
+  }
+
+  taken = Set.of(patch_names.map(name => patch_key(name)))
   var found = List<Text>(), position = 0
   while found.size < count {
     invariant every earlier in found { position_of(earlier.bytes) < position }
 
     letter = letter_at(position)
-    if not taken.has(letter) { found.push(letter) }
+    is_taken = taken.has(patch_key(letter))
+      or taken.has(patch_key(called(:strip, letter)))
+      or taken.has(patch_key(called(:block, letter)))
+    if not is_taken { found.push(letter) }
     position += 1
   }
 

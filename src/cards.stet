@@ -1,5 +1,5 @@
 // The boxes that the branches join: what each one says, and how large it is.
-import ./assembly { Kind, Unit }
+import ./assembly { Kind, Unit, called }
 import ./lettering { Font, body, bold }
 
 // A leaf is a box at the left of a page, where a branch begins.
@@ -43,7 +43,7 @@ pub fn for_continued(unit: Unit, page: Int) -> Card {
 
   has_open_seam = unit.open_seam_count > 0
   var lines: List<Line> = [
-    Line { text: "{unit.kind.noun} {unit.letter}", font: letter_font },
+    Line { text: called(unit.kind, unit.letter), font: letter_font },
     Line { text: "from page {page}", font: body },
   ]
   if has_open_seam { lines.push(Line { text: "seam still open", font: body }) }

@@ -1,5 +1,5 @@
 // Puts the order of sewing into words.
-import ./assembly { Assembly, Piece, Unit }
+import ./assembly { Assembly, Piece, Unit, called }
 import ./quilt { End, Side }
 
 // One thing to tick off. Each sentence goes on a line of its own.
@@ -14,7 +14,7 @@ pub data Sitting { number: Int, instructions: List<Instruction> }
 fn patch_name(assembly: Assembly, patch: Size) -> Text { "\"{assembly.quilt.patch_names[patch]}\"" }
 
 fn unit_name(unit: Unit) -> Text {
-  if unit.kind is :top { "the quilt top, {unit.letter}" } else { "{unit.kind.noun} {unit.letter}" }
+  if unit.kind is :top { "the quilt top, {unit.letter}" } else { called(unit.kind, unit.letter) }
 }
 
 fn piece_name(assembly: Assembly, piece: Piece) -> Text {
