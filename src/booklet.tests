@@ -36,6 +36,11 @@ test "names can't break the SVG" {
   expect words_in(page).has("Ma &amp; Pa") and words_in(page).has("&lt;b&gt;")
 }
 
+test "a short word in Cyrillic stays whole on its card" {
+  cards = cards_on(pages(assembled("бабушкино платье | полотенце"))[0])
+  expect cards[..2].map(card => words_in(card).join(" ")) == ["бабушкино платье", "полотенце"]
+}
+
 // Follows each branch across the pages, and returns the patches that end up under each letter.
 fn read_branches(svgs: [Text]) -> Map<Text, List<Text>> {
   var patches_in = Map<Text, List<Text>>(), waiting = Map<Text, Int>()
