@@ -19,3 +19,26 @@ test "wrapping loses no letter, and leaves no line too wide" (words: List<Text>)
   expect lines.join("").replace(" ", "") == text.replace(" ", "")
   expect lines.all(line => bold.width_of(line) <= 100.001 or unicode.grapheme_count(line) == 1)
 }
+
+// These widths are those of Chromium's letters, in plain and in bold print, without kerning.
+test "text is given all the room that it takes, and little more, in any of these alphabets" {
+  (text, plain_width, bold_width) = each(
+    ("The quick brown fox jumps over the lazy dog", 356.2, 385.1),
+    ("съешь же ещё этих мягких французских булок да выпей чаю", 509.8, 549.4),
+    ("ЭХ ЧУЖАК ОБЩИЙ СЪЁМ ЦЕН ШЛЯП ЮФТЬ ВДРЫЗГ", 465.3, 480.3),
+    ("ґава їсть м’ясо і п’є", 160.7, 174.7),
+    ("ξεσκεπάζω την ψυχοφθόρα βδελυγμία", 305.7, 329.1),
+    ("ΞΕΣΚΕΠΑΖΩ ΤΗΝ ΨΥΧΟΦΘΟΡΑ ΒΔΕΛΥΓΜΙΑ", 381.7, 389.0),
+    ("łóżko żółć słońce", 136.1, 148.0),
+    ("Größe weiß Straße", 153.0, 159.0),
+    ("smørrebrød þráður œil kırmızı", 240.0, 257.1),
+    ("ЖШЩЮЉЊжшщюљњ", 191.1, 202.1),
+    ("ÆŒæœ", 69.0, 69.0),
+    ("ďťľΈΉΊΌΏ", 86.7, 98.6),
+    ("ǄѼ", 46.8, 46.8),
+  )
+  for (font, width) in [(body, plain_width), (bold, bold_width)] {
+    expect width <= font.width_of(text) <= 1.15 * width
+    expect font.width_of(unicode.nfd(text)) == font.width_of(text)
+  }
+}
