@@ -82,4 +82,5 @@ The rest is only tested. Plans for generated quilts of rectangles, triangles and
 - The written order has each seam once, and a letter means the same patches there as on every page. The tests read that back from the text and the SVG.
 - Partial seams are marked in the order, the branches and the steps, and stand out in black and white. Boxes stay on their page and clear of each other.
 - Reading the list, the wording, and saving the pages, with quilts of up to 10,000 patches.
+- Text gets the room that it takes, and Latin, Greek and Cyrillic letters are fitted about as closely as English ones. slow/letters.py measures a card of each letter in Chromium, with Liberation Sans and DejaVu Sans. A letter that Arial lacks may be wider in another computer's fonts, and other scripts are fitted loosely.
 - Each page prints on one sheet, at its full size. That's measured in Chromium alone, by slow/print.py.

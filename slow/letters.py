@@ -4,8 +4,9 @@
 import json, pathlib, re, subprocess, tempfile, unicodedata
 
 ROOM = 158  # the width of a patch's card, less its padding
-# The gap is for the parts of Korean syllables, which aren't written by themselves.
-CODES = [*range(0x41, 0x1100), *range(0x1200, 0x2C80), *range(0xA640, 0xA800), *range(0xFB00, 0xFB18)]
+CODES = {*range(0x41, 0x2C80), *range(0xA640, 0xA800), *range(0xFB00, 0xFB18)}
+# These are parts of syllables. A run of one of them is a single character, which is never broken.
+CODES -= {0xD4E, 0xE33, 0xEB3, *range(0x1100, 0x1200)}
 # These are the Latin, Greek and Cyrillic letters that have to be fitted closely.
 CLOSE = [*range(0x41, 0x2B0), *range(0x370, 0x530), *range(0x1E00, 0x2000)]
 
@@ -15,7 +16,7 @@ document.querySelector("pre").textContent =
   JSON.stringify(lines.map(line => [line.textContent, line.getComputedTextLength()]))
 </script>"""
 
-letters = [chr(code) for code in CODES if unicodedata.category(chr(code)) in ("Lu", "Ll", "Lt", "Lo")]
+letters = [c for c in map(chr, sorted(CODES)) if unicodedata.category(c) in ("Lu", "Ll", "Lt", "Lo")]
 names = [f"{letter * 50} {at}" for at, letter in enumerate(letters)]
 seams = "".join(f"{one} | {other}\n" for one, other in zip(names, names[1:]))
 

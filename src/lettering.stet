@@ -1,6 +1,7 @@
 // Fits large print into a given width. All lengths are in points.
 import unicode
 import unicode/wrapping
+import ./letter_widths
 
 // The usual least size for large print. Nothing on a page is smaller.
 const least_size = 18
@@ -24,18 +25,23 @@ table ascii_width(c: Char) -> Int {
   else                            => 60
 }
 
+// Taking accents off their letters lets an é be measured as an e.
+fn unlisted_width(c: Char) -> Int {
+  parts = unicode.nfd("{c}").char_list()
+  if parts.size > 1 { parts.sum(part => char_width(part)) } else { 102 }
+}
+
 fn char_width(c: Char) -> Int {
   if c.utf8_size() == 1 { return ascii_width(c) }
   match unicode.char_width(c) {
     0 => 0
-    1 => 102
+    1 => letter_widths.by_char.get(c) else unlisted_width(c)
     else => 128
   }
 }
 
 pub fn Font.width_of(self, text: Str) -> F64 {
-  // Taking accents off their letters lets an é be measured as an e.
-  hundredths = unicode.nfd(text.replace("\u{a0}", " ")).char_list().sum(c => char_width(c))
+  hundredths = unicode.nfc(text).char_list().sum(c => char_width(c))
   F64(hundredths * @size) / 100.0 * if @is_bold { 1.1 } else { 1.0 }
 }
 
