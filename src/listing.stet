@@ -45,18 +45,20 @@ fn is_unseen(c: Char) -> Bool {
 }
 
 // Word processors curl some quotes and not others, and paste in characters that don't show. Neither
-// may make two patches of one.
+// may make two patches of one. The name is single-spaced, but one of those may be between spaces.
 pub fn patch_key(name: Str) -> Text {
   var seen = ""
+  seen.reserve(name.size)
   for c in name.chars {
     match c {
       '‘' | '’' => seen.push('\'')
       '“' | '”' => seen.push('"')
+      ' ' => if not seen.ends_with(" ") { seen.push(' ') }
       else => if not is_unseen(c) { seen.push_char(c) }
     }
   }
 
-  unicode.name_key(single_spaced(seen))
+  unicode.name_key(seen)
 }
 
 fn single_spaced(text: Str) -> Text { unicode.words(text).join(" ") }
