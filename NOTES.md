@@ -1,7 +1,7 @@
 # Notes
 
 ## Open questions about the spec
-1. Should a sawtooth edge be planned? Today `hem | point 1, point 2` is refused if no seam joins the two points, as if one were missing. Listing a seam for each point works. Allowing it would also let a forgotten seam through.
+None.
 
 ## Rules that must always hold
 1. Every seam is completed exactly once.

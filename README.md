@@ -33,6 +33,7 @@ None of those seams can be sewn whole at first, so the order begins:
 - The title is optional, and a line that begins with `#` is a note. So don't begin a patch's name with `#`.
 - Triangles are fine. Leave a patch off a seam that it only touches with its point.
 - Two seams may cross, as in a nine-patch, and other seams may end at that point. One of the two is then sewn as shorter seams, such as 3.1 and 3.2. Where three or more cross at one point, as in a star, list one from end to end, and each of the others as two seams that stop there. Let the same direction run through at every such point, such as the rows, or you may get partial seams that you don't need.
+- For a sawtooth edge, whose points aren't sewn to each other, list a seam for each point: `hem | point 1`, and then `hem | point 2`. As one seam it's refused, since a forgotten seam would look the same.
 - Set-in (Y) seams can't be planned.
 
 ## How many partial seams

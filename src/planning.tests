@@ -49,6 +49,11 @@ test "a list that isn't one quilt top is refused" {
   expect outline("a | b, c").starts_with("line 1: \"b\" and \"c\" are next to each other here")
 }
 
+test "a sawtooth edge needs a seam for each point" {
+  expect outline("hem | point 1, point 2").contains("but no seam ends between them")
+  expect outline("hem | point 1\nhem | point 2") == "1 / 2"
+}
+
 test "sides that are listed from opposite ends are refused" {
   expect outline("a | b\nc | d\na, b | d, c\n{each("a, c", "d, b")} | border")
     == "line 3: list both sides of this seam from the same end"
