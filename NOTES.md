@@ -16,6 +16,9 @@ None.
 10. Nothing is called a strip in which one patch is sewn to three others.
 11. In a quilt of up to 150 patches, I can't spare a partial seam by dividing the other seam at any one crossing.
 12. No strip or block is ever called what one of my patches is called.
+13. The map, the seams and the order all show the layout that I typed: two patches are sewn together just where they share an edge.
+14. A layout gets exactly the order that its `--seams` list gets.
+15. Rules 1 to 12 hold for layouts too. So one that can be taken apart by one straight cut after another never gets a partial seam.
 
 ## Other rules
 - Whether a whole seam is ready is judged as a sitting begins, so separate pinwheels are started in the same sitting. The owner has settled this, and the next two.
@@ -33,3 +36,15 @@ None.
 - In the branches, a name of more than eight lines loses its middle. A title is cut to one line. The steps always give names in full.
 - Saving replaces the pages of an earlier run, and removes any that are left over. It never replaces or removes another file: if one has a new page's name, nothing is saved.
 - A list that doesn't join up into one quilt top is refused, with no order and no pages. So is one whose seams are found not to fit together, as when two names are swapped. The message gives a line at or near the slip. A slip that describes some other quilt can't be noticed, and a few others aren't.
+
+## Other rules for layouts
+- Only the title and notes come before `layout:`. Every later line that isn't blank is a row, even one that looks like a title or a note.
+- Characters that are ignored in names don't hide a `/` or `\` that stands by itself, or a `#` that begins a name.
+- Seams are numbered level ones first, top to bottom and then left to right. Upright ones follow, left to right and then top to bottom. Slanting ones are last, in the reading order of their upper ends, with `/` before `\`. A level seam is listed from the left, upper side first, and any other from the top, left side first.
+- Where three or more seams cross, the level one runs through, or else the upright one. Another does only if that spares a partial seam, and upright is then preferred to `/`, and `/` to `\`.
+- A layout is refused, with its line and any patch, for seams before `layout:`, no rows, only one patch, a row of another length, a missing name, two cuts in a square, a `|`, a name that begins with `#`, a set-in seam, or numbering that would give two patches one name. A set-in corner is between two rows, so both lines are given.
+- `--seams` exits with 2 for anything that has no `layout:` line, and with `--pages`.
+- A page of the map has at most four rows and six columns, and says which. A patch is named on every page that shows part of it.
+- A name on the map is broken only at its spaces. One that won't fit gets a mark such as `#1`, which is the same on every page. The key follows the map, and gives those names in full.
+- A partial seam is a heavy line on the map. It has its number on every page that shows some of it, and a dot and "Start" at the end where I start.
+- A layout of 100 by 100 squares takes a few seconds at most.
