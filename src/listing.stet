@@ -30,9 +30,9 @@ pub fn Mistake.message(self) -> Text {
 }
 
 // The patches that have been named so far. Each keeps the spelling that it first had.
-type Patches { names: List<Text> = [], by_key: Map<Text, Size> = Map() }
+pub data Patches { names: List<Text> = [], by_key: Map<Text, Size> = Map() }
 
-fn Patches.find_or_add(edit self, name: Str, key: Str) -> Size {
+pub fn Patches.find_or_add(edit self, name: Str, key: Str) -> Size {
   if @by_key.get(key) is some(patch) { return patch }
   patch = @names.size
   @by_key[key] = patch
@@ -89,14 +89,14 @@ fn parse_seam(text: Str, number: Int, line: Int, edit patches: Patches) -> Seam 
 }
 
 // A line with a | is a seam, even if its first patch is called "title: something".
-fn title_in(text: Str) -> Text? {
+pub fn title_in(text: Str) -> Text? {
   (word, rest) = text.cut(':')
   if text.has('|') or not word.trim().equals_no_case_ascii("title") { return none }
   single_spaced(try rest)
 }
 
 // A line ends wherever an editor or a word processor would show that it does.
-fn lines_of(list: Str) -> List<Text> {
+pub fn lines_of(list: Str) -> List<Text> {
   unicode
     .split_where(
       list.replace("\r\n", "\n"),
@@ -106,11 +106,13 @@ fn lines_of(list: Str) -> List<Text> {
 }
 
 // Whether a note could be a seam whose first patch has a name such as "#1".
-fn may_be_a_seam(note: Str, patches: Patches) -> Bool {
+pub fn may_be_a_seam(note: Str, patches: Patches) -> Bool {
   (left, some(_)) = note.cut('|') else return false
   key = patch_key(left.cut(',').0)
   (key.get(1) is some(second) and second.is_digit()) or patches.by_key.has(key)
 }
+
+pub fn is_printable(text: Str) -> Bool { not text.char_list().any(c => c.is_unsafe_to_print()) }
 
 pub fn parse(list: Str) -> Quilt {
   // Each line has a number of its own, so none can pass for a part of another.
@@ -124,7 +126,7 @@ pub fn parse(list: Str) -> Quilt {
   for index, text in lines {
     line = index + 1
     if text.is_empty() or text.starts_with("#") { continue }
-    if text.char_list().any(c => c.is_unsafe_to_print()) { fail Mistake.control_character(line) }
+    if not is_printable(text) { fail Mistake.control_character(line) }
 
     if title_in(text) is some(given) {
       if title is not none { fail Mistake.second_title(line) }
