@@ -114,7 +114,9 @@ pub fn may_be_a_seam(note: Str, patches: Patches) -> Bool {
 
 pub fn is_printable(text: Str) -> Bool { not text.char_list().any(c => c.is_unsafe_to_print()) }
 
-pub fn parse(list: Str) -> Quilt {
+pub fn parse(list: Str) -> Quilt { parse_lines(lines_of(list)) }
+
+pub fn parse_lines(lines: [Text]) -> Quilt {
   // Each line has a number of its own, so none can pass for a part of another.
   claim if succeeds {
     every at, seam in result.seams { seam.number == at + 1 }
@@ -122,7 +124,6 @@ pub fn parse(list: Str) -> Quilt {
 
   var patches = Patches {}, seams = List<Seam>()
   var title: Text? = none
-  lines = lines_of(list)
   for index, text in lines {
     line = index + 1
     if text.is_empty() or text.starts_with("#") { continue }

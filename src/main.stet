@@ -1,23 +1,28 @@
-// quilt-order [FILE] [--pages FOLDER]
+// quilt-order [FILE] [--pages FOLDER | --seams]
 //
-// Exits with 1 for a mistake in the list of seams, with 2 if the command line is wrong or the list
-// can't be read, and with 3 if the output can't be written.
+// Exits with 1 for a mistake in the layout or the list of seams, with 2 if the command line is
+// wrong or the file can't be read, and with 3 if the output can't be written.
 import cli
 import io
 import system
 import ./assembly { Assembly }
 import ./booklet
 import ./instructions
+import ./layout { Layout }
 import ./listing
 import ./page_files
 import ./planning
+import ./rows
+import ./tracing { Traced }
 
-// Works out which patches of a quilt to join first. FILE, or standard input, lists one straight
-// seam on each line, with the patches along its two sides in order: apron, tie | scarf
+// Works out which patches of a quilt to join first. FILE, or standard input, has the line
+// "layout:" and then a row of squares on each line, as in: apron, sky / goose, tie. Or it lists one
+// straight seam on each line, with the patches along its two sides in order: apron, tie | scarf
 data Options {
   file: cli.FileOrDash?,
   pages: cli.File?,  // also save large-print SVG pages in this folder
-}
+  seams: Bool,       // print a layout's list of seams instead of the order
+} where not seams or pages is none, "--seams prints no order, so it can't be used with --pages"
 
 Options is cli.Cli { file as "FILE", pages as "--pages FOLDER" }
 
@@ -29,10 +34,24 @@ fn read_list(file: cli.FileOrDash?) -> Text {
     fail Failure { exit_code: 2, message: "{e}" }
   }
 
-  text = bytes.utf8()
+  bytes.utf8()
     else fail Failure { exit_code: 2, message: "the list has to be saved as plain text, in UTF-8" }
+}
 
-  text.trim_prefix("\u{feff}")
+fn lines_in(file: Str) -> List<Text> { listing.lines_of(file.trim_prefix("\u{feff}")) }
+
+// There's none if the lines are a list of seams.
+fn read_layout(lines: [Text]) -> Traced? {
+  start = try rows.find_layout(lines)
+  typed = rows.parse(lines, start) catch e { fail Failure { exit_code: 1, message: e.message() } }
+  laid_out = Layout.of(typed) catch e { fail Failure { exit_code: 1, message: e.message() } }
+  tracing.trace(laid_out, tracing.usual_stars(laid_out))
+}
+
+fn print(text: Str) {
+  io.with_stdout(add => add(text)) catch e {
+    fail Failure { exit_code: 3, message: "the output is incomplete: {e.text()}" }
+  }
 }
 
 fn save_pages(folder: Path, assembled: Assembly) {
@@ -55,14 +74,24 @@ fn run(options: Options) {
   claim before instructions.plain_text(_) { planning.plan returned _ }
   claim never uses files except [files.read, page_files.save]
 
-  list = read_list(options.file)
-  quilt = listing.parse(list) catch e { fail Failure { exit_code: 1, message: e.message() } }
+  var lines = lines_in(read_list(options.file))
+  traced = read_layout(lines)
+  if options.seams {
+    list = traced?.list() else fail Failure {
+      exit_code: 2,
+      message: "--seams is for a layout, which has a line layout:",
+    }
+
+    return print(list)
+  }
+
+  // A layout is planned from the very text that --seams prints, so the two get the same order.
+  if traced is some(found) { lines = lines_in(found.list()) }
+  quilt = listing.parse_lines(lines) catch e { fail Failure { exit_code: 1, message: e.message() } }
   plan = planning.plan(quilt) catch e { fail Failure { exit_code: 1, message: e.message() } }
   assembled = assembly.assemble(plan)
   if options.pages is some(folder) { save_pages(folder.path(), assembled) }
-  io.with_stdout(add => add(instructions.plain_text(assembled))) catch e {
-    fail Failure { exit_code: 3, message: "the output is incomplete: {e.text()}" }
-  }
+  print(instructions.plain_text(assembled))
 }
 
 fn main() -> u8 {

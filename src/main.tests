@@ -609,3 +609,153 @@ test "a wrong command line exits with 2" with scenarios {
     expect result.exit_code == 2 and result.stdout == ""
   })
 }
+
+test "--seams prints a layout's list, with its title" with scenarios {
+  typed = """
+    title: Goose
+    layout:
+    sky / goose, goose \\ sky
+    bib, tie
+    """
+  expected = """
+    title: Goose
+    goose | bib, tie
+    bib | tie
+    sky 1 | goose
+    goose | sky 2
+
+    """
+  with_tool(() => {
+    expect run_command("--seams", input: typed) == CommandResult { stdout: expected }
+  })
+}
+
+test "a layout gets an order, with its patches numbered" with scenarios {
+  typed = """
+    # As it lies on the floor
+    Layout:
+    Denim, red/white, denim
+
+    red/white, DENIM, gown
+    """
+  expected = """
+    My quilt
+    6 patches, 5 seams, 3 sittings.
+    Where two seams cross, one is sewn as shorter seams, such as 2.1 and 2.2.
+
+    Sitting 1
+    [ ] Seam 2.1: sew "Denim 1" to "red/white 1" to make strip A.
+    [ ] Seam 2.2: sew "red/white 2" to "Denim 3" to make strip B.
+
+    Sitting 2
+    [ ] Seam 3.1: sew strip A to "Denim 2" to make strip C.
+        "red/white 1" meets "Denim 2".
+    [ ] Seam 3.2: sew strip B to "gown" to make strip D.
+        "Denim 3" meets "gown".
+
+    Sitting 3
+    [ ] Seam 1: sew strip C to strip D to make the quilt top, E.
+        Match "Denim 1" with "red/white 2", and "Denim 2" with "gown".
+
+    """
+  with_tool(() => {
+    expect run_command("", input: typed) == CommandResult { stdout: expected }
+  })
+}
+
+test "a layout's pinwheel gets a partial seam" with scenarios {
+  typed = """
+    title: Ada's pinwheel
+    layout:
+    overalls, apron, apron
+    overalls, gown, tie
+    scarf, scarf, tie
+    """
+  expected = """
+    Ada's pinwheel
+    5 patches, 4 seams (1 partial), 5 sittings.
+
+    Sitting 1
+    [ ] START partial seam 1: sew "apron" to "gown", part way, to make block A.
+        Line up "apron" with "gown" at the end away from "tie".
+        Sew from there, and stop halfway along the shorter patch.
+
+    Sitting 2
+    [ ] Seam 3: sew "overalls" to block A to make block B.
+        "overalls" runs from "apron" to "gown".
+
+    Sitting 3
+    [ ] Seam 2: sew block B to "scarf" to make block C.
+        "scarf" runs from "overalls" to "gown".
+
+    Sitting 4
+    [ ] Seam 4: sew block C to "tie" to make block D.
+        "tie" runs from "gown" to "scarf".
+
+    Sitting 5
+    [ ] FINISH partial seam 1: close it in block D to make the quilt top, E.
+        "apron" runs from "gown" to "tie".
+        Sew on from where you stopped.
+
+    """
+  with_tool(() => {
+    expect run_command("", input: typed) == CommandResult { stdout: expected }
+  })
+}
+
+test "the level seam runs through a star" with scenarios {
+  typed = """
+    layout:
+    lace \\ plaid, lace / plaid
+    plaid / lace, plaid \\ lace
+    """
+  expected = """
+    lace 1, plaid 2 | plaid 3, lace 4
+    plaid 1 | lace 2
+    lace 3 | plaid 4
+    lace 1 | plaid 1
+    lace 2 | plaid 2
+    plaid 3 | lace 3
+    plaid 4 | lace 4
+
+    """
+  with_tool(() => {
+    expect run_command("--seams", input: typed) == CommandResult { stdout: expected }
+  })
+}
+
+test "a layout that's refused gets no order, list or pages" with scenarios {
+  (typed, words) = each(
+    ("layout:\ndenim, bib\ndenim, denim\n", "line 2: \"denim\" has an inward corner"),
+    ("layout:\napron, apron / tie\nbib, tie\n", "set-in"),
+    ("layout:\ntie, bib, tie\napron, tie 2, gown\n", "\"tie 2\" would be the name of two"),
+    ("a | b\nlayout:\na, b\n", "line 1: only the title and notes"),
+  )
+  with_tool(() => {
+    for arguments in ["", "--seams", "--pages out"] {
+      result = run_command(arguments, input: typed)
+      expect result.exit_code == 1 and result.stdout == "" and result.stderr.contains(words)
+    }
+
+    expect read_file("out/page-001.svg") is none
+  })
+}
+
+test "--seams isn't for a list of seams, or for pages" with scenarios {
+  with_tool(() => {
+    expect run_command("--seams", input: each("a | b", "a |", ""))
+      == refusal(2, "--seams is for a layout, which has a line layout:")
+    result = run_command("--seams --pages out", input: "layout:\na, b")
+    expect result.exit_code == 2 and result.stdout == "" and read_file("out/page-001.svg") is none
+  })
+}
+
+test "a layout gets the order of its list, whatever its patches are called" with scenarios {
+  name = each("title: x", "layout:", "\u{feff}sky", "block A", "a #1", "1/2 yard")
+  typed = "\u{feff}layout:\n{name}, b \\ c\nd, {name}"
+  with_tool(() => {
+    order = run_command("", input: typed)
+    expect order.exit_code == 0
+    expect run_command("", input: run_command("--seams", input: typed).stdout) == order
+  })
+}

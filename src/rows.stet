@@ -4,9 +4,13 @@ import ./listing { Patches, patch_key }
 // A square is two triangles, on either side of a / or a \. One that isn't cut has two of the same.
 pub data Square { left: Size, right: Size, is_rising: Bool = true }
 
-pub fn Square.top(self) -> Size { if @is_rising { @left } else { @right } }
+pub fn Square.top(self) -> Size {
+  if @is_rising { @left } else { @right }
+}
 
-pub fn Square.bottom(self) -> Size { if @is_rising { @right } else { @left } }
+pub fn Square.bottom(self) -> Size {
+  if @is_rising { @right } else { @left }
+}
 
 pub data Row { line: Int, squares: List<Square> }
 

@@ -47,8 +47,10 @@ fn Run.rank(self) -> (Int, Int, Int, Int) {
   }
 }
 
-// The seams, in the order that they're numbered.
-pub fn trace(layout: Layout, stars: Stars) -> List<Run> {
+// The seams are in the order that they're numbered.
+pub data Traced { layout: Layout, runs: List<Run> }
+
+pub fn trace(layout: Layout, stars: Stars) -> Traced {
   var runs = List<Run>()
   for y in 0..layout.height {
     for x in 0..=layout.width {
@@ -57,7 +59,7 @@ pub fn trace(layout: Layout, stars: Stars) -> List<Run> {
   }
 
   runs.sort_by(run => run.rank())
-  runs
+  Traced { layout, runs }
 }
 
 fn side_text(layout: Layout, take patches: List<Size>) -> Text {
@@ -65,11 +67,11 @@ fn side_text(layout: Layout, take patches: List<Size>) -> Text {
   patches.map(patch => layout.patch_names[patch]).join(", ")
 }
 
-pub fn written(layout: Layout, runs: [Run]) -> Text {
-  var list = if layout.title is some(title) { "title: {title}\n" } else { "" }
-  for run in runs {
-    left = side_text(layout, run.stitches.map(stitch => stitch.0))
-    right = side_text(layout, run.stitches.map(stitch => stitch.1))
+pub fn Traced.list(self) -> Text {
+  var list = if @layout.title is some(title) { "title: {title}\n" } else { "" }
+  for run in @runs {
+    left = side_text(@layout, run.stitches.map(stitch => stitch.0))
+    right = side_text(@layout, run.stitches.map(stitch => stitch.1))
     list.add("{left} | {right}\n")
   }
 

@@ -4,7 +4,7 @@ import ./sketches { sketch }
 
 fn usual_list(text: Str) -> Text {
   layout = laid_out(text)
-  written(layout, trace(layout, usual_stars(layout)))
+  trace(layout, usual_stars(layout)).list()
 }
 
 test "the title is listed only if it was given" {
