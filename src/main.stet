@@ -13,6 +13,7 @@ import ./listing
 import ./page_files
 import ./planning
 import ./rows
+import ./stars
 import ./tracing { Traced }
 
 // Works out which patches of a quilt to join first. FILE, or standard input, has the line
@@ -45,7 +46,7 @@ fn read_layout(lines: [Text]) -> Traced? {
   start = try rows.find_layout(lines)
   typed = rows.parse(lines, start) catch e { fail Failure { exit_code: 1, message: e.message() } }
   laid_out = Layout.of(typed) catch e { fail Failure { exit_code: 1, message: e.message() } }
-  tracing.trace(laid_out, tracing.usual_stars(laid_out))
+  tracing.trace(laid_out, stars.choose(laid_out))
 }
 
 fn print(text: Str) {

@@ -759,3 +759,26 @@ test "a layout gets the order of its list, whatever its patches are called" with
     expect run_command("", input: run_command("--seams", input: typed).stdout) == order
   })
 }
+
+test "the upright seam runs through a star if that spares a partial seam" with scenarios {
+  typed = """
+    layout:
+    apron, bib, scarf, scarf
+    apron, lace / satin, gown, tie
+    plaid / denim, shirt, shirt, tie
+    """
+  expected = """
+    bib, scarf | lace, gown, tie
+    apron | plaid
+    satin, gown | shirt
+    apron, denim | bib, lace, shirt
+    bib, satin | scarf, gown
+    gown, shirt | tie
+    lace | satin
+    plaid | denim
+
+    """
+  with_tool(() => {
+    expect run_command("--seams", input: typed) == CommandResult { stdout: expected }
+  })
+}
