@@ -3,7 +3,7 @@
 import graph
 import ./junctions { Crossing, Junctions }
 import ./quilt { Quilt, Seam, are_same_seams, have_own_labels, side_of, sides_add_up }
-import ./sewing { Work }
+import ./sewing { Unit, Work }
 
 // A seam is outermost if it doesn't run into a crossed seam, even by way of others. It can be left
 // until last in its part of the quilt, so letting it run through never makes a pinwheel.
@@ -27,7 +27,7 @@ fn leads_back(runs_into: graph.Graph, crossing: Crossing) -> Bool {
 
 // Chooses at least one crossing at which to divide its `seam`. The rest are looked at again
 // afterward.
-fn choose(take work: Work, found: Junctions, max_one_by_one: Int?) -> List<Crossing> {
+fn choose(edit work: Work, found: Junctions, max_one_by_one: Int?) -> List<Crossing> {
   crossings = found.crossings
   work.set_landings(junctions.landings(work, crossings))
   seems_outermost = outermost_seams(work.runs_into(), crossings)
@@ -56,8 +56,21 @@ fn choose(take work: Work, found: Junctions, max_one_by_one: Int?) -> List<Cross
   crossings.filter(crossing => crossing.other == first.other)
 }
 
+// A place along a seam, with how many patches come before it on each side.
+data Place { seam: Size, left: Size = 0, right: Size = 0 }
+
+fn place_of(crossing: Crossing) -> Place {
+  Place { seam: crossing.seam, left: crossing.left, right: crossing.right }
+}
+
+fn by_seam(places: [Place], seam_count: Size) -> List<List<Place>> {
+  var found = List.filled(seam_count, List<Place>())
+  for place in places { found[place.seam].push(place) }
+  found
+}
+
 // `crossings` are in order along the seam's left side.
-fn divide(seam: Seam, crossings: [Crossing]) -> List<Seam> {
+fn divide(seam: Seam, crossings: [Place]) -> List<Seam> {
   claim are_same_seams(result, [seam])
 
   var parts = List<Seam>(), left = 0, right = 0
@@ -87,7 +100,7 @@ fn divide(seam: Seam, crossings: [Crossing]) -> List<Seam> {
 }
 
 // `chosen` has the crossings at which to divide each seam.
-fn divide_all(seams: [Seam], chosen: [List<Crossing>]) -> List<Seam> {
+fn divide_all(seams: [Seam], chosen: [List<Place>]) -> List<Seam> {
   claim are_same_seams(result, seams)
 
   var divided = List<Seam>()
@@ -166,10 +179,66 @@ pub fn without_crossings<E>(
     found = find(work)
     if found.crossings.is_empty() { return Quilt { ..quilt, seams: number_parts(quilt.seams) } }
 
-    var chosen = List.filled(work.seams.size, List<Crossing>())
-    for crossing in choose(work, found, max_one_by_one) { chosen[crossing.seam].push(crossing) }
-    quilt.seams = divide_all(quilt.seams, chosen)
+    chosen = choose(edit work, found, max_one_by_one).map(crossing => place_of(crossing))
+    quilt.seams = divide_all(quilt.seams, by_seam(chosen, quilt.seams.size))
   }
+}
+
+fn divided_at(listed: Quilt, places: [Place]) -> Quilt {
+  claim result.is_same_as(listed)
+
+  chosen = by_seam(places.sorted_by(place => place.left), listed.seams.size)
+  Quilt { ..listed, seams: divide_all(listed.seams, chosen) }
+}
+
+// What's left to sew, as a smaller quilt whose patches are the units that have been made.
+type Remainder {
+  quilt: Quilt,
+  starts: List<Place>,     // where each of its seams begins, along a listed one
+  cuts: List<Place> = [],  // where the listed seams have been divided so far
+}
+
+// Sets the sewn seams aside, and divides the others at the crossings that were chosen for each.
+fn Remainder.shrink(edit self, work: Work, chosen: [List<Place>]) {
+  var units = Map<Unit, Size>(), patch_for = List<Size>()
+  for unit in work.unit_of { patch_for.push(units.get_or_insert(unit, units.size)) }
+
+  var seams = List<Seam>(), starts = List<Place>()
+  for index, seam in work.seams {
+    if work.stages[index] is :sewn { continue }
+    left = seam.left.map(patch => patch_for[patch])
+    right = seam.right.map(patch => patch_for[patch])
+    var start = @starts[index]
+    for at, part in take divide(Seam { ..seam, left, right }, chosen[index]) {
+      if at > 0 { @cuts.push(start) }
+      starts.push(start)
+      start.left += part.left.size
+      start.right += part.right.size
+      seams.push(part)
+    }
+  }
+
+  @quilt = Quilt { title: "", patch_names: List.filled(units.size, ""), seams }
+  @starts = starts
+}
+
+// Gives the same as `without_crossings(listed, junctions.find)`. That search only asks which
+// patches are in the same unit, so hundreds of rounds needn't each sew the whole quilt again.
+pub fn without_plain_crossings(listed: Quilt) -> Quilt {
+  claim result.is_same_as(listed) and have_own_labels(result.seams)
+
+  starts = List.filled_by(listed.seams.size, seam => Place { seam })
+  var rest = Remainder { quilt: listed, starts }
+  loop {
+    var work = Work.new(rest.quilt)
+    work.sew_all_that_is_ready()
+    found = junctions.find(work)
+    if found.crossings.is_empty() { break }
+    chosen = choose(edit work, found, none).map(crossing => place_of(crossing))
+    rest.shrink(work, by_seam(chosen, work.seams.size))
+  }
+
+  Quilt { ..listed, seams: number_parts(divided_at(listed, rest.cuts).seams) }
 }
 
 // A crossing, as the seam that's divided there sees it, and as the one that runs through does.
@@ -203,10 +272,5 @@ pub fn choices_in(divided: Quilt, listed: Quilt, crossings: [Crossing]) -> List<
 pub fn as_chosen(listed: Quilt, choices: [Choice]) -> Quilt {
   claim result.is_same_as(listed)
 
-  var chosen = List.filled(listed.seams.size, List<Crossing>())
-  for choice in choices.sorted_by(choice => choice.divided.left) {
-    chosen[choice.divided.seam].push(choice.divided)
-  }
-
-  Quilt { ..listed, seams: divide_all(listed.seams, chosen) }
+  divided_at(listed, choices.map(choice => place_of(choice.divided)))
 }

@@ -70,11 +70,11 @@ pub data Crossing { seam: Size, other: Size, left: Size, right: Size }
 // Four units meet at a crossing. If a, b | c, d lie along one seam, a, c | b, d lie along the
 // other.
 fn crossings(work: Work) -> List<Crossing> {
-  var joints_of = Map<Unit, List<Joint>>()
+  var joints_of = List.filled(work.unit_of.size + work.steps.size, List<Joint>())  // by unit
   all_joints = joints(work)
   for joint in all_joints {
-    joints_of.get_or_insert(joint.units.0, []).push(joint)
-    joints_of.get_or_insert(joint.units.1, []).push(joint)
+    joints_of[joint.units.0].push(joint)
+    joints_of[joint.units.1].push(joint)
   }
 
   var found = List<Crossing>()

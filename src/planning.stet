@@ -134,7 +134,7 @@ fn plan_divided(quilt: Quilt, find_landings: fn(Work) -> List<Landings>) -> Plan
 
 // Goes by the junctions that are plain to see, which are usually enough.
 fn quick_plan(listed: Quilt) -> Plan {
-  plan_divided(dividing.without_crossings(listed, junctions.find), work => junctions.landings(work))
+  plan_divided(dividing.without_plain_crossings(listed), work => junctions.landings(work))
 }
 
 // Goes by all of the junctions. There's none if the list has a mistake.

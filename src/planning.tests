@@ -426,3 +426,18 @@ test "a slip that no cloth could match is refused" (size: Squares, seed: Int, ha
     if is_impossible(slipped) { expect plan(slipped) fails Obstacle(_) }
   }
 }
+
+test "setting sewn seams aside doesn't change where any list is divided" (size: Width, seed: Int) {
+  var rng = random.new(seed)
+  for seams in [
+    cloth.scattered(size, edit rng).seams(may_cross: true),
+    slants.seams(size / 2, edit rng),
+  ] {
+    var quilt = listing.parse(cloth.written(seams, edit rng))
+    for _ in 0..5 {
+      expect dividing.without_plain_crossings(quilt)
+        == dividing.without_crossings(quilt, junctions.find)
+      quilt = with_a_slip(quilt, edit rng)
+    }
+  }
+}
