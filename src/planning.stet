@@ -9,7 +9,7 @@ import ./sewing { Landings, Step, Work }
 import ./survey
 
 // Trying a crossing the other way takes a whole plan, which is too slow for a larger quilt.
-const max_patches_to_retry = 150
+pub const max_patches_to_retry = 150
 
 // The steps are in order, and the last one makes the quilt top. None of the quilt's seams cross.
 pub type Plan {
@@ -148,7 +148,7 @@ fn surveyed_plan(listed: Quilt) -> Plan? {
   plan_divided(quilt, _ => found.landings) catch _ { return none }
 }
 
-fn Plan.partial_count(self) -> Int { @steps.count(step => step.action is :start(_)) }
+pub fn Plan.partial_count(self) -> Int { @steps.count(step => step.action is :start(_)) }
 
 // Whether a step sews the end of a seam that runs into one that's already been completed.
 fn Plan.needs_unpicking(self) -> Bool {

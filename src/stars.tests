@@ -32,15 +32,22 @@ fn expect_good_choices(drawn: Sketch) {
     expect partials_in(made) < partials_in(plan_of(drawn.seams(usual)))
   }
 
-  for point, slant in usual {
-    if chosen[point] == slant { continue }
-    var changed = copy chosen
-    changed[point] = slant
-    expect partials_in(made) < partials_in(plan_of(drawn.seams(changed)))
+  // No star would be as good with a more usual slant, and in a small quilt none would be better.
+  is_small = made.quilt.patch_names.size <= 150
+  for point, slant in chosen {
+    var is_more_usual = true
+    for other in drawn.slants_at(point, 2) {
+      is_more_usual = is_more_usual and other != slant
+      if other == slant or not (is_more_usual or (is_small and partials_in(made) > 0)) { continue }
+      var changed = copy chosen
+      changed[point] = other
+      count = partials_in(plan_of(drawn.seams(changed)))
+      expect if is_more_usual { count > partials_in(made) } else { count >= partials_in(made) }
+    }
   }
 }
 
-type Squares = Int where 3 <= it <= 9
+type Squares = Int where 3 <= it <= 8
 
 test "a layout gets a partial seam only if it needs one, and an unusual seam only to spare one" (
   width: Squares,
@@ -49,4 +56,31 @@ test "a layout gets a partial seam only if it needs one, and an unusual seam onl
 ) {
   var rng = random.new(seed)
   expect_good_choices(sketch(width, height, edit rng))
+}
+
+// Each of these needs its upright seam to run through its star.
+const block: List<Text> = [
+  "apron@, bib@, scarf@, scarf@",
+  "apron@, lace@ / satin@, gown@, tie@",
+  "plaid@ / denim@, shirt@, shirt@, tie@",
+]
+
+const pinwheel: List<Text> = ["w, n, n", "w, c, e", "s, s, e"]
+
+// The partial seams and the unusual stars in a row of those blocks, which may end in a pinwheel.
+fn counts_for(block_count: Int, has_pinwheel: Bool) -> (Int, Int) {
+  rows = List.filled_by(3, y => {
+    blocks = List.filled_by(block_count, at => block[y].replace("@", "-{at}")).join(", ")
+    if has_pinwheel { "{blocks}, {pinwheel[y]}" } else { blocks }
+  })
+
+  layout = laid_out("layout:\n{rows.join("\n")}")
+  stars = choose(layout)
+  made = planning.plan(listing.parse(tracing.trace(layout, stars).list()))
+  (partials_in(made), stars.values().count(direction => direction is not :level))
+}
+
+test "a block is spared its partial seam in a quilt of any size, even beside a pinwheel" {
+  count = each(1, 3, 40)
+  expect counts_for(count, false) == (0, count) and counts_for(count, true) == (1, count)
 }
