@@ -1,0 +1,86 @@
+// The shape of a patch on a page of the map, and where its name fits. All lengths are in points.
+import arrays
+import ./layout { Point }
+import ./lettering { body }
+
+// A patch is convex, and its sides can only face these ways. They go clockwise.
+const facings: [Point; 8] = [(1, 0), (1, 1), (0, 1), (-1, 1), (-1, 0), (-1, -1), (0, -1), (1, -1)]
+
+// The letters of a line lie between these two distances from its top.
+const ink_top = 2
+const ink_bottom = 21
+
+// Each array is by facing.
+pub type Shape {
+  reaches: [Int; 8],
+  margins: [Int; 8] = [4; 8],  // how far print has to stay from that side
+}
+
+fn reach_of(point: Point, facing: Point) -> Int { point.0 * facing.0 + point.1 * facing.1 }
+
+// The smallest shape that takes in these points.
+pub fn Shape.around(points: [Point]) -> Shape {
+  Shape {
+    reaches: arrays.map(facings, facing => {
+      points.map(point => reach_of(point, facing)).max() else panic("a shape has a point")
+    }),
+  }
+}
+
+pub fn Shape.corners(self) -> List<Point> {
+  corners = List.filled_by(8, at => {
+    next = (at + 1) % 8
+    (one, other) = (facings[at], facings[next])
+    (
+      @reaches[at] * other.1 - @reaches[next] * one.1,
+      @reaches[next] * one.0 - @reaches[at] * other.0,
+    )
+  })
+
+  Set.of(corners).keys()
+}
+
+pub fn width_of(line: Str) -> Int {
+  body.width_of(line).ceil().to_int() else panic("it's finite")
+}
+
+// Where to put the middle of the first line's top, if the lines fit at all.
+pub fn Shape.place_for(self, lines: [Text]) -> Point? {
+  var ink = List<Point>()
+  for at, line in lines {
+    half = width_of(line).ceil_div(2)
+    for y in [ink_top, ink_bottom] {
+      ink.extend([-half, half].map(x => (x, at * body.line_height() + y)))
+    }
+  }
+
+  // How far that point can go each way. A slanting reach is the distance times the root of 2.
+  needed = Shape.around(ink)
+  [e, se, s, sw, w, nw, n, ne] = List.filled_by(8, at => {
+    margin = if at % 2 == 0 { @margins[at] } else { (@margins[at] * 1415).ceil_div(1000) }
+    @reaches[at] - margin - needed.reaches[at]
+  }) else panic("there are eight")
+
+  right = min(min(e, (se + ne).floor_div(2)), min(se + n, ne + s))
+  left = -min(min(w, (sw + nw).floor_div(2)), min(sw + n, nw + s))
+  x = (left + right).floor_div(2)
+  (top, bottom) = (-min(n, min(nw + x, ne - x)), min(s, min(se - x, sw + x)))
+  if left <= right and top <= bottom { (x, (top + bottom).floor_div(2)) } else { none }
+}
+
+pub data Label { lines: List<Text>, place: Point }
+
+// Sets a name on as few lines as will fit. It's only broken at its spaces.
+pub fn Shape.label_for(self, name: Str) -> Label? {
+  var width = @reaches[0] + @reaches[4]
+  while width > 0 {
+    lines = body.wrap(name, width)
+    is_too_tall = lines.size * body.line_height() > @reaches[2] + @reaches[6]
+    if is_too_tall or lines.join(" ") != name { return none }
+    if @place_for(lines) is some(place) { return Label { lines, place } }
+    widest = lines.map(line => width_of(line)).max() else panic("a name has a line")
+    width = min(width, widest) - 1
+  }
+
+  none
+}
