@@ -1,16 +1,20 @@
-// All of a quilt's pages, as SVG: first the branches, and then the steps to tick off.
+// All of a quilt's pages, as SVG: a layout's map, the branches, and the steps to tick off.
 import ./assembly { Assembly }
 import ./branches
 import ./checklist
 import ./diagram
 import ./instructions
-import ./paper
+import ./paper { Contents }
+import ./quilt_map
+import ./tracing { Traced }
 
-pub fn pages(assembly: Assembly) -> List<Text> {
-  layout = branches.lay_out(assembly)
+// `traced` is the layout whose seams were assembled, if the quilt was typed as one.
+pub fn pages(assembly: Assembly, traced: Traced? = none) -> List<Text> {
+  map: List<Contents> = if traced is some(found) { quilt_map.draw(found) } else { [] }
+  layout = branches.lay_out(assembly, first_page: map.size + 1)
   steps =
     checklist.draw(instructions.summary(assembly), instructions.sittings(assembly), layout.page_of)
-  contents = layout.pages.map(page => diagram.draw(page)) + steps
+  contents = map + layout.pages.map(page => diagram.draw(page)) + steps
   List.filled_by(
     contents.size,
     at => paper.svg(assembly.quilt.title, at + 1, contents.size, contents[at]),

@@ -3,18 +3,22 @@ import random
 import ./assembly { assemble }
 import ./cloth { Stitch }
 import ./instructions
+import ./layout { laid_out }
 import ./listing
 import ./planning
+import ./sketches
 import ./slants
+import ./stars
+import ./tracing
 
 fn assembled(list: Str) -> Assembly { assemble(planning.plan(listing.parse(list))) }
 
-fn between(text: Str, before: Str, after: Str) -> Text {
+pub fn between(text: Str, before: Str, after: Str) -> Text {
   rest = text.cut_text(before).1 else panic("there's no {before}")
   rest.cut_text(after).0
 }
 
-fn words_in(svg: Str) -> List<Text> {
+pub fn words_in(svg: Str) -> List<Text> {
   svg.lines().filter(line => line.starts_with("<text")).map(line => between(line, ">", "</text>"))
 }
 
@@ -107,6 +111,27 @@ test "a letter means the same patches on every page and in the written order" (
   drawn = read_branches(pages(assembly))
   expect drawn == read_order(assembly)
   expect drawn.values().has(assembly.quilt.patch_names.sorted())
+}
+
+// A layout's assembly and its pages.
+pub fn drawn_layout(typed: Str) -> (Assembly, List<Text>) {
+  laid = laid_out(typed)
+  traced = tracing.trace(laid, stars.choose(laid))
+  assembly = assembled(traced.list())
+  (assembly, pages(assembly, traced))
+}
+
+test "the pages that follow a map and its key still name each other" (size: Squares, seed: Int) {
+  var rng = random.new(seed)
+  names: List<Text> = ["sky", "grandmother", "tie"]
+  (assembly, svgs) = drawn_layout(sketches.sketch(size + 2, size, edit rng, names).typed())
+  expect read_branches(svgs) == read_order(assembly)
+  first = svgs.find_where(svg => not cards_on(svg).is_empty()) else panic("there are branches")
+  steps = read_checklist(svgs[first..])
+  expect first > 0 and steps.size == assembly.units.size
+  for at, (_, page) in steps {
+    expect cards_on(svgs[page - 1]).any(card => words_in(card).last() == assembly.units[at].letter)
+  }
 }
 
 // Whether these patches, which are all in one piece of cloth, touch each other only in a chain.

@@ -139,12 +139,12 @@ fn Page.spread_out(edit self, packed_height: Int) {
   }
 }
 
-// Pages are numbered from 1.
-pub data Layout { pages: List<Page>, page_of: List<Int> }  // page_of is by unit.
+// The pages are numbered on from `first_page`.
+pub data Layout { first_page: Int, pages: List<Page>, page_of: List<Int> }  // page_of is by unit.
 
 spec fn Layout.shows_making_of(self, at: Int) -> Bool {
   number = @page_of.get(at) else return false
-  page = @pages.get(number - 1) else return false
+  page = @pages.get(number - @first_page) else return false
   page.nodes.any(node => node.makes(at))
 }
 
@@ -242,13 +242,14 @@ fn Placer.page_for(self, sheet: Sheet, next_pages: Map<Size, Int>) -> Page {
   page
 }
 
-spec fn is_on_sheet(sheets: [Sheet], page_of: [Int], at: Int) -> Bool {
+spec fn is_on_sheet(sheets: [Sheet], first_page: Int, page_of: [Int], at: Int) -> Bool {
   number = page_of.get(at) else return false
-  sheet = sheets.get(number - 1) else return false
+  sheet = sheets.get(number - first_page) else return false
   sheet.figures.has(at)
 }
 
-pub fn lay_out(assembly: Assembly) -> Layout {
+pub fn lay_out(assembly: Assembly, first_page: Int = 1) -> Layout {
+  claim result.first_page == first_page
   claim every page in result.pages { are_lettered(page.nodes, assembly.units, result.page_of) }
 
   // A unit that's continued is made on the page that its card names.
@@ -267,15 +268,15 @@ pub fn lay_out(assembly: Assembly) -> Layout {
   var page_of = List.filled(assembly.units.size, 0), next_pages = Map<Size, Int>()
   for index, sheet in sheets {
     invariant every done in sheets[..index] {
-      every last in done.figures { is_on_sheet(sheets, page_of, last) }
+      every last in done.figures { is_on_sheet(sheets, first_page, page_of, last) }
     }
 
-    for last in sheet.figures { page_of[last] = index + 1 }
+    for last in sheet.figures { page_of[last] = first_page + index }
   }
 
   for at, unit in reverse assembly.units {
     invariant every last, ends in figures.ends_figure {
-      if ends { is_on_sheet(sheets, page_of, last) }
+      if ends { is_on_sheet(sheets, first_page, page_of, last) }
     }
 
     for piece in unit.pieces {
@@ -290,5 +291,5 @@ pub fn lay_out(assembly: Assembly) -> Layout {
 
   placer = Placer { assembly, figures, page_of }
   pages = sheets.map(sheet => placer.page_for(sheet, next_pages))
-  Layout { pages, page_of: placer.page_of }
+  Layout { first_page, pages, page_of: placer.page_of }
 }

@@ -13,7 +13,7 @@ const branch_color = "#4a3b2c"
 
 // A partial seam's card is the only dark one, so it stands out in black and white too.
 table fill(look: Look) -> Str {
-  :patch        => "#fff6e3"
+  :patch        => paper.patch_color
   :unit(:strip) => "#dbeafb"
   :unit(:block) => "#d9f0d5"
   :unit(:top)   => "#ffd966"

@@ -55,8 +55,8 @@ fn print(text: Str) {
   }
 }
 
-fn save_pages(folder: Path, assembled: Assembly) {
-  pages = booklet.pages(assembled)
+fn save_pages(folder: Path, assembled: Assembly, traced: Traced?) {
+  pages = booklet.pages(assembled, traced)
   page_files.save(folder, pages) catch e {
     message = match e {
       page_files.InTheWay(file) => "{file.name} is already in that folder, and isn't a page from this program. Move it, or choose another folder"
@@ -91,7 +91,7 @@ fn run(options: Options) {
   quilt = listing.parse_lines(lines) catch e { fail Failure { exit_code: 1, message: e.message() } }
   plan = planning.plan(quilt) catch e { fail Failure { exit_code: 1, message: e.message() } }
   assembled = assembly.assemble(plan)
-  if options.pages is some(folder) { save_pages(folder.path(), assembled) }
+  if options.pages is some(folder) { save_pages(folder.path(), assembled, traced) }
   print(instructions.plain_text(assembled))
 }
 

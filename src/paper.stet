@@ -8,6 +8,7 @@ pub const right = 756
 pub const top = 76      // below the title
 pub const bottom = 556  // above the footer
 pub const ink = "#111111"
+pub const patch_color = "#fff6e3"
 pub const partial_color = "#9c1c12"
 
 // Every page begins with this, which is how a later run knows the files that it may replace.
