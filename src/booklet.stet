@@ -10,7 +10,7 @@ import ./tracing { Traced }
 
 // `traced` is the layout whose seams were assembled, if the quilt was typed as one.
 pub fn pages(assembly: Assembly, traced: Traced? = none) -> List<Text> {
-  map: List<Contents> = if traced is some(found) { quilt_map.draw(found) } else { [] }
+  map: List<Contents> = if traced is some(found) { quilt_map.draw(found, assembly) } else { [] }
   layout = branches.lay_out(assembly, first_page: map.size + 1)
   steps =
     checklist.draw(instructions.summary(assembly), instructions.sittings(assembly), layout.page_of)

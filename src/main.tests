@@ -663,7 +663,7 @@ test "a layout gets an order, with its patches numbered" with scenarios {
   })
 }
 
-test "a layout's pinwheel gets a partial seam" with scenarios {
+test "a layout's pinwheel gets a partial seam, and its pages begin with a map" with scenarios {
   typed = """
     title: Ada's pinwheel
     layout:
@@ -699,7 +699,10 @@ test "a layout's pinwheel gets a partial seam" with scenarios {
 
     """
   with_tool(() => {
-    expect run_command("", input: typed) == CommandResult { stdout: expected }
+    write_file("ada.txt", typed)
+    expect run_command("ada.txt --pages pages")
+      == CommandResult { stdout: expected, stderr: "Saved 4 pages.\n" }
+    expect read_file("pages/page-001.svg") is some(map) and map.contains(">Start 1</text>")
   })
 }
 

@@ -1,8 +1,10 @@
 // Draws a layout as it lies, over as many pages as it takes. All lengths are in points.
 import markup
+import ./assembly { Assembly }
 import ./layout { Direction, Layout, Point }
 import ./lettering { body, bold }
 import ./paper { Contents }
+import ./partial_seams { Drawn, Partial }
 import ./shapes { Shape }
 import ./tracing { Traced }
 
@@ -13,8 +15,8 @@ const area_width = paper.right - area_left
 const area_height = 448
 const number_gap = 14
 
-// At the least size, a page holds four rows of six squares, and a triangle holds a short name.
-const least_square = 112
+// At the usual size, a page holds four rows of six squares, and a triangle holds a short name.
+const usual_square = 112
 const greatest_square = 224
 
 // The part of the quilt that's on one page, between two of its points.
@@ -135,10 +137,38 @@ fn draw_patch(shape: Shape, label: shapes.Label) -> Html {
 // No name can begin like this, so a mark is never taken for one.
 fn mark(number: Int) -> Text { "#{number}" }
 
+// Draws as much of a partial seam as the page shows, and keeps the names beside it out of its way.
+fn Window.draw_partial(self, partial: Partial, edit patches: Map<Size, Shape>) -> Drawn? {
+  shown = partial.stretches.filter(stretch => @shows(stretch.from) and @shows(stretch.to))
+  first = try shown.first()
+  for at, stretch in shown {
+    margin = if at == 0 { partial_seams.tag_margin } else { partial_seams.line_margin }
+    for patch in [stretch.patches.0, stretch.patches.1] {
+      if edit patches.get(patch) is some(shape) {
+        shape.keep_clear(@on_page(stretch.from), @on_page(stretch.to), margin)
+      }
+    }
+  }
+
+  ends = [first.from, first.to, shown[shown.size - 1].to].map(point => @on_page(point))
+  partial.draw(ends[0], ends[1], ends[2], has_start: first == partial.stretches[0])
+}
+
 // `marks` has the number of each patch whose name hasn't fitted so far.
-fn Window.draw(self, layout: Layout, edit marks: Map<Size, Int>, key_page: Int) -> Contents {
+fn Window.draw(
+  self,
+  layout: Layout,
+  partials: [Partial],
+  edit marks: Map<Size, Int>,
+  key_page: Int,
+) -> Contents {
+  var patches = @patches(layout), heavy = List<Drawn>()
+  for partial in partials {
+    if @draw_partial(partial, edit patches) is some(shown) { heavy.push(shown) }
+  }
+
   var drawn = @draw_numbers(), has_a_mark = false
-  for patch, shape in @patches(layout) {
+  for patch, shape in patches {
     named = shape.label_for(layout.patch_names[patch])
     has_a_mark = has_a_mark or named is none
     label = named
@@ -148,7 +178,10 @@ fn Window.draw(self, layout: Layout, edit marks: Map<Size, Int>, key_page: Int) 
   }
 
   drawn.push(@draw_lines(layout))
+  drawn.append(heavy.map(seam => seam.line) + heavy.map(seam => seam.words))
+
   var footer = "Map: {span("row", @from.1, @to.1)}, {span("column", @from.0, @to.0)}."
+  if not heavy.is_empty() { footer.add(" Heavy line: partial seam.") }
   if has_a_mark { footer.add(" Key to #: page {key_page}.") }
   Contents { shapes: drawn, footer }
 }
@@ -174,13 +207,23 @@ fn draw_key(marks: Map<Size, Int>, names: [Text]) -> List<Contents> {
   })
 }
 
+// A very large quilt has longer numbers, and so needs larger squares.
+fn least_square(layout: Layout, partials: [Partial]) -> Int {
+  // The least room for a mark is in a triangle that has a tag on each side.
+  margins = 2 * partial_seams.tag_margin + shapes.slanted(partial_seams.tag_margin)
+  mark_width = shapes.width_of(mark(layout.patch_names.size)).round_up(2)
+  var least = max(usual_square, mark_width + shapes.ink_height + margins)
+  for partial in partials { least = max(least, partial.least_square()) }
+  least
+}
+
 // The map and then any key, to be the first pages.
-pub fn draw(traced: Traced) -> List<Contents> {
-  layout = traced.layout
-  windows = windows_of(layout, least_square)
+pub fn draw(traced: Traced, assembly: Assembly) -> List<Contents> {
+  (layout, partials) = (traced.layout, partial_seams.find(traced, assembly))
+  windows = windows_of(layout, least_square(layout, partials))
   var pages = List<Contents>(), marks = Map<Size, Int>()
   for window in windows {
-    pages.push(window.draw(layout, edit marks, windows.size + 1))
+    pages.push(window.draw(layout, partials, edit marks, windows.size + 1))
   }
 
   pages + draw_key(marks, layout.patch_names)

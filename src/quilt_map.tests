@@ -1,7 +1,10 @@
 // These tests read the finished SVG, and compare it with the sketch that the rows came from.
 import random
 import ./booklet { between, drawn_layout, words_in }
-import ./sketches { Side, Sketch, sketch }
+import ./layout { laid_out }
+import ./instructions
+import ./sketches { Sketch, sketch }
+import ./slants
 
 type Spot = (F64, F64)
 
@@ -185,4 +188,126 @@ test "a name can't break the map or its key" {
   expect words_in(svgs[0]).has("&lt;b&gt; &amp; c") and words_in(svgs[0]).has("#1")
   expect words_in(svgs[1]).has("&lt;/text&gt;".repeat(9))
   expect words_in(svgs[0]).has("Map: row 1, columns 1 to 2. Key to #: page 2.")
+}
+
+// The corners of a box, once it's been turned as some markup says.
+fn turned(box: [Spot], markup: Str) -> List<Spot> {
+  [degrees, x, y] = between(markup, "rotate(", ")").words().filter_map(word => word.to_float())
+    else panic("a turn has an angle and a center")
+  (sin, cos) = (degrees.to_radians().sin(), degrees.to_radians().cos())
+  box.map(((a, b)) => (x + (a - x) * cos - (b - y) * sin, y + (a - x) * sin + (b - y) * cos))
+}
+
+fn tag_box(partial: Str) -> List<Spot> {
+  rect = between(partial, "<rect", "/>")
+  [x, y, width, height] = ["x", "y", "width", "height"].map(
+    name => number_after(rect, " {name}=\"")
+  ) else panic("there are four")
+  turned([(x, y), (x + width, y), (x + width, y + height), (x, y + height)], rect)
+}
+
+fn are_apart(one: [Spot], other: [Spot]) -> Bool {
+  are_outside(one, other) or are_outside(other, one)
+}
+
+fn distance(one: Spot, other: Spot) -> F64 { (one.0 - other.0).hypot(one.1 - other.1) }
+
+// The points along each partial seam, from the end where the written order says to start.
+fn started_seams(assembly: Assembly, drawn: Sketch) -> Map<Text, List<Point>> {
+  stitches = drawn.seams(Map()).flat_map(seam => seam)
+  order = instructions.plain_text(assembly)
+  var started = Map<Text, List<Point>>()
+  for seam in assembly.quilt.seams {
+    step = order.cut_text("START partial seam {seam.label()}:").1 else continue
+    [left, right] = [seam.left, seam.right].map(side => {
+      side.map(patch => assembly.quilt.patch_names[patch])
+    }) else panic("there are two")
+
+    own = stitches.filter(stitch => left.has(stitch.patches.0) and right.has(stitch.patches.1))
+    var points = [own[0].from] + own.map(stitch => stitch.to)
+    first = (between(step, "Line up \"", "\""), between(step, "\" with \"", "\""))
+    if own[0].patches != first { points.reverse() }
+    expect own[0].patches == first or own[own.size - 1].patches == first
+    started[seam.label()] = points
+  }
+
+  started
+}
+
+fn Sheet.expect_partial_seams(self, started: Map<Text, List<Point>>) {
+  (lines, tags) = (groups_on(@svg, "partial"), groups_on(@svg, "tag"))
+  var at = 0
+  for label, points in started {
+    shown = points.filter(point => @has(point))
+    if shown.size < 2 { continue }
+    (start, end) = (@spot(shown[0]), @spot(shown[shown.size - 1]))
+    expect spots_in(between(lines[at], " d=\"", "\"")) == [start, end]
+    expect lines[at].contains("stroke=\"#9c1c12\" stroke-width=\"8\"")
+
+    has_start = shown[0] == points[0]
+    expect words_in(tags[at]) == [if has_start { "Start {label}" } else { "No. {label}" }]
+    expect lines[at].contains("<circle") == has_start
+    if has_start {
+      dot = (number_after(lines[at], "cx=\""), number_after(lines[at], "cy=\""))
+      expect distance(dot, start) < 11.0 and distance(dot, end) < distance(start, end)
+    }
+
+    words = turned(box_of(texts_in(tags[at])[0]), tags[at])
+    expect words.all(spot => not are_outside([spot], tag_box(lines[at])))
+    expect words.all(
+      spot => distance(spot, start) + distance(spot, end) < distance(start, end) + 12.0
+    )
+    for other in tags[..at] {
+      expect are_apart(words, turned(box_of(texts_in(other)[0]), other))
+    }
+
+    for name in groups_on(@svg, "patch").flat_map(patch => texts_in(patch)) {
+      expect are_apart(box_of(name), tag_box(lines[at]))
+    }
+
+    at += 1
+  }
+
+  expect lines.size == at and tags.size == at
+  expect @svg.contains("Heavy line: partial seam.") == (at > 0)
+}
+
+type Width = Int where 6 <= it <= 9
+
+test "each partial seam is drawn where it lies, with its number and its start, clear of any name" (
+  width: Width,
+  seed: Int,
+) {
+  var rng = random.new(seed)
+  for _ in 0..3 {
+    drawn = sketch(width, 7, edit rng, mixed_names[..3] + sketches.short_names[1..])
+    if slants.comes_apart(drawn.seams(Map())) { continue }
+    (assembly, svgs) = drawn_layout(drawn.typed())
+    started = started_seams(assembly, drawn)
+    expect not started.is_empty()
+    for sheet in sheets_in(svgs) { sheet.expect_partial_seams(started) }
+  }
+}
+
+test "a pinwheel's start is at the end away from the tie" {
+  (_, svgs) =
+    drawn_layout("layout:\noveralls, apron, apron\noveralls, gown, tie\nscarf, scarf, tie")
+  [sheet] = sheets_in(svgs) else panic("it fits on a page")
+  sheet.expect_partial_seams(Map.of_pairs([(Text("1"), [(1, 1), (2, 1), (3, 1)])]))
+}
+
+test "the longest mark fits a triangle that has a tag on each side" {
+  count = each(2, 9_999, 10_000)
+  layout = laid_out("layout:\n{List.filled_by(count, at => "p{at}").join(", ")}")
+  size = least_square(layout, [])
+  square: List<Point> = [(0, 0), (size, 0), (size, size), (0, size)]
+  for without in square {
+    corners = square.filter(corner => corner != without)
+    var shape = Shape.around(corners)
+    for at, from in corners {
+      shape.keep_clear(from, corners[(at + 1) % 3], partial_seams.tag_margin)
+    }
+
+    expect shape.label_for(mark(count)) is not none
+  }
 }

@@ -9,6 +9,7 @@ const facings: [Point; 8] = [(1, 0), (1, 1), (0, 1), (-1, 1), (-1, 0), (-1, -1),
 // The letters of a line lie between these two distances from its top.
 const ink_top = 2
 const ink_bottom = 21
+pub const ink_height = ink_bottom - ink_top
 
 // Each array is by facing.
 pub type Shape {
@@ -17,6 +18,9 @@ pub type Shape {
 }
 
 fn reach_of(point: Point, facing: Point) -> Int { point.0 * facing.0 + point.1 * facing.1 }
+
+// A distance as a reach for a slanting side, which is longer by the root of 2.
+pub fn slanted(distance: Int) -> Int { (distance * 1415).ceil_div(1000) }
 
 // The smallest shape that takes in these points.
 pub fn Shape.around(points: [Point]) -> Shape {
@@ -40,6 +44,15 @@ pub fn Shape.corners(self) -> List<Point> {
   Set.of(corners).keys()
 }
 
+// Keeps print this far from the side that runs through these two points.
+pub fn Shape.keep_clear(edit self, from: Point, to: Point, margin: Int) {
+  for at, facing in facings {
+    if [from, to].all(point => reach_of(point, facing) == @reaches[at]) {
+      @margins[at] = max(@margins[at], margin)
+    }
+  }
+}
+
 pub fn width_of(line: Str) -> Int {
   body.width_of(line).ceil().to_int() else panic("it's finite")
 }
@@ -54,10 +67,10 @@ pub fn Shape.place_for(self, lines: [Text]) -> Point? {
     }
   }
 
-  // How far that point can go each way. A slanting reach is the distance times the root of 2.
+  // How far that point can go each way.
   needed = Shape.around(ink)
   [e, se, s, sw, w, nw, n, ne] = List.filled_by(8, at => {
-    margin = if at % 2 == 0 { @margins[at] } else { (@margins[at] * 1415).ceil_div(1000) }
+    margin = if at % 2 == 0 { @margins[at] } else { slanted(@margins[at]) }
     @reaches[at] - margin - needed.reaches[at]
   }) else panic("there are eight")
 

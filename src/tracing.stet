@@ -1,5 +1,6 @@
 // Follows a layout's seams, and writes them as the list that the quilter would have typed.
 import ./layout { Direction, Layout, Point }
+import ./quilt { Seam }
 
 // A star is a point where three or more seams cross. This has the one that runs through each.
 pub type Stars = Map<Point, Direction>
@@ -60,6 +61,25 @@ pub fn trace(layout: Layout, stars: Stars) -> Traced {
 
   runs.sort_by(run => run.rank())
   Traced { layout, runs }
+}
+
+// Where each of a plan's seams lies. They're those of the list, in order, but some are in parts.
+pub fn Traced.runs_of(self, seams: [Seam]) -> List<Run> {
+  var runs = List<Run>()
+  for parts in seams.chunks_by(seam => seam.number) {
+    whole = @runs[parts[0].number - 1]
+    lengths = whole.stitches.chunks_by(stitch => stitch.0).map(along_patch => along_patch.size)
+    var patch = 0, start = 0
+    for part in parts {
+      end = start + lengths[patch..patch + part.left.size].sum()
+      from = whole.direction.step(whole.from, start)
+      runs.push(Run { from, direction: whole.direction, stitches: copy whole.stitches[start..end] })
+      patch += part.left.size
+      start = end
+    }
+  }
+
+  runs
 }
 
 fn side_text(layout: Layout, take patches: List<Size>) -> Text {
