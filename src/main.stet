@@ -69,30 +69,41 @@ fn save_pages(folder: Path, assembled: Assembly, traced: Traced?) {
   io.print_error("Saved {pages.size.with_noun("page", "pages")}.")
 }
 
-fn run(options: Options) {
+// `lines` are a list of seams, which is the layout's if there is one.
+fn give_order(lines: [Text], traced: Traced?, pages: cli.File?) {
   // A list that's refused gets no order and no pages.
   claim before page_files.save(_, _) { planning.plan returned _ }
   claim before instructions.plain_text(_) { planning.plan returned _ }
   claim never uses files except [files.read, page_files.save]
 
-  var lines = lines_in(read_list(options.file))
-  traced = read_layout(lines)
-  if options.seams {
-    list = traced?.list() else fail Failure {
-      exit_code: 2,
-      message: "--seams is for a layout, which has a line layout:",
-    }
+  quilt = listing.parse_lines(lines) catch e { fail Failure { exit_code: 1, message: e.message() } }
+  plan = planning.plan(quilt) catch e {
+    whose_lines = if traced is none { "" } else { "in the list that --seams prints, " }
+    fail Failure { exit_code: 1, message: whose_lines + e.message() }
+  }
 
-    return print(list)
+  assembled = assembly.assemble(plan)
+  if pages is some(folder) { save_pages(folder.path(), assembled, traced) }
+  print(instructions.plain_text(assembled))
+}
+
+fn run(options: Options) {
+  // After a mistake in a list or a layout, nothing has been printed or saved.
+  claim if fails Failure { exit_code: 1, .. } {
+    print never called and page_files.save never called
+  }
+
+  claim never uses files except [files.read, page_files.save]
+
+  lines = lines_in(read_list(options.file))
+  traced = read_layout(lines) else {
+    if not options.seams { return give_order(lines, none, options.pages) }
+    fail Failure { exit_code: 2, message: "--seams is for a layout, which has a line layout:" }
   }
 
   // A layout is planned from the very text that --seams prints, so the two get the same order.
-  if traced is some(found) { lines = lines_in(found.list()) }
-  quilt = listing.parse_lines(lines) catch e { fail Failure { exit_code: 1, message: e.message() } }
-  plan = planning.plan(quilt) catch e { fail Failure { exit_code: 1, message: e.message() } }
-  assembled = assembly.assemble(plan)
-  if options.pages is some(folder) { save_pages(folder.path(), assembled, traced) }
-  print(instructions.plain_text(assembled))
+  list = traced.list()
+  if options.seams { print(list) } else { give_order(lines_in(list), traced, options.pages) }
 }
 
 fn main() -> u8 {
