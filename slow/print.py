@@ -1,7 +1,7 @@
 #!/usr/bin/env python3
-# Prints each page of an example with Chromium, and measures what would come out on paper. The gate
+# Prints each page of two examples with Chromium, and measures what would come out on paper. The gate
 # doesn't run this, since it needs the browser. After `stet build`, run it from the project's top.
-import pathlib, re, subprocess, tempfile, zlib
+import math, pathlib, re, subprocess, tempfile, zlib
 
 # The size of each piece of text in a PDF, in points on the paper.
 def print_sizes(pdf):
@@ -13,14 +13,16 @@ def print_sizes(pdf):
             elif line == b"Q":
                 scales.pop()
             elif line.endswith(b" cm"):
-                scales[-1] *= float(line.split()[0])
+                scales[-1] *= math.hypot(*map(float, line.split()[:2]))  # It may be turned.
             elif line.endswith(b" Tf"):
                 yield float(line.split()[1]) * scales[-1]
 
 with tempfile.TemporaryDirectory() as folder:
     quietly = dict(check=True, capture_output=True, timeout=60)
-    subprocess.run(["tmp/main", "examples/memory-quilt.txt", "--pages", folder], **quietly)
-    pages = sorted(pathlib.Path(folder).glob("*.svg"))
+    for example in ["memory-quilt", "layout"]:
+        saved = f"{folder}/{example}"
+        subprocess.run(["tmp/main", f"examples/{example}.txt", "--pages", saved], **quietly)
+    pages = sorted(pathlib.Path(folder).glob("*/*.svg"))
     assert pages
     for page in pages:
         printed = page.with_suffix(".pdf")

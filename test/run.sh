@@ -55,6 +55,27 @@ awk 'BEGIN {
 "$PROGRAM" blocks > order
 grep -q '^150 patches, 149 seams (15 partial), ' order
 
+# Layouts of 100 by 100 squares. The first is all triangles, with a star at every other point.
+layout() {
+  awk 'BEGIN {
+    print "layout:"
+    for (y = 0; y < 100; y++) for (x = 0; x < 100; x++) printf "%s%s", '"$1"', x < 99 ? ", " : "\n"
+  }'
+}
+layout '(x + y) % 2 ? "lace / plaid" : "great-grandmother \\ denim"' > stars
+"$PROGRAM" stars --pages pages > order
+grep -q '^20,000 patches, 19,999 seams, ' order
+check_pages pages
+grep -q 'Map: row 100, columns 96 to 100\.' pages/page-680.svg
+"$PROGRAM" stars --seams | "$PROGRAM" | cmp - order
+
+# In a herringbone, every seam is in a pinwheel.
+layout '((k = (x - y + 100) % 4) < 2 ? "level " x - k "-" y : "upright " x "-" y + k - 3)' > herringbone
+"$PROGRAM" herringbone --pages pages > order
+grep -q '^5,050 patches, 5,049 seams (2,772 partial), ' order
+[ "$(cat pages/* | grep -o '>Start [0-9.]*<' | sort -u | wc -l)" -eq 2772 ]
+"$PROGRAM" herringbone --seams | "$PROGRAM" | cmp - order
+
 # A pinwheel with awkward names replaces all of those pages.
 cat > pinwheel <<'LIST'
 title: Ma & Pa's <quilt>
