@@ -42,9 +42,11 @@ None.
 - Characters that are ignored in names don't hide a `/` or `\` that stands by itself, or a `#` that begins a name.
 - Seams are numbered level ones first, top to bottom and then left to right. Upright ones follow, left to right and then top to bottom. Slanting ones are last, in the reading order of their upper ends, with `/` before `\`. A level seam is listed from the left, upper side first, and any other from the top, left side first.
 - Where three or more seams cross, the level one runs through, or else the upright one. Another does only if that spares a partial seam, and upright is then preferred to `/`, and `/` to `\`.
+- In a layout of up to 150 patches, each such point is tried every way. In a larger one, another seam runs through only where that lets a whole piece of the quilt be sewn with no partial seam.
+- A layout's order is worked out from its list alone. So if that list fits together in two ways, a seam waits as rule 3 says.
 - A layout is refused, with its line and any patch, for seams before `layout:`, no rows, only one patch, a row of another length, a missing name, two cuts in a square, a `|`, a name that begins with `#`, a set-in seam, or numbering that would give two patches one name. A set-in corner is between two rows, so both lines are given.
 - `--seams` exits with 2 for anything that has no `layout:` line, and with `--pages`.
-- A page of the map has at most four rows and six columns, and says which. A patch is named on every page that shows part of it.
+- A page of the map has at most four rows and six columns, and says which. A quilt of thousands of patches may get fewer, to make room for its longer numbers. A patch is named on every page that shows part of it.
 - A name on the map is broken only at its spaces. One that won't fit gets a mark such as `#1`, which is the same on every page. The key follows the map, and gives those names in full.
 - A partial seam is a heavy line on the map. It has its number on every page that shows some of it, and a dot and "Start" at the end where I start.
 - A layout of 100 by 100 squares takes a few seconds at most.

@@ -1,16 +1,44 @@
 # Quilt Piecing Order
 
-List a quilt's seams, and this tells you which patches to join first. It groups the seams into sittings, notices pinwheels that need a seam started early and finished later, and draws large-print pages on which your patches merge into strips, blocks and the quilt top.
+Type your quilt as it lies, and this tells you which patches to join first. It groups the seams into sittings, notices pinwheels that need a seam started early and finished later, and draws large-print pages: a map of the quilt, and your patches merging into strips, blocks and the quilt top.
+
+## Typing a layout
+Write `layout:` on a line of its own, and then a line for each row of squares, with commas between them.
+
+    title: Goose                         +-------+-------+
+    layout:                              | sky /   \ sky |
+    sky / goose, goose \ sky             |   / goose \   |
+    bib, tie                             +-------+-------+
+                                         |  bib  |  tie  |
+                                         +-------+-------+
+
+- The squares are all one size, and every row has as many as the first. For a larger patch, repeat its name: squares and triangles of one name that share an edge are one patch. Touching at a point doesn't join them.
+- A `/` or `\` with a space on each side cuts the square along that diagonal. Name the left triangle first. "red/white" is one name.
+- One shirt can give many patches. They're numbered in reading order, so this quilt has "sky 1" and "sky 2".
+- The title is optional. It goes before `layout:`, and so does any note, which is a line that begins with `#`. A name can't begin with `#`, or have a `|` in it.
+- Set-in (Y) seams can't be planned. So a patch can't have an inward corner, as an L does, and wherever seams meet inside the quilt, one has to run straight through.
+
+If your quilt doesn't fit on squares, list its seams instead, as described below. `--seams` prints a layout as such a list, for you to amend. The layout's order is exactly the one that this list gets, and the seams have their numbers from it.
+
+## The map
+A layout's pages begin with a map, so check it against your quilt before you sew.
+- The rows and columns are numbered, and the foot of each page says which ones it shows. A quilt of 10 by 12 squares takes six pages. A patch that goes on to another page has no line on that side, and is named on both.
+- A name that won't fit gets a mark such as #1, and the key follows the map.
+- A partial seam is a heavy line. Start it at the dot, beside the tag that says "Start" and its number. On a page that doesn't show that end, the tag says "No." and its number.
 
 ## Running it
 Build it with `stet build`, which writes tmp/main. Then:
 
-    tmp/main examples/pinwheel.txt                            # prints the order
-    tmp/main examples/memory-quilt.txt --pages tmp/pages      # also saves the pages
+    tmp/main examples/layout.txt                        # prints the order
+    tmp/main examples/layout.txt --pages tmp/pages      # also saves the pages
+    tmp/main examples/layout.txt --seams                # prints its list of seams instead
+    tmp/main examples/memory-quilt.txt                  # prints the order for a list of seams
 
-With no file, it reads standard input. The pages are page-001.svg, page-002.svg and so on: first the branches, and then the steps to tick off. Open them in a browser, and print them on Letter paper, sideways. Nothing on them is smaller than 18 points, as long as you leave the browser's scale and margins as they are.
+With no file, it reads standard input. The pages are page-001.svg, page-002.svg and so on: first a layout's map, then the branches, and then the steps to tick off. Open them in a browser, and print them on Letter paper, sideways. Nothing on them is smaller than 18 points, as long as you leave the browser's scale and margins as they are.
 
-It exits with 1 for a mistake in the list, 2 if the command line is wrong or the list can't be read, and 3 if the output can't be saved.
+It exits with 1 for a mistake in the layout or the list, 2 if the command line is wrong or the file can't be read, and 3 if the output can't be saved. `--seams` with a list of seams, or with `--pages`, is a wrong command line.
+
+A layout of 100 by 100 squares usually takes a second or two. The slowest that were generated, with thousands of irregular patches, took about five.
 
 ## Listing the seams
 Give each patch a name of its own. Write one line for each straight seam, from end to end: the patches along one side, a `|`, and the patches along the other. Give the names in order, with commas between them, and **list both sides from the same end.** The seams can be in any order.
@@ -43,6 +71,11 @@ In a quilt of up to 150 patches, you can't spare a partial seam by dividing the 
 - In a larger quilt, the crossings aren't tried both ways.
 - At 150 patches it usually takes less than a second. Only one contrived kind of list is known to take more than a few: eight or more wedges of pinwheels that meet at one point, and could each be either way up. That can take minutes.
 
+In a layout, where three or more seams cross, the level one runs through, or else the upright one. Another does only to spare a partial seam.
+- A layout that can be taken apart by one straight cut after another never gets a partial seam, whatever its size.
+- With up to 150 patches, you can't spare one by running another seam through any one such point. Trying them all can take about five seconds on four cores, for an irregular quilt near that size.
+- A larger layout that needs some partial seams may get more than it needs.
+
 ## Strips and blocks
 A unit is called a strip if each of its seams has one patch on each side, and no patch in it is sewn to more than two others. The last unit is the quilt top, and any other is a block. The list can't show whether a patch's two neighbors are on opposite edges, so a strip may turn a corner.
 
@@ -62,13 +95,17 @@ These are proved of every plan that the program makes, whichever of its two sear
 This is proved of the search for fewer partial seams:
 - It only stops when changing any one of the crossings that it was given would spare none, and it only gives up the first order for one with fewer. Finding the crossings, dividing the other seam at one, and running the search on every quilt of up to 150 patches are only tested.
 
+These are proved of layouts:
+- Numbering never gives two patches the same name.
+- The search among the points where three or more seams cross only stops when none of the changes that it was given would be better, and it only gives up its first choice for a better one. Better means fewer partial seams, or as many and more usual seams running through. Finding those points and running the search are only tested.
+
 These are proved of the cards that are laid out on the pages of branches:
 - Every unit has a card with its letter, whose branches come from just the pieces that were joined.
 - A unit that's continued keeps its letter, and is made on the page that its card names.
 - The card for a start or a finish says START or FINISH.
 
 And these are proved of saving:
-- A list that's refused gets no order and no pages.
+- A list or a layout that's refused gets no order, list or pages.
 - A file is replaced or removed only after it has been recognized as a page from this program. If the program reports that another file is in the way, it has saved and removed nothing. Recognizing a page is only tested, and another program could change a file after it's been looked at.
 
 The proofs don't say that a list gets a plan at all. They take as given where the seams run into each other, and at which patches a crossed seam is divided. They stop before the order is put into words and the cards are written as SVG, and they leave out the names on the patches' cards and the "to page" notes.
@@ -79,9 +116,12 @@ The rest is only tested. Plans for generated quilts of rectangles, triangles and
 - It gets a partial seam only if it can't be taken apart by one listed seam after another, or by their stretches between crossings.
 - With up to 150 patches, it gets no fewer if the other seam is divided at any one crossing. The test finds the crossings by their coordinates.
 - A list is refused if it lacks a seam between its patches, sews two patches together twice, or puts a patch between two that have a seam to themselves. Many other slips are noticed too, but one that describes some other quilt gets that quilt's plan, so check your list. The check on the order of a side has a limit, and may not reach the last seams of a very large quilt.
+- A layout's list sews two patches together just where they share an edge, and its order is that list's. Rows are refused as set-in just if they are. The tests draw the seams first, and read the rows off them.
+- A layout gets a partial seam only if it can't be cut apart, and an unusual seam runs through a point only if a more usual one would give more partial seams.
+- The map has every patch, name, seam and partial seam in its place, and no tag covers a name. The tests read that back from the SVG.
 - Only a chain of patches is called a strip.
 - The written order has each seam once, and a letter means the same patches there as on every page. The tests read that back from the text and the SVG.
 - Partial seams are marked in the order, the branches and the steps, and stand out in black and white. Boxes stay on their page and clear of each other.
-- Reading the list, the wording, and saving the pages, with quilts of up to 10,000 patches.
+- Reading the list, the wording, and saving the pages, with lists of up to 10,000 patches and layouts of 100 by 100 squares.
 - Text gets the room that it takes, and Latin, Greek and Cyrillic letters are fitted about as closely as English ones. slow/letters.py measures a card of each letter in Chromium, with Liberation Sans and DejaVu Sans. A letter that Arial lacks may be wider in another computer's fonts, and other scripts are fitted loosely.
 - Each page prints on one sheet, at its full size. That's measured in Chromium alone, by slow/print.py.
