@@ -1,5 +1,4 @@
 // The shape of a patch on a page of the map, and where its name fits. All lengths are in points.
-import arrays
 import ./layout { Point }
 import ./lettering { body }
 
@@ -11,10 +10,10 @@ const ink_top = 2
 const ink_bottom = 21
 pub const ink_height = ink_bottom - ink_top
 
-// Each array is by facing.
+// Each list is by facing.
 pub type Shape {
-  reaches: [Int; 8],
-  margins: [Int; 8] = [4; 8],  // how far print has to stay from that side
+  reaches: List<Int>,
+  margins: List<Int> = List.filled(8, 4),  // how far print has to stay from that side
 }
 
 fn reach_of(point: Point, facing: Point) -> Int { point.0 * facing.0 + point.1 * facing.1 }
@@ -25,7 +24,7 @@ pub fn slanted(distance: Int) -> Int { (distance * 1415).ceil_div(1000) }
 // The smallest shape that takes in these points.
 pub fn Shape.around(points: [Point]) -> Shape {
   Shape {
-    reaches: arrays.map(facings, facing => {
+    reaches: facings.map(facing => {
       points.map(point => reach_of(point, facing)).max() else panic("a shape has a point")
     }),
   }
