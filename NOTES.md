@@ -1,7 +1,7 @@
 # Notes
 
 ## Open questions about the spec
-None.
+- Does rule 11 cover a layout's points where three or more seams cross? It's taken to, so each is tried every way. That can spare several partial seams, but a very irregular layout of nearly 150 patches can then take about eight seconds.
 
 ## Rules that must always hold
 1. Every seam is completed exactly once.
@@ -49,4 +49,4 @@ None.
 - A page of the map has at most four rows and six columns, and says which. A quilt of thousands of patches may get fewer, to make room for its longer numbers. A patch is named on every page that shows part of it.
 - A name on the map is broken only at its spaces. One that won't fit gets a mark such as `#1`, which is the same on every page. The key follows the map, and gives those names in full.
 - A partial seam is a heavy line on the map. It has its number on every page that shows some of it, and a dot and "Start" at the end where I start.
-- A layout of 100 by 100 squares takes a few seconds at most.
+- A layout of 100 by 100 squares takes a few seconds at most, except as the open question says.

@@ -73,7 +73,7 @@ In a quilt of up to 150 patches, you can't spare a partial seam by dividing the 
 
 In a layout, where three or more seams cross, the level one runs through, or else the upright one. Another does only to spare a partial seam.
 - A layout that can be taken apart by one straight cut after another never gets a partial seam, whatever its size.
-- With up to 150 patches, you can't spare one by running another seam through any one such point. Trying them all can take about five seconds on four cores, for an irregular quilt near that size.
+- With up to 150 patches, you can't spare one by running another seam through any one such point. Trying them all usually takes a second or less, but has taken eight for a very irregular quilt near that size.
 - A larger layout that needs some partial seams may get more than it needs.
 
 ## Strips and blocks

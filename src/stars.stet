@@ -1,5 +1,4 @@
 // Chooses the seam that runs through each point of a layout where three or more cross.
-import parallel
 import ./cutting { Exception }
 import ./layout { Layout }
 import ./listing
@@ -37,15 +36,25 @@ fn improved(layout: Layout, first: Costed, changes: [Exception]) -> Costed {
   claim every change in changes { result.bettered_by(change, layout) is none }
   claim result == first or result.cost.is_below(first.cost)
 
-  var best = copy first
-  loop {
-    // Each takes a whole plan, and most don't help.
-    helps = parallel.map(changes, change => best.bettered_by(change, layout) is not none)
-    if not helps.has(true) { return best }
-    for at, change in changes {
-      if helps[at] and best.bettered_by(change, layout) is some(better) { best = better }
+  // Each change takes a whole plan, so none is tried twice on the same choice.
+  var best = copy first, in_vain = Set<Exception>()
+  while not changes.all(change => in_vain.has(change)) {
+    invariant every change in in_vain { best.bettered_by(change, layout) is none }
+
+    for change in changes {
+      invariant every tried in in_vain { best.bettered_by(tried, layout) is none }
+
+      if in_vain.has(change) { continue }
+      if best.bettered_by(change, layout) is some(better) {
+        best = better
+        in_vain = Set()
+      } else {
+        in_vain.add(change)
+      }
     }
   }
+
+  best
 }
 
 pub fn choose(layout: Layout) -> Stars {
