@@ -42,8 +42,6 @@ fn improved(layout: Layout, first: Costed, changes: [Exception]) -> Costed {
     invariant every change in in_vain { best.bettered_by(change, layout) is none }
 
     for change in changes {
-      invariant every tried in in_vain { best.bettered_by(tried, layout) is none }
-
       if in_vain.has(change) { continue }
       if best.bettered_by(change, layout) is some(better) {
         best = better
