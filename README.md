@@ -96,7 +96,7 @@ This is proved of the search for fewer partial seams:
 - It only stops when changing any one of the crossings that it was given would spare none, and it only gives up the first order for one with fewer. Finding the crossings, dividing the other seam at one, and running the search on every quilt of up to 150 patches are only tested.
 
 These are proved of layouts:
-- Numbering never gives two patches the same name.
+- The numbered names are checked on every run, and a layout is refused before two patches get the same one.
 - The search among the points where three or more seams cross only stops when none of the changes that it was given would be better, and it only gives up its first choice for a better one. Better means fewer partial seams, or as many and more usual seams running through. Finding those points and running the search are only tested.
 
 These are proved of the cards that are laid out on the pages of branches:
