@@ -1,7 +1,7 @@
 # Notes
 
 ## Open questions about the spec
-- Does rule 11 cover a layout's points where three or more seams cross? It's taken to, so each is tried every way. That can spare several partial seams, but a very irregular layout of nearly 150 patches can then take about eight seconds.
+- With `--per-sitting`, may a START that was put off come in the very next sitting? The ticket reads that way, but the first STARTs usually make whole seams ready, and rule 3 then forbids another. Rule 3 is kept, so those seams are sewn first. That can take more sittings than a plain split would.
 
 ## Rules that must always hold
 1. Every seam is completed exactly once.
@@ -19,9 +19,11 @@
 13. The map, the seams and the order all show the layout that I typed: two patches are sewn together just where they share an edge.
 14. A layout gets exactly the order that its `--seams` list gets.
 15. Rules 1 to 12 hold for layouts too. So one that can be taken apart by one straight cut after another never gets a partial seam.
+16. No sitting has more steps than I asked for with `--per-sitting`, in the order or on any page.
+17. With that limit I sew the same seams as without it, and no more of them are partial.
 
 ## Other rules
-- Whether a whole seam is ready is judged as a sitting begins, so separate pinwheels are started in the same sitting. The owner has settled this, and the next two.
+- Whether a whole seam is ready is judged as a sitting begins, so separate pinwheels are started in the same sitting, as far as `--per-sitting` allows. The owner has settled this, and the next two.
 - One of two seams that cross is sewn as shorter seams (3.1, 3.2, …), each of which is completed exactly once.
 - A quilt that needs a set-in (Y) seam is refused.
 - Names that differ only in capitals, the amount of space between words, or straight or curly apostrophes and quotes are the same patch, which keeps its first spelling. A name can't contain a comma or a `|`.
@@ -42,11 +44,15 @@
 - Characters that are ignored in names don't hide a `/` or `\` that stands by itself, or a `#` that begins a name.
 - Seams are numbered level ones first, top to bottom and then left to right. Upright ones follow, left to right and then top to bottom. Slanting ones are last, in the reading order of their upper ends, with `/` before `\`. A level seam is listed from the left, upper side first, and any other from the top, left side first.
 - Where three or more seams cross, the level one runs through, or else the upright one. Another does only if that spares a partial seam, and upright is then preferred to `/`, and `/` to `\`.
-- In a layout of up to 150 patches, each such point is tried every way. In a larger one, another seam runs through only where that lets a whole piece of the quilt be sewn with no partial seam.
+- In a layout of up to 150 patches, each such point is tried every way. The owner has settled that this is worth a wait of eight seconds. In a larger one, another seam runs through only where that lets a whole piece of the quilt be sewn with no partial seam.
 - A layout's order is worked out from its list alone. So if that list fits together in two ways, a seam waits as rule 3 says.
 - A layout is refused, with its line and any patch, for seams before `layout:`, no rows, only one patch, a row of another length, a missing name, two cuts in a square, a `|`, a name that begins with `#`, a set-in seam, or numbering that would give two patches one name. A set-in corner is between two rows, so both lines are given.
 - `--seams` exits with 2 for anything that has no `layout:` line, and with `--pages`.
 - A page of the map has at most four rows and six columns, and says which. A quilt of thousands of patches may get fewer, to make room for its longer numbers. A patch is named on every page that shows part of it.
 - A name on the map is broken only at its spaces. One that won't fit gets a mark such as `#1`, which is the same on every page. The key follows the map, and gives those names in full.
 - A partial seam is a heavy line on the map. It has its number on every page that shows some of it, and a dot and "Start" at the end where I start.
-- A layout of 100 by 100 squares takes a few seconds at most, except as the open question says.
+- A layout of 100 by 100 squares takes a few seconds at most, apart from that wait.
+
+## Other rules for `--per-sitting`
+- N is typed in digits alone, and has no upper limit.
+- While a START is put off, whatever is ready is sewn, in the order that it has without the limit. Even then, a sitting only has steps that shared one without the limit.
