@@ -1,11 +1,13 @@
 // Finds the order of sewing, or says why there is none.
+part pacing
+
 import ./dividing { Choice, with_one_changed }
 import ./insides
 import ./junctions { Junctions }
 import ./pinwheels
 import ./quilt { End, Quilt, have_own_labels }
 import ./rules
-import ./sewing { Landings, Step, Work }
+import ./sewing { Landings, Move, Step, Work }
 import ./survey
 
 // Trying a crossing the other way takes a whole plan, which is too slow for a larger quilt.
@@ -156,21 +158,32 @@ fn surveyed_plan(listed: Quilt) -> Plan? {
 
 pub fn Plan.partial_count(self) -> Int { @steps.count(step => step.action is :start(_)) }
 
-// Whether a step sews the end of a seam that runs into one that's already been completed.
-fn Plan.needs_unpicking(self) -> Bool {
-  landings = survey.find(whole_seams_sewn(@quilt)).landings catch _ { return false }
-  var completed_in = List.filled(@quilt.seams.size, 0), sewn_ends = Set<(Size, End)>()
-  for step in @steps { completed_in[step.seam] = step.sitting }
+// The sitting in which each seam is completed.
+fn Plan.completed_in(self) -> List<Int> {
+  var sittings = List.filled(@quilt.seams.size, 0)
+  for step in @steps { sittings[step.seam] = step.sitting }
+  sittings
+}
+
+// The ends of seams that are sewn after the seam that they run into has been completed.
+fn Plan.late_ends(self, landings: [Landings]) -> List<(Size, End)> {
+  completed_in = @completed_in()
+  var sewn_ends = Set<(Size, End)>(), late = List<(Size, End)>()
   for step in @steps {
     for end in End.all {
       if step.action == :start(end.other()) or not sewn_ends.add((step.seam, end)) { continue }
       if landings[step.seam].at(end) is some(next) and completed_in[next] <= step.sitting {
-        return true
+        late.push((step.seam, end))
       }
     }
   }
 
-  false
+  late
+}
+
+fn Plan.needs_unpicking(self) -> Bool {
+  landings = survey.find(whole_seams_sewn(@quilt)).landings catch _ { return false }
+  not @late_ends(landings).is_empty()
 }
 
 fn all_junctions(work: Work) -> Junctions {

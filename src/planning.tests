@@ -14,8 +14,9 @@ fn sign(action: Action) -> Str {
 }
 
 // The plan in short, such as "1 2 / 3" for two sittings, or the message if there's no plan.
-fn outline(list: Str) -> Text {
-  made = plan(listing.parse(list)) catch Obstacle(obstacle) { return obstacle.message() }
+fn outline(list: Str, limit: Limit? = none) -> Text {
+  var made = plan(listing.parse(list)) catch Obstacle(obstacle) { return obstacle.message() }
+  if limit is some(most) { made = made.paced(most) }
   var sittings = List<Text>()
   for steps in made.steps.chunks_by(step => step.sitting) {
     sittings.push(
@@ -438,6 +439,100 @@ test "setting sewn seams aside doesn't change where any list is divided" (size: 
       expect dividing.without_plain_crossings(quilt)
         == dividing.without_crossings(quilt, junctions.find)
       quilt = with_a_slip(quilt, edit rng)
+    }
+  }
+}
+
+test "a long sitting is split, and a short one isn't filled up" {
+  rows = "a, c, e, g, i | b, d, f, h, j\n"
+  list = "a, b | c, d\nc, d | e, f\ne, f | g, h\ng, h | i, j\n{rows}"
+  expect outline(list) == "5.1 5.2 5.3 5.4 5.5 / 1 3 / 2 / 4"
+  expect outline(list, 2) == "5.1 5.2 / 5.3 5.4 / 5.5 / 1 3 / 2 / 4"
+  expect outline(list, 5) == outline(list)
+}
+
+// Pinwheels in a row, and then the seams between them.
+fn pinwheels_in_a_row(count: Size) -> Text {
+  block = "n@ | c@, e@\nw@ | n@, c@\nw@, c@ | s@\nc@, s@ | e@"
+  blocks = List.filled_by(count, at => block.replace("@", "{at}"))
+  joins = List.filled_by(count - 1, at => "n{at}, e{at} | w{at + 1}, s{at + 1}")
+  (blocks + joins).join("\n")
+}
+
+test "a start that's put off waits until no whole seam is ready" {
+  expect outline(pinwheels_in_a_row(2), 1)
+    == "start 1 / 2 / 3 / 4 / finish 1 / start 5 / 6 / 7 / 8 / finish 5 / 9"
+  expect outline(pinwheels_in_a_row(3), 2)
+    == "start 1 start 5 / 2 6 / 3 7 / 4 8 / finish 1 finish 5 / 13 / "
+      + "start 9 / 10 / 11 / 12 / finish 9 / 14"
+}
+
+// The ticket's rule, with no thought for partial seams.
+fn plainly_split(steps: [Step], limit: Limit) -> List<Step> {
+  var split = List<Step>(), sitting = 0
+  for today in steps.chunks_by(step => step.sitting) {
+    for at, step in today {
+      if at % limit == 0 { sitting += 1 }
+      split.push(Step { ..step, sitting })
+    }
+  }
+
+  split
+}
+
+fn expect_short_sittings(paced: Plan, limit: Limit) {
+  for at, sitting in paced.steps.chunks_by(step => step.sitting) {
+    expect sitting[0].sitting == at + 1 and sitting.size <= limit
+  }
+}
+
+fn expect_well_paced(made: Plan, limit: Limit, seams: [List<Stitch>]) {
+  paced = made.paced(limit)
+  rehearse(paced, seams)
+  expect_short_sittings(paced, limit)
+  expect paced.quilt == made.quilt and paced.steps.size == made.steps.size
+
+  // Each step is one of the plan's own, and shares its sitting only with those that it did there.
+  for sitting in paced.steps.chunks_by(step => step.sitting) {
+    places = sitting.map(step => {
+      made.steps.find_where(own => own.seam == step.seam and own.action == step.action)
+        else panic("the step is new")
+    })
+
+    expect places.is_sorted() and Set.of(places.map(at => made.steps[at].sitting)).size == 1
+  }
+
+  // It only differs from a plain split from where that would start a seam while one is ready.
+  for at, step in plainly_split(made.steps, limit) {
+    if step == paced.steps[at] { continue }
+    expect step.action is :start(_) and paced.steps[at].action is not :start(_)
+    expect made.steps[at - 1].sitting == made.steps[at].sitting
+    return
+  }
+}
+
+test "a quilter can follow the plan with a limit on its sittings" (size: Width, seed: Int) {
+  var rng = random.new(seed), hopscotch = cloth.hopscotch(size)
+  hopscotch.cut_triangles(edit rng)
+  for seams in [
+    cloth.scattered(size, edit rng).seams(may_cross: true),
+    slants.seams(size / 2, edit rng),
+    hopscotch.seams(),
+  ] {
+    made = plan(listing.parse(cloth.written(seams, edit rng)))
+    for limit in [1, 2 + rng.below(9)] { expect_well_paced(made, limit, seams) }
+  }
+}
+
+test "a list with an unnoticed slip can be paced too" (size: Width, seed: Int) {
+  var rng = random.new(seed)
+  for seams in [cloth.scattered(size, edit rng).seams(), slants.seams(size / 2, edit rng)] {
+    listed = listing.parse(cloth.written(seams, edit rng))
+    for _ in 0..5 {
+      made = plan(with_a_slip(listed, edit rng)) catch _ { continue }
+      paced = made.paced(1)
+      expect_short_sittings(paced, 1)
+      expect paced.steps.size == made.steps.size and paced.partial_count() == made.partial_count()
     }
   }
 }

@@ -139,6 +139,13 @@ pub fn Work.ready_moves(self) -> List<Move> {
   finishes + wholes
 }
 
+// Whether a move is a start that could be made once no seam is ready.
+pub fn Work.can_start(self, move: Move) -> Bool {
+  :start(end) = move.action else return false
+  (left, right) = @units_at(move.seam, end)
+  @stages[move.seam] is :unsewn and left != right
+}
+
 // The step that a move would be in the next sitting.
 fn Work.step_for(self, move: Move) -> Step {
   (left, right) = @units_at(move.seam, if move.action is :start(end) { end } else { :first })
