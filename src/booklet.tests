@@ -336,3 +336,72 @@ test "a muddled list is refused, or is drawn with every patch in the top" (seed:
   expect drawn == read_order(assembly)
   expect drawn.values().has(assembly.quilt.patch_names.sorted())
 }
+
+// The letters that the written order makes, with the sitting of each.
+fn sittings_in_order(order: Str) -> List<(Text, Int)> {
+  var found = List<(Text, Int)>(), sitting = 0
+  for line in order.lines() {
+    if line.strip_prefix("Sitting ") is some(number) {
+      sitting = number.to_int() else panic("a sitting has a number")
+    }
+
+    if line.starts_with("[ ]") {
+      found.push((line.trim_suffix(".").cut_last(' ').1 else panic("it has words"), sitting))
+    }
+  }
+
+  found
+}
+
+// The same, by the heading of the column that each card is in.
+fn sittings_in_branches(svgs: [Text]) -> List<(Text, Int)> {
+  var found = List<(Text, Int)>()
+  for svg in svgs {
+    headings = svg.lines().filter(line => line.contains(">Sitting "))
+    for card in cards_on(svg) {
+      x = between(card, "<text x=\"", "\"")
+      heading = headings.first_where(line => line.starts_with("<text x=\"{x}\"")) else continue
+      sitting = between(heading, ">Sitting ", "<").to_int() else panic("a sitting has a number")
+      found.push((words_in(card).last() else panic("a card has words"), sitting))
+    }
+  }
+
+  found
+}
+
+// The heading that each box to tick is under.
+fn sittings_in_checklist(svgs: [Text]) -> List<Int> {
+  var found = List<Int>(), sitting = 0
+  for line in svgs.filter(svg => cards_on(svg).is_empty()).join("").lines() {
+    if line.contains(">Sitting ") {
+      number = between(line, ">Sitting ", "<").trim_suffix(", continued")
+      sitting = number.to_int() else panic("a sitting has a number")
+    }
+
+    if line.contains("width=\"22\" height=\"22\"") { found.push(sitting) }
+  }
+
+  found
+}
+
+test "with a limit, the order and every page have the same short sittings" (
+  size: Width,
+  seed: Int,
+  is_hopscotch: Bool,
+) {
+  var rng = random.new(seed)
+  quilt = if is_hopscotch { cloth.hopscotch(size) } else { cloth.scattered(size, edit rng) }
+  plan = planning.plan(listing.parse(cloth.written(quilt.seams(may_cross: true), edit rng)))
+  limit = 1 + rng.below(10)
+  assembly = assemble(plan.paced(limit))
+  (order, svgs) = (instructions.plain_text(assembly), pages(assembly))
+  written = sittings_in_order(order)
+  sittings = written.chunks_by(((_, sitting)) => sitting)
+  for at, steps in sittings { expect steps[0].1 == at + 1 and steps.size <= limit }
+
+  expect order.contains(", {sittings.size.with_noun("sitting", "sittings")}.\n")
+  expect written.map(((letter, _)) => letter) == assemble(plan).units.map(unit => unit.letter)
+  expect sittings_in_branches(svgs).sorted() == written.sorted()
+  expect sittings_in_checklist(svgs) == written.map(((_, sitting)) => sitting)
+  expect read_branches(svgs) == read_order(assembly)
+}
