@@ -14,6 +14,7 @@ import ./listing
 import ./page_files
 import ./planning { Limit }
 import ./rows
+import ./rules
 import ./stars
 import ./tracing { Traced }
 
@@ -100,6 +101,11 @@ fn give_order(lines: [Text], traced: Traced?, options: Options) {
   claim before page_files.save(_, _) { planning.plan returned _ }
   claim before instructions.plain_text(_) { planning.plan returned _ }
   claim never uses files except [files.read, page_files.save]
+
+  // The order and the pages are made from a plan that keeps to the limit.
+  claim before assembly.assemble(given) {
+    if options.per_sitting is some(count) { rules.no_sitting_is_over(given.steps, count.limit) }
+  }
 
   quilt = listing.parse_lines(lines) catch e { fail Failure { exit_code: 1, message: e.message() } }
   var plan = planning.plan(quilt) catch e {

@@ -11,10 +11,38 @@ pub type Limit = Int where it >= 1
 // Sews until no seam is ready. Of those that are, it takes the ones from the plan's earliest
 // sitting, so that a short sitting isn't filled up from the next.
 fn sew_in_turn(edit work: Work, completed_in: [Int], limit: Limit) {
+  claim work.seams == old work.seams
+    and work.landings == old work.landings
+    and work.unit_of.size == (old work.unit_of).size
+  claim (old work.steps).is_prefix_of(work.steps)
+  claim every step in work.steps[(old work.steps).size..] { step.action is not :start(_) }
+  claim work.table().has_nothing_ready()
+  claim if rules.no_sitting_is_over(old work.steps, limit) {
+    rules.no_sitting_is_over(work.steps, limit)
+  }
+
   loop {
     ready = work.ready_moves()
     earliest = ready.map(move => completed_in[move.seam]).min() else return
-    work.sew_sitting(ready.filter(move => completed_in[move.seam] == earliest).first_items(limit))
+    work.sew_first(ready.filter(move => completed_in[move.seam] == earliest), limit)
+  }
+}
+
+// Makes the starts of one of the plan's sittings, `limit` at a time, and sews what they make ready.
+fn start_in_turn(edit work: Work, starts: [Step], completed_in: [Int], limit: Limit) {
+  claim work.seams == old work.seams and work.unit_of.size == (old work.unit_of).size
+  claim (old work.steps).is_prefix_of(work.steps)
+  claim rules.starts_are_among(work.steps[(old work.steps).size..], starts)
+  claim if rules.no_sitting_is_over(old work.steps, limit) {
+    rules.no_sitting_is_over(work.steps, limit)
+  }
+
+  moves = starts.map(step => Move { seam: step.seam, action: step.action })
+  loop {
+    sew_in_turn(edit work, completed_in, limit)
+    waiting = moves.filter(move => work.can_start(move))
+    if waiting.is_empty() { return }
+    work.sew_first(waiting, limit)
   }
 }
 
@@ -31,27 +59,54 @@ fn Plan.landings_to_keep(self, work: Work) -> List<Landings> {
 }
 
 fn Plan.sewn_again(self, limit: Limit) -> Work {
+  claim result.seams == @quilt.seams and result.unit_of.size == @quilt.patch_names.size
+  claim rules.whole_seams_come_first(@quilt.seams, @quilt.patch_names.size, result.steps)
+  claim rules.no_sitting_is_over(result.steps, limit)
+  claim rules.starts_are_among(result.steps, @steps)
+
   completed_in = @completed_in()
   var work = Work.new(@quilt)
   sew_in_turn(edit work, completed_in, limit)
+  spec whole_seams = work.steps
+  prove rules.run_out_of_whole_seams(@quilt.seams, @quilt.patch_names.size, whole_seams)
   work.set_landings(@landings_to_keep(work))
 
   starts = @steps.filter(step => step.action is :start(_))
   for sitting in starts.chunks_by(step => step.sitting) {
-    var waiting = sitting.map(step => Move { seam: step.seam, action: step.action })
-    loop {
-      sew_in_turn(edit work, completed_in, limit)
-      waiting.retain(move => work.can_start(move))
-      if waiting.is_empty() { break }
-      work.sew_sitting(waiting.first_items(limit))
-    }
+    invariant whole_seams.is_prefix_of(work.steps)
+    invariant rules.no_sitting_is_over(work.steps, limit)
+    invariant rules.starts_are_among(work.steps, @steps)
+
+    start_in_turn(edit work, sitting, completed_in, limit)
   }
 
+  prove work.steps[..whole_seams.size] == whole_seams
   work
 }
 
+fn Plan.is_within(self, limit: Limit) -> Bool {
+  claim result == rules.no_sitting_is_over(@steps, limit)
+
+  var sizes = Map<Int, Int>()
+  for done, step in @steps {
+    invariant every sitting: Int {
+      (sizes.get(sitting) else 0) == @steps[..done].count(other => other.sitting == sitting)
+    }
+
+    sizes.increment(step.sitting)
+  }
+
+  sizes.all((_, size) => size <= limit)
+}
+
 pub fn Plan.paced(take self, limit: Limit) -> Plan {
-  if @steps.chunks_by(step => step.sitting).all(sitting => sitting.size <= limit) { return self }
+  claim rules.no_sitting_is_over(result.steps, limit)
+  claim if rules.no_sitting_is_over(old @steps, limit) { result == old self }
+
+  // The seams are the same, and none is partial that wasn't.
+  claim result.quilt == old @quilt and rules.starts_are_among(result.steps, old @steps)
+
+  if @is_within(limit) { return self }
 
   work = @sewn_again(limit)
   if not (work.is_done() and work.unit_of.all(unit => unit == work.unit_of[0])) {

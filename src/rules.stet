@@ -154,6 +154,19 @@ pub spec fn sittings_are_independent(steps: [Step]) -> Bool {
   }
 }
 
+pub spec fn no_sitting_is_over(steps: [Step], limit: Int) -> Bool {
+  every sitting: Int { steps.count(step => step.sitting == sitting) <= limit }
+}
+
+// Whether each seam that's started is started in the other steps too, and at the same end.
+pub spec fn starts_are_among(steps: [Step], others: [Step]) -> Bool {
+  every step in steps {
+    if step.action is :start(_) {
+      any other in others { other.seam == step.seam and other.action == step.action }
+    }
+  }
+}
+
 // Whether the table allowed each step when its sitting began. `landings` is by sitting.
 pub spec fn every_step_is_allowed(
   seams: [Seam],

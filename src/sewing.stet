@@ -141,6 +141,8 @@ pub fn Work.ready_moves(self) -> List<Move> {
 
 // Whether a move is a start that could be made once no seam is ready.
 pub fn Work.can_start(self, move: Move) -> Bool {
+  claim if result and @table().has_nothing_ready() { @table().allows(move.seam, move.action) }
+
   :start(end) = move.action else return false
   (left, right) = @units_at(move.seam, end)
   @stages[move.seam] is :unsewn and left != right
@@ -160,7 +162,11 @@ fn Work.next_sitting(self, moves: [Move]) -> List<Step> {
   }
 
   claim every step in result { @table().is_in_hand(step) }
-  claim every step in result { moves.any(move => move.action == step.action) }
+  claim every step in result {
+    moves.any(move => move.seam == step.seam and move.action == step.action)
+  }
+
+  claim result.size <= moves.size
   claim every later in 0..result.size {
     every earlier in 0..later { are_apart(result[earlier], result[later]) }
   }
@@ -231,6 +237,21 @@ pub fn Work.sew_sitting(edit self, moves: [Move]) {
 
   for edit unit in @unit_of { unit = becomes[unit] }
   proof rules.one_more_sitting((old self).table(), old @landings_then, sitting)
+}
+
+// Sews one sitting, of no more than the first `limit` moves.
+pub fn Work.sew_first(edit self, moves: [Move], limit: Int) {
+  require limit >= 0
+  proved require every move in moves { @table().allows(move.seam, move.action) }
+  claim @seams == old @seams and @unit_of.size == (old @unit_of).size
+  claim (old @steps).is_prefix_of(@steps)
+  claim every step in @steps[(old @steps).size..] {
+    moves.any(move => move.seam == step.seam and move.action == step.action)
+  }
+
+  claim if rules.no_sitting_is_over(old @steps, limit) { rules.no_sitting_is_over(@steps, limit) }
+
+  @sew_sitting(moves.first_items(limit))
 }
 
 // Sews sitting after sitting, until no seam is ready.
