@@ -76,6 +76,20 @@ grep -q '^5,050 patches, 5,049 seams (2,772 partial), ' order
 [ "$(cat pages/* | grep -o '>Start [0-9.]*<' | sort -u | wc -l)" -eq 2772 ]
 "$PROGRAM" herringbone --seams | "$PROGRAM" | cmp - order
 
+# The most sittings that a layout can have.
+"$PROGRAM" stars --per-sitting 1 > order
+grep -qx '20,000 patches, 19,999 seams, 19,999 sittings.' order
+[ "$(grep -c '^Sitting ' order)" -eq 19999 ]
+
+# These 1,089 separate pinwheels would all be started in one sitting. Each ten are finished before
+# the next are started.
+layout '(x == 99 ? "side" : y == 99 ? "hem" : substr("nnewcewss", y % 3 * 3 + x % 3 + 1, 1) int(x / 3) "-" int(y / 3))' > pinwheels
+"$PROGRAM" pinwheels --per-sitting 10 --pages pages > order
+grep -q '^5,447 patches, 5,446 seams (1,089 partial), ' order
+awk '/^Sitting / { steps = 0 } /^\[ \]/ { steps++ } / START / { open++ } / FINISH / { open-- }
+  steps > 10 || open > 10 { exit 1 }' order
+check_pages pages
+
 # A pinwheel with awkward names replaces all of those pages.
 cat > pinwheel <<'LIST'
 title: Ma & Pa's <quilt>
