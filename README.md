@@ -31,14 +31,25 @@ Build it with `stet build`, which writes tmp/main. Then:
 
     tmp/main examples/layout.txt                        # prints the order
     tmp/main examples/layout.txt --pages tmp/pages      # also saves the pages
+    tmp/main examples/layout.txt --per-sitting 10       # ten steps at most in a sitting
     tmp/main examples/layout.txt --seams                # prints its list of seams instead
     tmp/main examples/memory-quilt.txt                  # prints the order for a list of seams
 
 With no file, it reads standard input. The pages are page-001.svg, page-002.svg and so on: first a layout's map, then the branches, and then the steps to tick off. Open them in a browser, and print them on Letter paper, sideways. Nothing on them is smaller than 18 points, as long as you leave the browser's scale and margins as they are.
 
-It exits with 1 for a mistake in the layout or the list, 2 if the command line is wrong or the file can't be read, and 3 if the output can't be saved. `--seams` with a list of seams, or with `--pages`, is a wrong command line.
+It exits with 1 for a mistake in the layout or the list, 2 if the command line is wrong or the file can't be read, and 3 if the output can't be saved. `--seams` with a list of seams, or with `--pages` or `--per-sitting`, is a wrong command line.
 
 A layout of 100 by 100 squares usually takes a second or two. The slowest that were generated, with thousands of irregular patches, took about five.
+
+## Shorter sittings
+`--per-sitting N` gives you no more than N steps at a sitting, in the order and on the pages. It works with a layout or a list of seams. N is a whole number, 1 or more, and a step is one box to tick: a whole seam, a START or a FINISH.
+- A longer sitting keeps its first N steps, and the others follow N at a time. So with a limit of 2, five seams become sittings of 2, 2 and 1. A quilt of 10 by 12 squares takes 17 sittings with a limit of 10.
+- A short sitting isn't filled up from the next, so you can press your seams in between.
+- A START that's put off may wait longer, because you're never asked to start a partial seam while a whole one is ready. With two separate pinwheels and a limit of 1, you finish the first before you start the second.
+- You sew the same seams as without the limit, and no more of them are partial. Sittings are numbered, and letters given out, in the order that the steps are printed.
+- If no sitting is too long, the order and the pages don't change.
+
+A small limit slows a huge quilt. With a limit of 1, the 20,000 triangles of a 100 by 100 layout take about five seconds longer.
 
 ## Listing the seams
 Give each patch a name of its own. Write one line for each straight seam, from end to end: the patches along one side, a `|`, and the patches along the other. Give the names in order, with commas between them, and **list both sides from the same end.** The seams can be in any order.
@@ -95,6 +106,11 @@ These are proved of every plan that the program makes, whichever of its two sear
 This is proved of the search for fewer partial seams:
 - It only stops when changing any one of the crossings that it was given would spare none, and it only gives up the first order for one with fewer. Finding the crossings, dividing the other seam at one, and running the search on every quilt of up to 150 patches are only tested.
 
+These are proved of `--per-sitting`:
+- The plan that the order and the pages are made from has no sitting of more than N steps. Reading N from the command line is only tested.
+- It has the same seams as the plan without the limit, and a seam is partial only if it was partial there, and started at the same end. If no sitting was too long, it's the very same plan.
+- All that's proved of every plan, above, holds for it too. That the plan's own starts are enough to finish the quilt is checked on every run.
+
 These are proved of layouts:
 - The numbered names are checked on every run, and a layout is refused before two patches get the same one.
 - The search among the points where three or more seams cross only stops when none of the changes that it was given would be better, and it only gives up its first choice for a better one. Better means fewer partial seams, or as many and more usual seams running through. Finding those points and running the search are only tested.
@@ -119,6 +135,7 @@ The rest is only tested. Plans for generated quilts of rectangles, triangles and
 - A layout's list sews two patches together just where they share an edge, and its order is that list's. Rows are refused as set-in just if they are. The tests draw the seams first, and read the rows off them.
 - A layout gets a partial seam only if it can't be cut apart, and an unusual seam runs through a point only if a more usual one would give more partial seams.
 - The map has every patch, name, seam and partial seam in its place, and no tag covers a name. The tests read that back from the SVG.
+- With `--per-sitting`, the plans are sewn in that model too. Sittings are split as described above, with no gaps in their numbers, and none is filled up from the next. The order, the branches and the steps show the same sittings. The tests read that back from the text and the SVG.
 - Only a chain of patches is called a strip.
 - The written order has each seam once, and a letter means the same patches there as on every page. The tests read that back from the text and the SVG.
 - Partial seams are marked in the order, the branches and the steps, and stand out in black and white. Boxes stay on their page and clear of each other.
