@@ -93,38 +93,41 @@ A unit is called a strip if each of its seams has one patch on each side, and no
 Each unit gets the next letter. If one of your patches is called "B", "block B" or "strip B", the letter B is skipped.
 
 ## What's proved, and what's tested
-These are proved of every plan that the program makes, whichever of its two searches found it. Most are stated in src/rules.stet.
-- The plan's seams are the ones that were read from your list. The parts of a divided seam add up to it, patch for patch on both sides, and no two have the same label.
+The plan is the list of steps that the order and the pages are made from. A unit is a patch, or patches that have been sewn together. The proofs have three limits:
+- They begin with the seams as they were read. Reading your list, turning a layout into seams, and getting a plan at all are only tested.
+- They take as given where one seam runs into another, and where a crossed seam is divided. Finding those places is only tested, and with `--per-sitting` the seams' ends are looked for afresh. **So it isn't proved that you never have to unpick.** REVIEWS.md has a list for which you would.
+- They stop before the plan is put into words or drawn. The wording, the map, the SVG and the numbers printed on the pages are only tested.
+
+These are proved of every plan, with or without `--per-sitting`. Most are stated in src/rules.stet.
+- The plan has just the seams that were read. The parts of a divided seam add up to it, patch for patch on both sides, and no two seams have the same number.
 - Every seam is completed exactly once. It's either sewn whole, or started once and finished once, in a later sitting.
-- A step's new unit holds just the patches of the units that it joined, and following the steps back from the quilt top leads to each patch exactly once.
-- A seam is completed only when each of its sides is in one unit, and no unsewn end that was found to run into it is left.
-- A partial seam is started only in a sitting that begins with no seam ready in that sense. The first is started only after the work has run out of seams that join two whole sides, whatever ends were found.
+- Each step's new unit holds just the patches of the units that it joined, and each patch is in the quilt top exactly once.
+- A seam is completed only when it's ready: each of its sides is in one unit, and every end that's taken to run into it has been sewn.
+- A partial seam is started only in a sitting that begins with no seam ready. Before the first START, you've run out of seams that join two whole sides, even if the ends were found wrongly.
 - No two steps of a sitting pick up the same unit.
 - No two units share a letter.
 - No strip or block is called what a patch is called, and no unit's letter is a patch's name. How names are compared is only tested.
 
-This is proved of the search for fewer partial seams:
-- It only stops when changing any one of the crossings that it was given would spare none, and it only gives up the first order for one with fewer. Finding the crossings, dividing the other seam at one, and running the search on every quilt of up to 150 patches are only tested.
+These are proved of `--per-sitting`. Reading N from the command line, and where a long sitting is split, are only tested.
+- No sitting of the plan has more than N steps.
+- You sew the same seams as without the limit. A seam is partial only if it was partial without the limit, and it's started at the same end.
+- If no sitting was too long, the plan doesn't change.
+- When a sitting is split, the program checks that the new plan finishes the quilt. If it didn't, the program would stop with an error and give no order.
 
-These are proved of `--per-sitting`:
-- The plan that the order and the pages are made from has no sitting of more than N steps. Reading N from the command line is only tested.
-- It has the same seams as the plan without the limit, and a seam is partial only if it was partial there, and started at the same end. If no sitting was too long, it's the very same plan.
-- All that's proved of every plan, above, holds for it too. That the plan's own starts are enough to finish the quilt is checked on every run.
+These are proved of the searches for fewer partial seams. Finding the crossings, changing one, and running the searches on every quilt of up to 150 patches are only tested.
+- Where two seams cross, the search goes on until no change at any one crossing spares a partial seam. It keeps a change only if that spares one.
+- Where three or more cross in a layout, the search goes on until no change at any one such point is judged better. The judging, which counts the partial seams, is only tested.
 
-These are proved of layouts:
-- The numbered names are checked on every run, and a layout is refused before two patches get the same one.
-- The search among the points where three or more seams cross only stops when none of the changes that it was given would be better, and it only gives up its first choice for a better one. Better means fewer partial seams, or as many and more usual seams running through. Finding those points and running the search are only tested.
-
-These are proved of the cards that are laid out on the pages of branches:
-- Every unit has a card with its letter, whose branches come from just the pieces that were joined.
-- A unit that's continued keeps its letter, and is made on the page that its card names.
+These are proved of the cards on the pages of branches. The names on the patches' cards, and the "to page" notes, are only tested.
+- Every strip and block, and the quilt top, has a card with its letter. Its branches come from just the pieces that were joined.
+- A unit that's continued on another page keeps its letter, and its "from page" note names the page where it's made.
 - The card for a start or a finish says START or FINISH.
 
-And these are proved of saving:
+And these are proved of refusing and saving:
 - A list or a layout that's refused gets no order, list or pages.
-- A file is replaced or removed only after it has been recognized as a page from this program. If the program reports that another file is in the way, it has saved and removed nothing. Recognizing a page is only tested, and another program could change a file after it's been looked at.
-
-The proofs don't say that a list gets a plan at all. They take as given where the seams run into each other, and at which patches a crossed seam is divided. They stop before the order is put into words and the cards are written as SVG, and they leave out the names on the patches' cards and the "to page" notes.
+- A layout's numbered names are checked on every run, and it's refused if two patches would get the same one.
+- A file is replaced or removed only after it has been recognized as a page from this program, which may be another quilt's. Noticing a file and recognizing a page are only tested, and another program could change a file after it's been looked at.
+- If the program reports that another file is in the way, it has saved and removed nothing.
 
 The rest is only tested. Plans for generated quilts of rectangles, triangles and other patches with seams at many slants are sewn in a model that has real coordinates.
 - In that model you never have to unpick, and no partial seam is started while a whole seam is ready. If a list fits together in two ways, a seam waits for the ends of both. The test accepts such a wait only if it can draw the second quilt, though that may bend a divided seam where it was divided.
