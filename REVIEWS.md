@@ -57,3 +57,58 @@ These look deliberate, and each could hurt.
 - Odd names and titles, and names that look like `title:` or `layout:`. Pipes, links and names that aren't UTF-8. A page cut short, or a link, a folder or a pipe in a page's place.
 - Nine pages of the map, the branches and the steps, in Chromium.
 - README.md's eight wedges that take minutes weren't reproduced. My own eight took no time.
+
+## 2027-01-09, a second look
+One more bug was found. The code hasn't changed since the review above, so its two bugs still stand.
+
+### Bug 3: a correct quilt is refused, and gets no order (104 patches)
+This layout is a block of eight patches, above 16 pinwheels with sashing.
+
+    block() { printf '%s\n' 'a \ b, b, b, b' 'a, c \ b, b, b' 'a, c, d \ b, b / e' \
+      'a, f, c / g, g' 'a, f / g, g, g'; }
+    wheels() { for i in $(seq $1); do printf '%s\n' 'sash, sash, sash, sash' \
+      'red, red, red, blue' 'tan, gold, gold, blue' 'tan, green, green, green'; done; }
+    { echo layout:; block; wheels 16; } | tmp/main
+
+**Right answer:** an order with 103 seams, 16 of them partial. The block alone gets an order, and so do the pinwheels alone, and one straight seam joins the two. The layout has none of the faults for which NOTES.md refuses one.
+
+**What it did:** it exits with 1, and says `in the list that --seams prints, line 1: "d" and "e" are next to each other here, but no seam ends between them. Is one missing, a name misspelled, or a side listed backward?` There's no such slip to mend. With 15 pinwheels it gets an order, and with 17, 20 or 23 it's refused too.
+
+**It also happens with no pinwheel at all.** This lists a quilt of 6 by 8 copies of one block, with sashing. Its 575 patches are all rectangles and triangles, and it comes apart by straight cuts. So by NOTES.md's rules 8 and 9 it gets an order with no partial seam. It exits with 1, and says the same of "b0-0" and "e0-0". So do 7 by 8, 8 by 10 and 20 by 20 blocks, though 5 by 6 get an order. With its lines shuffled, 6 by 8 was refused two times in ten.
+
+    python3 - 6 8 <<'PYTHON' | tmp/main
+    import re, sys
+    W, H = map(int, sys.argv[1:])
+    block = "k | a\ni, a | e\na | h, i\nk, h | b\nb, e | c, f\ni, j | h, c\nc, j | g\nf | j, m\ng | m"
+    for y in range(H):
+        for x in range(W):
+            print(re.sub("[a-m]", rf"\g<0>{x}-{y}", block))
+            if x: print(f"e{x-1}-{y}, f{x-1}-{y} | bar{x}-{y}\nbar{x}-{y} | b{x}-{y}, c{x}-{y}, g{x}-{y}")
+        for p, row in [("m", y - 1), ("k", y)] if y else []:
+            print(f"sash{y} |", ", bar".join(f"{x}-{row}, " * (x > 0) + f"{p}{x}-{row}" for x in range(W)))
+    PYTHON
+
+That block is the one in the test "a shortest walk is taken back if it leaves another joint with none", with two patches cut into triangles. It's the rectangle from (-4,-4) to (4,2), with these seams:
+
+| Seam | From | To | Seam | From | To | Seam | From | To |
+|-|-|-|-|-|-|-|-|-|
+| 1 | (-2,-2) | (4,-4) | 4 | (-4,-4) | (0,0) | 7 | (-4,1) | (2,1) |
+| 2 | (0,0) | (4,-4) | 5 | (-4,0) | (4,0) | 8 | (0,0) | (4,2) |
+| 3 | (-2,-2) | (2,-2) | 6 | (0,-2) | (0,1) | 9 | (-4,2) | (2,1) |
+
+Such blocks are rare: a screen of 1.2 million small layouts found four, and each was refused beside enough pinwheels. But README.md's "Such a quilt always gets a plan" isn't true of them.
+
+### For the owner to decide
+- **The map can name the wrong page of its key.** Every page says "Key to #" with the key's first page. A key page holds 21 names, so #22 and later are on pages after that one.
+- **A note at the end of a line becomes part of a name.** `apron | tie # blue` has a patch called "tie # blue". If the tie is in no other seam, the order uses that name with no warning.
+
+### What was tried, and held
+The orders in the first four were sewn in a new model with coordinates, with and without `--per-sitting`. None was refused or needed unpicking, and none had an early START, or a partial seam where straight cuts would do.
+- About 98,000 lists for quilts with stepped, notched or sawtooth edges.
+- About 20,000 lists of up to about 25 patches at any slant, with pinwheels of three to five arms, and many seams ending at one point.
+- 1,500 tries at repeating such a block up to 6 by 8 times, among pinwheels, with and without sashing and cornerstones.
+- About 11,000 irregular layouts of more than 150 patches, up to 100 by 100, also as shuffled lists.
+- 2,600 changes of the seam that runs through a star. None spared a partial seam.
+- 18,000 lists with one use of a name misspelled. All were refused.
+- 1,100 pages measured in Chromium, with long names, emoji, Hebrew and Arabic. No text left its card or its page, or ran into other text. Slanting tags were only looked at, and this machine has no fonts for Indian or East Asian scripts.
+- UTF-16, RTF, marks of direction, U+FFFF, and a file cut short. Odd folders for `--pages`, and options given twice.
