@@ -1015,3 +1015,14 @@ test "--per-sitting needs a whole number from 1, and isn't for --seams" with sce
     expect read_file("out/page-001.svg") is none
   })
 }
+
+const hem_list: Str = embed "../test/cases/hem.txt"
+const hem_order: Str = embed "../test/cases/hem.order"
+
+test "a hem waits for the points that stop on it, beside 14 pinwheels" with scenarios {
+  with_tool(() => {
+    expect run_command("", input: hem_list) == CommandResult { stdout: hem_order }
+    paced = run_command("--per-sitting {each(1, 10)}", input: hem_list).stdout
+    expect paced.cut_text("[ ] Seam 4: ").1?.contains("[ ]") == false
+  })
+}
