@@ -2,6 +2,7 @@ import random
 import ./cloth { Point, Stitch }
 import ./listing
 import ./rehearsal { Wait, divided_the_other_way, rehearse, waits_in }
+import ./samplers
 import ./sewing { Action }
 import ./slants
 
@@ -535,4 +536,20 @@ test "a list with an unnoticed slip can be paced too" (size: Width, seed: Int) {
       expect paced.steps.size == made.steps.size and paced.partial_count() == made.partial_count()
     }
   }
+}
+
+type Length = Int where 12 <= it <= 24
+
+test "a quilter never has to unpick, however long the rest of her quilt is" (
+  length: Length,
+  seed: Int,
+) {
+  var rng = random.new(seed)
+  var blocks = samplers.some_of([samplers.pinwheel], length, edit rng)
+  blocks.insert(0, samplers.wedges[rng.below(2)].turned(2 + rng.below(2)))
+  blocks.push(samplers.wedges[rng.below(2)].turned(rng.below(2)))
+  seams = samplers.seams(blocks, 1, edit rng)
+  made = plan(listing.parse(cloth.written(seams, edit rng)))
+  rehearse(made, seams)
+  rehearse(made.paced(1 + rng.below(10)), seams)
 }

@@ -191,3 +191,45 @@ pub fn comes_apart(quilt: [List<Stitch>]) -> Bool {
     if inside.size == inside_count { return inside.is_empty() }
   }
 }
+
+// A straight seam from end to end, or one side of the quilt.
+pub type Segment = (Point, Point)
+
+fn line_along(segment: Segment) -> Line {
+  (from, to) = segment
+  slant = (to.0 - from.0, to.1 - from.1)
+  Line { slant, offset: from.0 * slant.1 - from.1 * slant.0 }
+}
+
+fn is_on(point: Point, segment: Segment) -> Bool {
+  (from, to) = segment
+  line = line_along(segment)
+  point.0 * line.slant.1 - point.1 * line.slant.0 == line.offset
+    and (from <= point <= to or to <= point <= from)
+}
+
+// The seams of a rectangle in which these were drawn. They may only meet at whole coordinates.
+pub fn seams_along(
+  inner: [Segment],
+  width: Int,
+  height: Int,
+  edit rng: random.Rng,
+) -> List<List<Stitch>> {
+  corners: List<Point> = [(0, 0), (width, 0), (width, height), (0, height)]
+  segments = List.filled_by(4, at => (corners[at], corners[(at + 1) % 4])) + inner
+  var pattern = Pattern {}
+  for index, segment in segments {
+    var points = segments.filter_map(other => {
+      point = try line_along(segment).meets(line_along(other))
+      if is_on(point, segment) and is_on(point, other) { point } else { none }
+    })
+
+    points.sort()
+    points.dedup()
+    for at, point in points { pattern.places.get_or_insert(point, []).push((index, at)) }
+    pattern.points.push(points)
+    pattern.draw(index, 0, points.size)
+  }
+
+  pattern.seams(edit rng)
+}
