@@ -84,15 +84,22 @@ pub fn Outlines.unit_count(self) -> Size { @ends_of.size }
 
 pub fn Outlines.is_settled(self, end: Size) -> Bool { @corners.has(end) }
 
-// A unit's outline can only close once it has taken in all of its edges, and that's three at least.
-fn Outlines.can_turn(self, entry: Size, exit: Size) -> Bool {
-  if @is_settled(entry) or @is_settled(exit) { return false }
-  var far = other_end(entry), edge_count = 1
+// Follows a unit's outline along an end's edge, and on round its settled corners. Returns the end
+// at which that stops, and the number of edges. The outline mustn't have closed.
+fn Outlines.far_end(self, end: Size) -> (Size, Int) {
+  var far = other_end(end), edge_count = 1
   while @corners.get(far) is some(next) {
     far = other_end(next)
     edge_count += 1
   }
 
+  (far, edge_count)
+}
+
+// A unit's outline can only close once it has taken in all of its edges, and that's three at least.
+fn Outlines.can_turn(self, entry: Size, exit: Size) -> Bool {
+  if @is_settled(entry) or @is_settled(exit) { return false }
+  (far, edge_count) = @far_end(entry)
   far != exit or (edge_count >= 3 and 2 * edge_count == @ends_of[@ends[exit].unit].size)
 }
 
@@ -131,29 +138,40 @@ fn Outlines.skips_a_seam(self, walk: Walk) -> Bool {
   sides.any(((seam, is_left)) => sides.has((seam, not is_left)) and not @takes_in(walk, seam))
 }
 
-fn Outlines.walk_on(edit self, edit walk: Walk, edit traced: Traced, limits: Limits) {
-  entry = @ends[walk.exits[walk.exits.size - 1]].beyond
+// The end by which a walk enters the unit that it has come to.
+fn Outlines.entry_of(self, walk: Walk) -> Size { @ends[walk.exits[walk.exits.size - 1]].beyond }
+
+// The exits by which a walk can go on. Once it's back at its first unit, that's the exit that it
+// began with, or none.
+fn Outlines.ways_on(self, walk: Walk) -> List<Size> {
+  entry = @entry_of(walk)
   (unit, entry_seam) = (@ends[entry].unit, @ends[entry].seam)
-  exits = @ends_of[unit].filter(exit => @ends[exit].seam != entry_seam)
-  @effort += exits.size
-  if @effort > limits.effort { return }
+  var exits = @ends_of[unit].filter(exit => @ends[exit].seam != entry_seam)
 
   // If the unit lies along another of the walk's seams, that has to be the way out.
   taken = exits.filter(exit => @takes_in(walk, @ends[exit].seam))
-  if taken.size > 2 { return }
-  is_back = unit == @ends[walk.exits[0]].unit
-  for exit in if taken.is_empty() { exits } else { taken } {
-    if not @can_turn(entry, exit) { continue }
-    is_joint = @ends[exit].is_joint
-    if is_back {
-      is_closed = exit == walk.exits[0] and walk.joints.size is 1 | 4
-      if is_closed and not @skips_a_seam(walk) { traced.walks.push(walk) }
-    } else if @can_leave(walk, exit) {
-      if not is_joint and walk.stop_count() == limits.stop_count {
-        traced.is_cut_short = true
-        continue
-      }
+  if taken.size > 2 { return [] }
+  if not taken.is_empty() { exits = taken }
 
+  exits.retain(exit => @can_turn(entry, exit))
+  if unit != @ends[walk.exits[0]].unit { return exits.filter(exit => @can_leave(walk, exit)) }
+  exits.filter(
+    exit => exit == walk.exits[0] and walk.joints.size is 1 | 4 and not @skips_a_seam(walk)
+  )
+}
+
+fn Outlines.walk_on(edit self, edit walk: Walk, edit traced: Traced, limits: Limits) {
+  // The walk can turn to either end of any edge but the one that it came in by.
+  @effort += @ends_of[@ends[@entry_of(walk)].unit].size - 2
+  if @effort > limits.effort { return }
+
+  for exit in @ways_on(walk) {
+    is_joint = @ends[exit].is_joint
+    if exit == walk.exits[0] {
+      traced.walks.push(walk)
+    } else if not is_joint and walk.stop_count() == limits.stop_count {
+      traced.is_cut_short = true
+    } else {
       walk.exits.push(exit)
       if is_joint { walk.joints.push(exit) }
       @walk_on(edit walk, edit traced, limits)
@@ -208,4 +226,55 @@ pub fn Outlines.unsettle(edit self, walk: Walk) {
   }
 
   for pair in @meetings_of(walk) { _ = @met.swap_remove(pair) }
+}
+
+// Whether a search with no limits would find the walk that has these exits.
+fn Outlines.allows(self, exits: [Size]) -> Bool {
+  var walk = Walk { exits: [exits[0]], joints: [exits[0]] }
+  for exit in exits[1..] + exits[..1] {
+    if not @ways_on(walk).has(exit) { return false }
+    walk.exits.push(exit)
+    if @ends[exit].is_joint { walk.joints.push(exit) }
+  }
+
+  true
+}
+
+// Follows a unit's outline from `from` out to the quilt's edge, and then goes along that as far as
+// one of `units`. Returns the exits that it takes there.
+fn Outlines.along_the_edge(self, from: Size, units: [Unit]) -> List<Size> {
+  var exits = List<Size>(), entry = from
+  loop {
+    (exit, _) = @far_end(entry)
+    exits.push(exit)
+    entry = @ends[exit].beyond
+    if units.has(@ends[entry].unit) { return exits }
+  }
+}
+
+// If two units meet at a point and both reach the quilt's edge, the list may not show which way up
+// the wedge between them is. As it was settled, it has a walk's exits in `from..to`. The other way
+// up, it would have those in `turned`, which now seem to be at the edge.
+pub data Wedge { from: Size, to: Size, turned: List<Size> }
+
+// The wedges at a walk's point that could be turned over, each without regard to the others. Every
+// joint has to be settled, so that any other end is at the quilt's edge. Then no search is needed.
+pub fn Outlines.wedges_at(edit self, walk: Walk) -> List<Wedge> {
+  units = walk.exits.map(exit => @ends[exit].unit)
+  var wedges = List<Wedge>()
+  var border: Size? = none
+  for to in 1..=units.size {
+    if @ends_of[units[to % units.size]].all(end => @is_settled(end)) { continue }
+    if border is some(from) and not walk.exits[from..to].any(exit => @ends[exit].is_joint) {
+      wedges.push(Wedge { from, to, turned: @along_the_edge(walk.exits[from], units) })
+    }
+
+    border = to
+  }
+
+  if wedges.is_empty() { return [] }
+  @unsettle(walk)
+  wedges.retain(wedge => @allows(walk.exits[..wedge.from] + wedge.turned + walk.exits[wedge.to..]))
+  @settle(walk)
+  wedges
 }

@@ -6,7 +6,7 @@
 import graph
 import ./insides { Edge, Insides, Link }
 import ./junctions { Crossing, Junctions }
-import ./outlines { Limits, Outlines, Walk, other_end }
+import ./outlines { Limits, Outlines, Walk, Wedge, other_end }
 import ./quilt { End, Seam }
 import ./sewing { Landings, Work }
 
@@ -150,15 +150,15 @@ fn Survey.of(work: Work) -> Survey {
   survey
 }
 
-// The ends of the seams that stop at a walk's point.
-fn Survey.stops_of(self, walk: Walk) -> List<(Size, End)> {
-  stops = walk.exits.map(exit => @outlines.ends[exit]).filter(end => not end.is_joint)
+// The ends of the seams that stop at a point that has these exits.
+fn Survey.stops_of(self, exits: [Size]) -> List<(Size, End)> {
+  stops = exits.map(exit => @outlines.ends[exit]).filter(end => not end.is_joint)
   stops.map(stop => (stop.seam, stop.end))
 }
 
-// Whether straight seams could make `reading` in place of the settled `walk`. If two of its stops
+// Whether straight seams could make a wedge of `walk` the other way up. If two of its stops would
 // only reach the quilt's edge through this point and one other, they'd have to lie on one line.
-fn Survey.can_be_cut(self, reading: Walk, walk: Walk) -> Bool {
+fn Survey.can_be_cut(self, wedge: Wedge, walk: Walk) -> Bool {
   // The nodes are the ends of the seams, then the points, and last the edge. Each leads to those
   // that it holds in place.
   end_count = 2 * (@outlines.ends[@outlines.ends.size - 1].seam + 1)
@@ -166,7 +166,7 @@ fn Survey.can_be_cut(self, reading: Walk, walk: Walk) -> Bool {
   var holders = List.filled(end_count, edge), holds = List.filled(edge + 1, List<Int>())
   for at, settled in @walks {
     if settled == walk { continue }
-    for (seam, end) in @stops_of(settled) { holders[node_of(seam, end)] = end_count + at }
+    for (seam, end) in @stops_of(settled.exits) { holders[node_of(seam, end)] = end_count + at }
     for joint in settled.joints {
       for end in End.all {
         holds[node_of(@outlines.ends[joint].seam, end)].push(end_count + at)
@@ -174,7 +174,7 @@ fn Survey.can_be_cut(self, reading: Walk, walk: Walk) -> Bool {
     }
   }
 
-  stops = @stops_of(reading)
+  stops = @stops_of(wedge.turned)
   for node, holder in holders {
     if not stops.any(((seam, end)) => node_of(seam, end) == node) { holds[holder].push(node) }
   }
@@ -195,15 +195,17 @@ fn is_divided_at(seams: [Seam], seam: Size, end: End) -> Bool {
   seams.get(if end is :first { seam - 1 } else { seam + 1 })?.number == seams[seam].number
 }
 
-// If some units come to a point and also reach the quilt's edge, the list may not show which end of
-// them is which. These are the walks that would fit in a settled one's place, and its own.
-fn Survey.readings_of(edit self, walk: Walk, seams: [Seam]) -> List<Walk> {
-  @outlines.unsettle(walk)
-  rivals = @trace_all(walk.joints[0]).filter(other => other != walk and other.joints == walk.joints)
-  @outlines.settle(walk)
-  fixed = @stops_of(walk).filter(((seam, end)) => is_divided_at(seams, seam, end))
-  rivals.filter(rival => fixed.all(stop => @stops_of(rival).has(stop)) and @can_be_cut(rival, walk))
-    + [walk]
+// Every exit that may be at a walk's point: its own, and then those of any wedge that may be the
+// other way up. To miss one would mean unpicking, so there's no limit on the effort here.
+fn Survey.possible_exits(edit self, walk: Walk, seams: [Seam]) -> List<Size> {
+  var exits = copy walk.exits
+  for wedge in @outlines.wedges_at(walk) {
+    stops = @stops_of(walk.exits[wedge.from..wedge.to])
+    is_fixed = stops.any(((seam, end)) => is_divided_at(seams, seam, end))
+    if not is_fixed and @can_be_cut(wedge, walk) { exits.extend(wedge.turned) }
+  }
+
+  exits
 }
 
 // The edge of the patch that's at one end of a unit's edge.
@@ -213,23 +215,43 @@ fn Survey.edge_at(self, end: Size, seams: [Seam]) -> Edge {
   Edge { seam: here.seam, patch: side[if here.end is :first { here.at } else { here.at - 1 }] }
 }
 
-fn Survey.links_of(self, walk: Walk, seams: [Seam]) -> List<Link> {
-  @outlines.corners_of(walk).map(((entry, exit)) => (@edge_at(entry, seams), @edge_at(exit, seams)))
+fn Survey.link_of(self, entry: Size, exit: Size, seams: [Seam]) -> Link {
+  (@edge_at(entry, seams), @edge_at(exit, seams))
 }
 
-// Drops the readings that the patches inside the units rule out. `readings` is by point. Only the
-// points that have just one are relied on, and a point that would be left with none keeps them all.
-fn Survey.look_inside(self, edit readings: List<List<Walk>>, work: Work) {
-  if readings.all(walks => walks.size == 1) { return }
+// Keeps the exits that lie on a way round their point whose corners all have room. If there's no
+// such way, it keeps them all.
+fn Survey.with_room(self, exits: [Size], edit insides: Insides, seams: [Seam]) -> List<Size> {
+  corners = graph.Graph.of(exits, (edges, before) => {
+    entry = @outlines.ends[before].beyond
+    for at, exit in exits {
+      is_a_corner = @outlines.ends[exit].unit == @outlines.ends[entry].unit
+      if is_a_corner and insides.has_room_for(@link_of(entry, exit, seams)) { edges.add(at) }
+    }
+  })
 
-  certain =
-    readings.filter(walks => walks.size == 1).flat_map(walks => @links_of(walks[0], work.seams))
+  rings = corners.strongly_connected_components()
+  kept = List.filled_by(exits.size, at => at).filter(at => corners.is_on_cycle(rings, at))
+  if kept.is_empty() { copy exits } else { kept.map(at => exits[at]) }
+}
+
+// Drops the exits that the patches inside the units rule out. `possible` is by point. Only the
+// points that have no wedge in doubt are relied on.
+fn Survey.look_inside(self, edit possible: List<List<Size>>, work: Work) {
+  var doubtful = List<Size>(), certain = List<Link>()
+  for at, walk in @walks {
+    if possible[at] != walk.exits {
+      doubtful.push(at)
+    } else {
+      corners = @outlines.corners_of(walk)
+      certain.append(corners.map(((entry, exit)) => @link_of(entry, exit, work.seams)))
+    }
+  }
+
+  if doubtful.is_empty() { return }
   var insides = Insides(work, certain, base_effort + effort_per_end * @outlines.ends.size)
-  for edit walks in readings {
-    if walks.size == 1 { continue }
-    possible =
-      walks.filter(walk => @links_of(walk, work.seams).all(corner => insides.has_room_for(corner)))
-    if not possible.is_empty() { walks = possible }
+  for at in doubtful {
+    possible[at] = @with_room(possible[at], edit insides, work.seams)
   }
 }
 
@@ -249,16 +271,15 @@ pub fn find(work: Work) -> Junctions {
   if work.is_done() { return Junctions { crossings: [], landings: work.landings } }
 
   var survey = Survey.of(work)
-  survey.begin_stage(survey.outlines.ends.size)
-  var readings = List<List<Walk>>()
-  for walk in copy survey.walks { readings.push(survey.readings_of(walk, work.seams)) }
-  survey.look_inside(edit readings, work)
+  var possible = List<List<Size>>()
+  for walk in copy survey.walks { possible.push(survey.possible_exits(walk, work.seams)) }
+  survey.look_inside(edit possible, work)
 
   var crossings = List<Crossing>(), landings = List.filled(work.seams.size, Landings {})
   for at, walk in survey.walks {
     if walk.is_crossing() { crossings.append(survey.crossings_at(walk)) }
     through = survey.outlines.ends[walk.joints[0]].seam
-    for (seam, end) in readings[at].flat_map(reading => survey.stops_of(reading)) {
+    for (seam, end) in survey.stops_of(possible[at]) {
       if end is :first { landings[seam].first = through } else { landings[seam].last = through }
     }
   }
