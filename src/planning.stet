@@ -181,13 +181,14 @@ fn Plan.late_ends(self, landings: [Landings]) -> List<(Size, End)> {
   late
 }
 
-fn Plan.needs_unpicking(self) -> Bool {
-  landings = survey.find(whole_seams_sewn(@quilt)).landings catch _ { return false }
-  not @late_ends(landings).is_empty()
-}
-
 fn all_junctions(work: Work) -> Junctions {
   survey.find(work) catch misfit { fail Obstacle.misfit(work.seams[misfit.seam].line) }
+}
+
+// A seam that the plan sews too late, so that another would have to be unpicked. If the survey
+// fails, then so does this, since the plan hasn't been shown to be safe.
+fn Plan.late_seam(self) -> Size? {
+  (try @late_ends(all_junctions(whole_seams_sewn(@quilt)).landings).first()).0
 }
 
 // The quick plan stands unless it's at fault, even if the survey would order things differently.
@@ -204,9 +205,14 @@ fn better_plan(listed: Quilt) -> Plan {
   if all_junctions(work) == junctions.find(work) { return quick }
 
   // Missing a junction can let the wrong seam run through a crossing, which makes a pinwheel.
-  surveyed = surveyed_plan(listed) else return quick
-  is_at_fault = quick.partial_count() > surveyed.partial_count() or quick.needs_unpicking()
-  if is_at_fault { surveyed } else { quick }
+  surveyed = surveyed_plan(listed) else {
+    if quick.late_seam() is some(seam) { fail Obstacle.misfit(quick.quilt.seams[seam].line) }
+    return quick
+  }
+
+  if quick.partial_count() > surveyed.partial_count() { return surveyed }
+  late = quick.late_seam() catch _ { return surveyed }
+  if late is none { quick } else { surveyed }
 }
 
 // Only a list with a slip can have a plan for some choices and none for others.
