@@ -1026,3 +1026,12 @@ test "a hem waits for the points that stop on it, beside 14 pinwheels" with scen
     expect paced.cut_text("[ ] Seam 4: ").1?.contains("[ ]") == false
   })
 }
+
+const runner_layout: Str = embed "../test/cases/runner.txt"
+const runner_order: Str = embed "../test/cases/runner.order"
+
+test "a block of triangles above 16 pinwheels gets an order" with scenarios {
+  with_tool(() => {
+    expect run_command("", input: runner_layout) == CommandResult { stdout: runner_order }
+  })
+}

@@ -40,6 +40,41 @@ awk 'BEGIN {
 "$PROGRAM" triangles > order
 grep -q '^9,996 patches, 9,995 seams, ' order
 
+# Sashed blocks, in each of which the shortest way round one point is the wrong one.
+sashed() {
+  awk -v columns="$1" -v rows="$2" 'function side(patch, y,   x, text) {
+    for (x = 0; x < columns; x++) text = text (x ? ", bar" x "-" y ", " : "") patch x "-" y
+    return text
+  }
+  BEGIN {
+    for (y = 0; y < rows; y++) {
+      for (x = 0; x < columns; x++) {
+        block = "k | a\ni, a | e\na | h, i\nk, h | b\nb, e | c, f\ni, j | h, c\nc, j | g\nf | j, m\ng | m"
+        gsub("[a-m]", "&" x "-" y, block)
+        print block
+        if (!x) continue
+        print "e" x - 1 "-" y ", f" x - 1 "-" y " | bar" x "-" y
+        print "bar" x "-" y " | b" x "-" y ", c" x "-" y ", g" x "-" y
+      }
+      if (y) print "sash" y " | " side("m", y - 1) "\nsash" y " | " side("k", y)
+    }
+  }'
+}
+sashed 6 8 | "$PROGRAM" > order
+grep -q '^575 patches, 574 seams, ' order
+sashed 20 20 | "$PROGRAM" > order
+grep -q '^4,799 patches, 4,798 seams, ' order
+sashed 800 1 | "$PROGRAM" > order
+grep -q '^9,599 patches, 9,598 seams, ' order
+
+# With a seam left out, a name misspelled or a seam listed twice, they're refused promptly.
+for slip in '/^g19-19 /d' 's/^f10-10 /ff10-10 /' '/^a0-0 /p'; do
+  code=0
+  sashed 20 20 | sed "$slip" | timeout 30 "$PROGRAM" > order 2> message || code=$?
+  [ "$code" -eq 1 ]
+  [ ! -s order ]
+done
+
 # The largest quilt whose crossings are tried both ways: 15 blocks that need one partial seam each,
 # and would get three by the order of their lines.
 awk 'BEGIN {
