@@ -553,3 +553,14 @@ test "a quilter never has to unpick, however long the rest of her quilt is" (
   rehearse(made, seams)
   rehearse(made.paced(1 + rng.below(10)), seams)
 }
+
+test "a correct list gets a plan, however many blocks it has" (seed: Int) {
+  var rng = random.new(seed), kinds = rng.sample(samplers.misleading(), rng.between(1, 2))
+  kinds.append(rng.sample([samplers.pinwheel, samplers.fan(), samplers.wedges[0]], rng.below(3)))
+  columns = rng.between(1, 4)
+  blocks = samplers.some_of(kinds, columns * rng.between(1, 24 / columns), edit rng)
+  seams = samplers.seams(blocks, columns, edit rng)
+  made = plan(listing.parse(cloth.written(seams, edit rng)))
+  rehearse(made, seams)
+  expect (made.partial_count() == 0) == slants.comes_apart(seams)
+}

@@ -6,7 +6,7 @@ import ./cloth { Stitch }
 import ./slants { Segment }
 
 // Every block is stretched to a square of this size.
-const side = 600
+const side = 15 * slants.cell
 
 // Each seam has the coordinates of one end, and then of the other.
 pub data Block { width: Int, height: Int, seams: List<(Int, Int, Int, Int)> }
@@ -48,6 +48,49 @@ pub const wedges: List<Block> = [
     ],
   },
 ]
+
+// In each of these, the shortest way round some point is the wrong one.
+pub fn misleading() -> List<Block> {
+  reported: List<Block> = [
+    Block {
+      width: 4,
+      height: 5,
+      seams: [(0, 0, 3, 3), (1, 1, 1, 5), (2, 2, 2, 4), (1, 3, 4, 3), (4, 2, 1, 5)],
+    },
+    Block {
+      width: 8,
+      height: 6,
+      seams: [
+        (2, 2, 8, 0),
+        (4, 4, 8, 0),
+        (2, 2, 6, 2),
+        (0, 0, 4, 4),
+        (0, 4, 8, 4),
+        (4, 2, 4, 5),
+        (0, 5, 6, 5),
+        (4, 4, 8, 6),
+        (0, 6, 6, 5),
+      ],
+    },
+  ]
+
+  reported + [559017, 313280, 1022641, 800405, 247114].map(seed => {
+    var rng = random.new(seed)
+    seams = slants.seams(3, edit rng).map(seam => {
+      (from, to) = (seam[0].from, seam[seam.size - 1].to)
+      (from.0, from.1, to.0, to.1)
+    })
+
+    Block { width: 3 * slants.cell, height: 3 * slants.cell, seams }
+  })
+}
+
+// A four-patch, with a fan in one corner. Another seam crosses its blades, so none is sewn first.
+pub fn fan() -> Block {
+  four_patch: List<(Int, Int, Int, Int)> = [(0, 30, 60, 30), (30, 0, 30, 60), (45, 30, 45, 60)]
+  blades = List.filled_by(12, at => (30, 30, 60, 32 + 2 * at))
+  Block { width: 60, height: 60, seams: four_patch + blades }
+}
 
 // One of the eight ways to lay a block down. 1 mirrors it, and 2 turns it upside down.
 pub fn Block.turned(self, turn: Int) -> Block {

@@ -5,7 +5,7 @@ import random
 import ./cloth { Point, Stitch }
 
 // The side of a grid square. It's a multiple of 1 to 18, so lines only meet at whole coordinates.
-const cell = 12_252_240
+pub const cell = 12_252_240
 
 const everyday_slants: List<Point> = [(1, 0), (0, 1), (1, 1), (1, -1)]
 const other_slants: List<Point> = [(1, 2), (2, 1), (1, 3), (3, 1), (2, 3), (3, 2)]
@@ -197,7 +197,8 @@ pub type Segment = (Point, Point)
 
 fn line_along(segment: Segment) -> Line {
   (from, to) = segment
-  slant = (to.0 - from.0, to.1 - from.1)
+  steps = (to.0 - from.0).gcd(to.1 - from.1)
+  slant = ((to.0 - from.0) / steps, (to.1 - from.1) / steps)
   Line { slant, offset: from.0 * slant.1 - from.1 * slant.0 }
 }
 
