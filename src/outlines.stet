@@ -123,6 +123,13 @@ fn Outlines.can_take_in(self, walk: Walk, seam: Size) -> Bool {
 fn Outlines.can_leave(self, walk: Walk, exit: Size) -> Bool {
   here = @ends[exit]
   if walk.exits[1..].any(earlier => @ends[earlier].unit == @ends[here.beyond].unit) { return false }
+
+  // If the first unit lies along a seam that stops at the point, that has to be the way back.
+  first = @ends[walk.exits[0]].unit
+  if not here.is_joint and @ends[here.beyond].unit != first and @lies_along(first, here.seam) {
+    return false
+  }
+
   if not here.is_joint or walk.joints.size == 1 { return @can_take_in(walk, here.seam) }
   if walk.is_crossing() { return false }
 
@@ -131,11 +138,15 @@ fn Outlines.can_leave(self, walk: Walk, exit: Size) -> Bool {
   here.seam == before.seam and here.is_left != before.is_left and here.end != before.end
 }
 
-// If units that touch the point lie on both sides of a seam, the seam has to pass through it.
-fn Outlines.skips_a_seam(self, walk: Walk) -> Bool {
-  ends = walk.exits.flat_map(exit => @ends_of[@ends[exit].unit])
-  sides = Set.of(ends.map(end => (@ends[end].seam, @ends[end].is_left)))
-  sides.any(((seam, is_left)) => sides.has((seam, not is_left)) and not @takes_in(walk, seam))
+// Whether one of a walk's units lies across the seam from this end. If units that touch the point
+// lie on both sides of a seam, the seam has to pass through it.
+fn Outlines.faces(self, walk: Walk, end: Size) -> Bool {
+  here = @ends[end]
+  walk.exits.any(exit => {
+    @ends_of[@ends[exit].unit].any(
+      other => @ends[other].seam == here.seam and @ends[other].is_left != here.is_left
+    )
+  })
 }
 
 // The end by which a walk enters the unit that it has come to.
@@ -148,16 +159,14 @@ fn Outlines.ways_on(self, walk: Walk) -> List<Size> {
   (unit, entry_seam) = (@ends[entry].unit, @ends[entry].seam)
   var exits = @ends_of[unit].filter(exit => @ends[exit].seam != entry_seam)
 
-  // If the unit lies along another of the walk's seams, that has to be the way out.
-  taken = exits.filter(exit => @takes_in(walk, @ends[exit].seam))
+  // If the unit lies along another seam that reaches the point, that has to be the way out.
+  taken = exits.filter(exit => @takes_in(walk, @ends[exit].seam) or @faces(walk, exit))
   if taken.size > 2 { return [] }
   if not taken.is_empty() { exits = taken }
 
   exits.retain(exit => @can_turn(entry, exit))
   if unit != @ends[walk.exits[0]].unit { return exits.filter(exit => @can_leave(walk, exit)) }
-  exits.filter(
-    exit => exit == walk.exits[0] and walk.joints.size is 1 | 4 and not @skips_a_seam(walk)
-  )
+  exits.filter(exit => exit == walk.exits[0] and walk.joints.size is 1 | 4)
 }
 
 fn Outlines.walk_on(edit self, edit walk: Walk, edit traced: Traced, limits: Limits) {
