@@ -38,7 +38,7 @@ pub data Traced { walks: List<Walk> = [], is_cut_short: Bool = false }
 pub type Outlines {
   pub readonly ends: List<EdgeEnd> = [],  // The two ends of an edge are side by side.
   pub readonly effort: Int = 0,           // how many corners have been tried
-  ends_of: Map<Unit, List<Size>> = Map(),
+  pub readonly ends_of: Map<Unit, List<Size>> = Map(),
   corners: Map<Size, Size> = Map(),  // the ends that have been settled, each with the one it meets
   met: Set<(Size, Size)> = Set(),    // the pairs of seams that meet at a settled point
 }
@@ -169,7 +169,20 @@ fn Outlines.ways_on(self, walk: Walk) -> List<Size> {
   exits.filter(exit => exit == walk.exits[0] and walk.joints.size is 1 | 4)
 }
 
-fn Outlines.walk_on(edit self, edit walk: Walk, edit traced: Traced, limits: Limits) {
+// Few points have more stops than this, and none in a layout.
+pub const usual_stop_count = 8
+
+// The longer walks may be beyond counting, as each wedge along the way doubles them. So past the
+// usual number of stops, a search only takes each exit this many times.
+const max_visits = 8
+
+fn Outlines.walk_on(
+  edit self,
+  edit walk: Walk,
+  edit traced: Traced,
+  edit visits: Map<Size, Int>,
+  limits: Limits,
+) {
   // The walk can turn to either end of any edge but the one that it came in by.
   @effort += @ends_of[@ends[@entry_of(walk)].unit].size - 2
   if @effort > limits.effort { return }
@@ -181,9 +194,14 @@ fn Outlines.walk_on(edit self, edit walk: Walk, edit traced: Traced, limits: Lim
     } else if not is_joint and walk.stop_count() == limits.stop_count {
       traced.is_cut_short = true
     } else {
+      if walk.stop_count() > usual_stop_count {
+        visits.increment(exit)
+        if visits[exit] > max_visits { continue }
+      }
+
       walk.exits.push(exit)
       if is_joint { walk.joints.push(exit) }
-      @walk_on(edit walk, edit traced, limits)
+      @walk_on(edit walk, edit traced, edit visits, limits)
       _ = walk.exits.pop()
       if is_joint { _ = walk.joints.pop() }
     }
@@ -196,7 +214,8 @@ pub data Limits { stop_count: Int, effort: Int }
 // The walks from a joint that agree with what's been settled, shortest first.
 pub fn Outlines.trace(edit self, joint: Size, limits: Limits) -> Traced {
   var walk = Walk { exits: [joint], joints: [joint] }, traced = Traced {}
-  @walk_on(edit walk, edit traced, limits)
+  var visits = Map<Size, Int>()
+  @walk_on(edit walk, edit traced, edit visits, limits)
   traced.walks.sort_by(found => found.stop_count())
   traced
 }
@@ -237,7 +256,7 @@ pub fn Outlines.unsettle(edit self, walk: Walk) {
   for pair in @meetings_of(walk) { _ = @met.swap_remove(pair) }
 }
 
-// Whether a search with no limits would find the walk that has these exits.
+// Whether a walk could take these exits.
 fn Outlines.allows(self, exits: [Size]) -> Bool {
   var walk = Walk { exits: [exits[0]], joints: [exits[0]] }
   for exit in exits[1..] + exits[..1] {

@@ -564,3 +564,20 @@ test "a correct list gets a plan, however many blocks it has" (seed: Int) {
   rehearse(made, seams)
   expect (made.partial_count() == 0) == slants.comes_apart(seams)
 }
+
+test "any number of wedges may meet at one point, and the hem waits for them all" {
+  count = each(2, 9, 24)
+  wedge = wedge_list.replace("a, b | hem\n", "")
+  var list = "a 0, a {count} | hem\n"
+  for at in 0..count {
+    for c in wedge.chars {
+      list.add(match c {
+        'b' => "a {at + 1}"
+        'a'..='h' => "{c} {at}"
+        else => "{c}"
+      })
+    }
+  }
+
+  expect outline(list).ends_with(" / 1")
+}

@@ -3,27 +3,30 @@
 // Each joint needs one walk around its point, and no two walks can share a corner. The shortest
 // walk is nearly always the right one, so those are settled first. If that leaves a joint with
 // none, the walks near it are taken back, and every choice there is tried.
+part mending
+
 import graph
 import ./insides { Edge, Insides, Link }
 import ./junctions { Crossing, Junctions }
-import ./outlines { Limits, Outlines, Walk, Wedge, other_end }
+import ./outlines { Limits, Outlines, Walk, Wedge, other_end, usual_stop_count }
 import ./quilt { End, Seam }
 import ./sewing { Landings, Work }
 
 // The units weren't found to fit together into one flat quilt. `seam` is where that first showed.
 pub data Misfit { seam: Size }
 
-// A list with a mistake has no answer, and trying every choice to show that could take years. So
-// each stage of a survey may only try so many corners.
+// These limit the search for the shortest walks, and the look inside the units. Neither has to
+// finish: a joint that's left over is mended, and an end that isn't ruled out is waited for.
 const base_effort = 1_000_000
 const effort_per_end = 200
 
 type Survey {
   outlines: Outlines,
   joints: List<Size>,
-  crossing_count: Int,  // how many there have to be
-  max_effort: Int = 0,
+  crossings_left: Int,  // how many more there have to be
+  max_effort: Int,
   walks: List<Walk> = [],  // those that are settled
+  walk_at: List<Size?>,    // by end: the position of the settled walk that leaves by it
 }
 
 fn Survey.new(work: Work) -> Survey {
@@ -32,7 +35,9 @@ fn Survey.new(work: Work) -> Survey {
   Survey {
     joints: ends.filter(end => outlines.ends[end].is_joint and outlines.ends[end].end is :last),
     // Each seam joins two units into one, and each crossing makes one more seam.
-    crossing_count: outlines.unit_count() - 1 - work.stages.count(stage => stage is :unsewn),
+    crossings_left: outlines.unit_count() - 1 - work.stages.count(stage => stage is :unsewn),
+    max_effort: base_effort + effort_per_end * ends.size,
+    walk_at: List.filled(ends.size, none),
     outlines,
   }
 }
@@ -41,19 +46,25 @@ fn Survey.unsettled(self, joints: [Size]) -> List<Size> {
   joints.filter(joint => not @outlines.is_settled(joint))
 }
 
-fn Survey.begin_stage(edit self, end_count: Size) {
-  @max_effort = @outlines.effort + base_effort + effort_per_end * end_count
-}
-
 fn Survey.is_spent(self) -> Bool { @outlines.effort > @max_effort }
-
-fn Survey.trace_all(edit self, joint: Size) -> List<Walk> {
-  @outlines.trace(joint, Limits { stop_count: @outlines.ends.size, effort: @max_effort }).walks
-}
 
 fn Survey.settle(edit self, walk: Walk) {
   @outlines.settle(walk)
+  if walk.is_crossing() { @crossings_left -= 1 }
+  for exit in walk.exits { @walk_at[exit] = @walks.size }
   @walks.push(walk)
+}
+
+fn Survey.take_back(edit self, at: Size) -> Walk {
+  walk = @walks.swap_remove(at)
+  if @walks.get(at) is some(moved) {
+    for exit in moved.exits { @walk_at[exit] = at }
+  }
+
+  for exit in walk.exits { @walk_at[exit] = none }
+  if walk.is_crossing() { @crossings_left += 1 }
+  @outlines.unsettle(walk)
+  walk
 }
 
 // A seam that seems to stop on another may really cross it, and have its end elsewhere. It would
@@ -90,63 +101,25 @@ fn Survey.settle_shortest_first(edit self) {
     }
 
     if @walks.size > settled_count { continue }
-    if not is_cut_short { return }
+    if not is_cut_short or limits.stop_count >= usual_stop_count { return }
     limits.stop_count += 1 + limits.stop_count / 4
-  }
-}
-
-// Settles all of these joints, or else leaves things as they were and returns false.
-fn Survey.try_every_choice(edit self, joints: [Size]) -> Bool {
-  open = @unsettled(joints)
-  if open.is_empty() {
-    return @walks.count(walk => walk.is_crossing()) == @crossing_count
-  }
-
-  var fewest = @trace_all(open[0])
-  for joint in open[1..] {
-    if fewest.size <= 1 { break }
-    walks = @trace_all(joint)
-    if walks.size < fewest.size { fewest = walks }
-  }
-
-  for walk in fewest {
-    @settle(walk)
-    if @try_every_choice(open) { return true }
-    @outlines.unsettle(walk)
-    _ = @walks.pop()
-  }
-
-  false
-}
-
-// Takes back the walks through any unit that has an unsettled joint, or else all of them.
-fn Survey.take_back(edit self) {
-  var units = Set<Size>()
-  for end, edge_end in @outlines.ends {
-    if edge_end.is_joint and not @outlines.is_settled(end) { units.add(edge_end.unit) }
-  }
-
-  is_near = @walks.map(walk => walk.exits.any(exit => units.has(@outlines.ends[exit].unit)))
-  takes_all = not is_near.has(true)
-  for at, walk in replace(edit @walks, []) {
-    if takes_all or is_near[at] { @outlines.unsettle(walk) } else { @walks.push(walk) }
   }
 }
 
 fn Survey.of(work: Work) -> Survey {
   var survey = Survey(work)
-  survey.begin_stage(survey.outlines.ends.size)
   survey.settle_shortest_first()
-  left_over = survey.unsettled(survey.joints)
 
   // If every joint has a walk, only the count of crossings can be wrong, and any seam will do.
-  misfit = Misfit { seam: survey.outlines.ends[left_over.first() else 0].seam }
-  survey.begin_stage(left_over.size)
-  while not survey.try_every_choice(survey.joints) {
-    if survey.walks.is_empty() or survey.is_spent() { fail misfit }
-    survey.take_back()
+  misfit = Misfit {
+    seam: survey.outlines.ends[survey.unsettled(survey.joints).first() else 0].seam,
   }
 
+  for joint in copy survey.joints {
+    if not survey.mend(joint) { fail misfit }
+  }
+
+  if survey.crossings_left != 0 { fail misfit }
   survey
 }
 

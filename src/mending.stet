@@ -1,0 +1,84 @@
+// Finds a walk for a joint that was left with none, by taking back the walks near it.
+//
+// Each joint is mended by itself, with effort of its own, so it makes no difference how many others
+// the quilt has. Whatever was taken back is settled again, so no mend undoes an earlier one.
+part of survey
+
+// A list with a mistake has no answer, and trying every choice to show that could take years. So
+// each attempt may only try so many corners.
+const effort_per_attempt = 250_000
+
+// How far an attempt looks.
+data Scope {
+  stop_count: Int,  // the most stops that a new walk may have
+  reach: Int,       // how many units away a walk may be taken back
+}
+
+// Settles all of these joints, or else leaves things as they were and returns false.
+fn Survey.try_every_choice(edit self, joints: [Size], stop_count: Int) -> Bool {
+  open = @unsettled(joints)
+  if open.is_empty() { return @crossings_left >= 0 }
+
+  limits = Limits { stop_count, effort: @max_effort }
+  var fewest = @outlines.trace(open[0], limits).walks
+  for joint in open[1..] {
+    if fewest.size <= 1 { break }
+    walks = @outlines.trace(joint, limits).walks
+    if walks.size < fewest.size { fewest = walks }
+  }
+
+  for walk in fewest {
+    @settle(walk)
+    if @try_every_choice(open, stop_count) { return true }
+    _ = @take_back(@walks.size - 1)
+  }
+
+  false
+}
+
+// Every end of the units on either side of these ends.
+fn Survey.ends_near(self, ends: [Size]) -> List<Size> {
+  sides = ends + ends.map(end => @outlines.ends[end].beyond)
+  Set.of(sides.map(end => @outlines.ends[end].unit))
+    .keys()
+    .flat_map(unit => @outlines.ends_of[unit])
+}
+
+// Settles the joint, or else leaves things as they were and returns false.
+fn Survey.attempt(edit self, joint: Size, scope: Scope) -> Bool {
+  @max_effort = @outlines.effort + effort_per_attempt + effort_per_end * scope.stop_count
+  var open: List<Size> = [joint], near = List<Size>(), taken = List<Walk>()
+  if @try_every_choice(open, scope.stop_count) { return true }
+
+  var stop_count = scope.stop_count
+  for _ in 0..scope.reach {
+    near.extend(open)
+    near = @ends_near(near)
+    taken_count = taken.size
+    for end in near {
+      at = @walk_at[end] else continue
+      walk = @take_back(at)
+      open.extend(walk.joints.map(side => min(side, @outlines.ends[side].beyond)))
+      stop_count = max(stop_count, walk.stop_count())
+      taken.push(walk)
+    }
+
+    open.sort()
+    if taken.size > taken_count and @try_every_choice(open, stop_count) { return true }
+    if @is_spent() { break }
+  }
+
+  for walk in taken { @settle(walk) }
+  false
+}
+
+// Returns false if no way was found. The mistake is nearly always close by, and the walk short.
+fn Survey.mend(edit self, joint: Size) -> Bool {
+  var scope = Scope { stop_count: usual_stop_count, reach: 4 }
+  while not @attempt(joint, scope) {
+    if scope.stop_count >= @outlines.unit_count() { return false }
+    scope = Scope { stop_count: 4 * scope.stop_count, reach: 2 * scope.reach }
+  }
+
+  true
+}
