@@ -1035,3 +1035,27 @@ test "a block of triangles above 16 pinwheels gets an order" with scenarios {
     expect run_command("", input: runner_layout) == CommandResult { stdout: runner_order }
   })
 }
+
+test "rows that were pasted from a spreadsheet get no order, list or pages" with scenarios {
+  typed = "layout:\napron bib denim\ngown lace plaid\n".replace(" ", each("\t", ";"))
+  with_tool(() => {
+    for arguments in ["", "--seams", "--pages out"] {
+      result = run_command(arguments, input: typed)
+      expect result.exit_code == 1 and result.stdout == ""
+      expect result.stderr.contains("line 2: ")
+        and result.stderr.contains("commas between the squares")
+    }
+
+    expect read_file("out/page-001.svg") is none
+  })
+}
+
+test "a tab beside a comma or a cut is just space, and a name may have a semicolon" with scenarios {
+  typed = "layout:\n\tapron,\tbib; faded\t\ngown\t/\tlace,\ttie\n"
+  expected = "apron, bib; faded | gown, tie\napron, lace | bib; faded, tie\ngown | lace\n"
+  with_tool(() => {
+    expect run_command("--seams", input: typed) == CommandResult { stdout: expected }
+    expect run_command("", input: "red\tapron | tie; old")
+      == run_command("", input: "red apron | tie; old")
+  })
+}
