@@ -1,3 +1,6 @@
+import random
+import ./sketches
+
 fn read(text: Str) -> Typed {
   lines = listing.lines_of(text)
   parse(lines, find_layout(lines) else panic("it's a layout"))
@@ -65,4 +68,33 @@ test "a mistake in a square is reported with what was typed" {
   expect mistake_in_row("# a note").starts_with("a name can't begin with #, as \"# a note\" does")
   expect mistake_in_row(each("c, d / #2", "\u{feff}#1, c")).starts_with("a name can't begin with #")
   expect mistake_in_row("c, d\u{1b}") == "there's a character here that can't be printed"
+}
+
+type Squares = Int where 2 <= it <= 5
+
+// Every row has to be read as it was meant, or else the first that can't be is refused.
+test "however a spreadsheet sets the squares apart, they're never read as another quilt" (
+  width: Squares,
+  height: Squares,
+  seed: Int,
+) {
+  var rng = random.new(seed)
+  typed = sketches.sketch(width, height, edit rng, ["red apron", "tie", "old blue shirt"]).typed()
+  with_commas: List<Text> = [",", ",\t", "\t, ", "\t\u{200b},\t\t"]
+  without: List<Text> = ["\t", " \t ", "\t\t", "\t\u{200b}\t", ";", "; ", ";\t"]
+  first_bad = rng.below(height + 1)
+  var pasted = "layout:\n"
+  for at, row in typed.lines()[1..] {
+    gaps = if at < first_bad { with_commas[..] } else { without[..] }
+    space = ["", "\t"][rng.below(2)]
+    squares = row.replace(", ", gaps[rng.below(gaps.size)]).replace(" / ", "{space} /\t")
+    pasted.add("{space}{squares}{space}\n")
+  }
+
+  if first_bad == height {
+    expect read(pasted).rows == read(typed).rows
+  } else {
+    expect mistake_in(pasted).starts_with("line {first_bad + 2}: ")
+    expect mistake_in(pasted).ends_with("Put commas between the squares")
+  }
 }
