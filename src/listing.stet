@@ -61,7 +61,7 @@ pub fn patch_key(name: Str) -> Text {
   unicode.name_key(seen)
 }
 
-fn single_spaced(text: Str) -> Text { unicode.words(text).join(" ") }
+pub fn single_spaced(text: Str) -> Text { unicode.words(text).join(" ") }
 
 fn parse_side(text: Str, line: Int, edit patches: Patches) -> Side {
   var side = List<Size>()
@@ -95,14 +95,15 @@ pub fn title_in(text: Str) -> Text? {
   single_spaced(try rest)
 }
 
-// A line ends wherever an editor or a word processor would show that it does.
+// A line ends wherever an editor or a word processor would show that it does. Its spaces and tabs
+// are left as they were typed.
 pub fn lines_of(list: Str) -> List<Text> {
   unicode
     .split_where(
       list.replace("\r\n", "\n"),
       c => c is '\n'..='\r' | '\u{85}' | '\u{2028}' | '\u{2029}',
     )
-    .map(line => single_spaced(line))
+    .map(line => Text(line))
 }
 
 // Whether a note could be a seam whose first patch has a name such as "#1".
@@ -116,12 +117,13 @@ pub fn is_printable(text: Str) -> Bool { not text.char_list().any(c => c.is_unsa
 
 pub fn parse(list: Str) -> Quilt { parse_lines(lines_of(list)) }
 
-pub fn parse_lines(lines: [Text]) -> Quilt {
+pub fn parse_lines(typed: [Text]) -> Quilt {
   // Each line has a number of its own, so none can pass for a part of another.
   claim if succeeds {
     every at, seam in result.seams { seam.number == at + 1 }
   }
 
+  lines = typed.map(line => single_spaced(line))
   var patches = Patches {}, seams = List<Seam>()
   var title: Text? = none
   for index, text in lines {

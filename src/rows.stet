@@ -1,5 +1,6 @@
 // Reads a quilt that's typed as it lies, in rows of squares. README.md describes it.
-import ./listing { Patches, patch_key }
+import unicode
+import ./listing { Patches, patch_key, single_spaced }
 
 // A square is two triangles, on either side of a / or a \. One that isn't cut has two of the same.
 pub data Square { left: Size, right: Size, is_rising: Bool = true }
@@ -27,6 +28,8 @@ pub type Mistake =
   | before_layout(line: Int)
   | no_rows(line: Int)
   | wrong_length(line: Int, length: Int, first_length: Int)
+  | tab(line: Int, before: Text, after: Text)
+  | semicolon(line: Int)
   | missing_name(line: Int)
   | two_cuts(line: Int, square: Text)
   | bar(line: Int, name: Text)
@@ -42,6 +45,11 @@ pub fn Mistake.message(self) -> Text {
     :wrong_length(line, length, first_length) =>
       "line {line}: this row has {length.with_noun("square", "squares")}, and the first row has "
         + first_length.with_commas()
+    :tab(line, before, after) =>
+      "line {line}: there's a tab between \"{before}\" and \"{after}\". Put commas between the "
+        + "squares"
+    :semicolon(line) =>
+      "line {line}: this row has a semicolon and no comma. Put commas between the squares"
     :missing_name(line) => "line {line}: a patch's name is missing beside a comma or a cut"
     :two_cuts(line, square) => "line {line}: a square can only have one cut, unlike \"{square}\""
     :bar(line, name) =>
@@ -55,7 +63,8 @@ pub fn Mistake.message(self) -> Text {
 // The position of the line that begins a layout. A list of seams has none.
 pub fn find_layout(lines: [Text]) -> Size? {
   lines.find_where(text => {
-    text.strip_suffix(":") is some(word) and word.trim().equals_no_case_ascii("layout")
+    unicode.trim(text).strip_suffix(":") is some(word)
+      and unicode.trim(word).equals_no_case_ascii("layout")
   })
 }
 
@@ -105,14 +114,31 @@ fn parse_square(text: Str, line: Int, edit names: Patches) -> Square {
   Square { left, right, is_rising: words[cut].has('/') }
 }
 
+// A row from a spreadsheet has tabs or semicolons between its squares, and would be read as one
+// name.
+fn check_for_commas(row: Str, line: Int) {
+  if row.has(';') and not row.has(',') { fail Mistake.semicolon(line) }
+  for square in row.split(',') {
+    if not square.has('\t') { continue }
+    var cells = square.split('\t')
+      .map(cell => unicode.words(cell).filter(word => not patch_key(word).is_empty()))
+    cells.retain(words => not words.is_empty())
+    for at in 1..cells.size {
+      (before, after) = (cells[at - 1][cells[at - 1].size - 1], cells[at][0])
+      if not (is_a_cut(before) or is_a_cut(after)) { fail Mistake.tab(line, before, after) }
+    }
+  }
+}
+
 // `start` is the position of the line that begins the layout.
 pub fn parse(lines: [Text], start: Size) -> Typed {
-  title = parse_title(lines[..start])
+  title = parse_title(lines[..start].map(line => single_spaced(line)))
   var names = Patches {}, rows = List<Row>()
   for index in start + 1..lines.size {
-    (text, line) = (lines[index], index + 1)
+    (text, line) = (single_spaced(lines[index]), index + 1)
     if text.is_empty() { continue }
     if not listing.is_printable(text) { fail Mistake.as_in_a_list(:control_character(line)) }
+    check_for_commas(lines[index], line)
 
     var squares = List<Square>()
     for written in text.split(',') { squares.push(parse_square(written, line, edit names)) }
