@@ -405,3 +405,17 @@ test "with a limit, the order and every page have the same short sittings" (
   expect sittings_in_checklist(svgs) == written.map(((_, sitting)) => sitting)
   expect read_branches(svgs) == read_order(assembly)
 }
+
+test "the last step of a plain layout keeps its full stop" {
+  (columns, rows, letter) = each((6, 8, "AY"), (10, 12, "DY"))
+  lines = List.filled_by(rows, y => List.filled_by(columns, x => "p{x}-{y}").join(", "))
+  layout = laid_out("layout:\n{lines.join("\n")}")
+  list = tracing.trace(layout, stars.choose(layout)).list()
+  words = pages(assembled(list)).flat_map(svg => words_in(svg))
+  expect words.any(line => line.ends_with("top,\u{a0}{letter}.")) and not words.has(".")
+}
+
+test "a word that's too long for its card is broken after its hyphen" {
+  card = cards_on(pages(assembled("great-grandmother's apron | tie"))[0])[0]
+  expect words_in(card) == ["great-", "grandmother&#39;s", "apron"]
+}

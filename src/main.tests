@@ -1059,3 +1059,18 @@ test "a tab beside a comma or a cut is just space, and a name may have a semicol
       == run_command("", input: "red apron | tie; old")
   })
 }
+
+test "a name with a hyphen is whole in the order, however its card breaks it" with scenarios {
+  expected = """
+    My quilt
+    2 patches, 1 seam, 1 sitting.
+
+    Sitting 1
+    [ ] Seam 1: sew "great-grandmother's apron" to "tie" to make the quilt top, A.
+
+    """
+  with_tool(() => {
+    result = run_command("--pages pages", input: "great-grandmother's apron | tie\n")
+    expect result.exit_code == 0 and result.stdout == expected
+  })
+}
