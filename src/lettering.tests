@@ -1,3 +1,5 @@
+import random
+
 test "wraps at spaces, and inside a word only if it has to" {
   expect body.wrap("Grandpa's blue work shirt", 150) == ["Grandpa's blue", "work shirt"]
   expect body.wrap("a WWWWW", 60) == ["a", "WWW", "WW"]
@@ -40,5 +42,50 @@ test "text is given all the room that it takes, and little more, in any of these
   for (font, width) in [(body, plain_width), (bold, bold_width)] {
     expect width <= font.width_of(text) <= 1.15 * width
     expect font.width_of(unicode.nfd(text)) == font.width_of(text)
+  }
+}
+
+// Words that may be quoted, have hyphens, and have a full stop or a comma after them.
+fn sentence(edit rng: random.Rng) -> Text {
+  parts: List<Text> = ["a", "tie", "great", "AY", "mother's", "christening", "WWWWWWWWWW", "платье"]
+  endings: List<Text> = ["", "", "", ".", ",", "\".", "\",", " ."]
+  words = List.filled_by(rng.between(1, 8), _ => {
+    word = List.filled_by(rng.between(1, 3), _ => parts[rng.below(parts.size)]).join("-")
+    word + endings[rng.below(endings.size)]
+  })
+
+  words.join(" ")
+}
+
+fn expect_good_breaks(font: Font, text: Str, width: Int) {
+  var done = 0
+  for line in font.wrap(text, width) {
+    expect text[done..].starts_with(line) and font.width_of(line) <= F64(width)
+    expect line.trim_chars(ascii_set("\" ")).get(0) is not '.' | ',' | none
+    done += line.size
+    if done == text.size { return }
+    if text[done] == ' ' {
+      done += 1
+      continue
+    }
+
+    // Only a word that's too long for a line is broken, and after a hyphen if there's one.
+    marked = text.replace(" .", "\t.")
+    start = if marked[..done].find_last(' ') is some(space) { space + 1 } else { 0 }
+    expect font.width_of(text[start..done + marked[done..].find_or_end(' ')]) > F64(width)
+    expect line.ends_with("-") or not line.has('-')
+  }
+
+  panic("some of the text was lost")
+}
+
+test "at any width, a line ends only where a reader would expect" (seed: Int) {
+  var rng = random.new(seed)
+  text = sentence(edit rng)
+  for font in [body, bold, Font { size: 20 }] {
+    // A line that only just fits is the likeliest to go wrong.
+    for width in [158, rng.between(60, 600), font.width_of(text).ceil().to_int_clamped(60, 9999)] {
+      expect_good_breaks(font, text, width)
+    }
   }
 }
