@@ -1,6 +1,5 @@
 // Fits large print into a given width. All lengths are in points.
 import unicode
-import unicode/wrapping
 import ./letter_widths
 
 // The usual least size for large print. Nothing on a page is smaller.
@@ -40,32 +39,85 @@ fn char_width(c: Char) -> Int {
   }
 }
 
-pub fn Font.width_of(self, text: Str) -> F64 {
+// Widths are added up in thousandths of a point, so that rounding can't push a letter off its line.
+const per_point = 1000
+
+fn Font.measure(self, text: Str) -> Int {
   hundredths = unicode.nfc(text).char_list().sum(c => char_width(c))
-  F64(hundredths * @size) / 100.0 * if @is_bold { 1.1 } else { 1.0 }
+  hundredths * @size * if @is_bold { 11 } else { 10 }
 }
 
-// Adds a line, broken between characters wherever it's too wide.
-fn Font.add_broken(self, edit lines: List<Text>, line: Str, width: Int) {
-  var part = "", used = 0.0
-  for character in unicode.graphemes(line) {
-    needed = @width_of(character)
-    if used + needed > F64(width) and not part.is_empty() {
-      lines.push(replace(edit part, ""))
-      used = 0.0
-    }
+pub fn Font.width_of(self, text: Str) -> F64 { F64(@measure(text)) / F64(per_point) }
 
-    part.add(character)
-    used += needed
+fn is_a_stop(c: Char) -> Bool { c is '.' | ',' | '。' | '，' | '、' }
+
+// These may come between a word and its full stop or comma.
+fn is_a_closer(c: Char) -> Bool { c is '"' | '\'' | '”' | '’' | ')' | ' ' | '\u{a0}' }
+
+// A full stop that has a space before it is taken for part of the word before that.
+fn words_of(text: Str) -> List<Text> {
+  var words = List<Text>()
+  for word in text.words() {
+    chars = word.char_list()
+    is_bare = chars.any(is_a_stop) and chars.all(c => is_a_stop(c) or is_a_closer(c))
+    if is_bare and not words.is_empty() {
+      words[words.size - 1].add(" {word}")
+    } else {
+      words.push(word)
+    }
   }
 
-  lines.push(part)
+  words
 }
 
+// For each character, whether it has to stay with the one before, for the sake of a stop.
+fn tied_back(characters: [Str]) -> List<Bool> {
+  var is_tied = List.filled(characters.size, false), has_stop_next = false
+  for at, character in reverse characters {
+    c = character.char_list()[0]
+    has_stop_next = is_a_stop(c) or (has_stop_next and is_a_closer(c))
+    is_tied[at] = has_stop_next
+  }
+
+  is_tied
+}
+
+// Breaks a word that's too wide for a line: after a hyphen, or else as late as it can.
+fn Font.broken(self, word: Str, room: Int) -> List<Text> {
+  characters = unicode.graphemes(word).list()
+  is_tied = tied_back(characters)
+  var lines = List<Text>(), start = 0, used = 0
+  for at, character in characters {
+    used += @measure(character)
+    while used > room and start < at {
+      places =
+        List.filled_by(at - start, count => start + 1 + count).filter(end => not is_tied[end])
+      end = places.last_where(place => characters[place - 1] is "-" | "\u{2010}")
+        else places.last()
+        else at
+      lines.push(characters[start..end].join(""))
+      used -= characters[start..end].sum(part => @measure(part))
+      start = end
+    }
+  }
+
+  lines.push(characters[start..].join(""))
+  lines
+}
+
+// Fills each line with as many words as fit. One that's too wide has lines to itself.
 pub fn Font.wrap(self, text: Str, width: Int) -> List<Text> {
-  var lines = List<Text>()
-  for line in wrapping.at_spaces(text, F64(width), word => @width_of(word)) {
-    @add_broken(edit lines, line, width)
+  (room, space) = (width * per_point, @measure(" "))
+  var lines = List<Text>(), used = 0
+  for word in words_of(text) {
+    needed = @measure(word)
+    if not lines.is_empty() and used + space + needed <= room {
+      lines[lines.size - 1].add(" {word}")
+      used += space + needed
+    } else {
+      if needed <= room { lines.push(word) } else { lines.append(@broken(word, room)) }
+      used = needed
+    }
   }
 
   lines
