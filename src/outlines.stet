@@ -37,7 +37,7 @@ pub data Traced { walks: List<Walk> = [], is_cut_short: Bool = false }
 
 pub type Outlines {
   pub readonly ends: List<EdgeEnd> = [],  // The two ends of an edge are side by side.
-  pub readonly effort: Int = 0,           // how many corners have been tried
+  pub readonly effort: Int = 0,           // about how many corners have been tried
   pub readonly ends_of: Map<Unit, List<Size>> = Map(),
   corners: Map<Size, Size> = Map(),  // the ends that have been settled, each with the one it meets
   met: Set<(Size, Size)> = Set(),    // the pairs of seams that meet at a settled point
@@ -183,8 +183,10 @@ fn Outlines.walk_on(
   edit visits: Map<Size, Int>,
   limits: Limits,
 ) {
-  // The walk can turn to either end of any edge but the one that it came in by.
-  @effort += @ends_of[@ends[@entry_of(walk)].unit].size - 2
+  // The walk can turn to either end of any edge but the one that it came in by. Each of those is
+  // checked against the whole walk, so a long one costs more.
+  corner_count = @ends_of[@ends[@entry_of(walk)].unit].size - 2
+  @effort += corner_count * (1 + walk.exits.size / 32)
   if @effort > limits.effort { return }
 
   for exit in @ways_on(walk) {

@@ -68,12 +68,16 @@ sashed 800 1 | "$PROGRAM" > order
 grep -q '^9,599 patches, 9,598 seams, ' order
 
 # With a seam left out, a name misspelled or a seam listed twice, they're refused promptly.
-for slip in '/^g19-19 /d' 's/^f10-10 /ff10-10 /' '/^a0-0 /p'; do
+refused() {
   code=0
-  sashed 20 20 | sed "$slip" | timeout 30 "$PROGRAM" > order 2> message || code=$?
+  timeout 20 "$PROGRAM" > order 2> message || code=$?
   [ "$code" -eq 1 ]
   [ ! -s order ]
+}
+for slip in '/^g19-19 /d' 's/^f10-10 /ff10-10 /' '/^a0-0 /p'; do
+  sashed 20 20 | sed "$slip" | refused
 done
+sashed 800 1 | sed '/^i0-0, a0-0 /d' | refused
 
 # The largest quilt whose crossings are tried both ways: 15 blocks that need one partial seam each,
 # and would get three by the order of their lines.
