@@ -13,9 +13,11 @@ Write `layout:` on a line of its own, and then a line for each row of squares, w
                                          +-------+-------+
 
 - The squares are all one size, and every row has as many as the first. For a larger patch, repeat its name: squares and triangles of one name that share an edge are one patch. Touching at a point doesn't join them.
-- A `/` or `\` with a space on each side cuts the square along that diagonal. Name the left triangle first. "red/white" is one name.
+- A `/` or `\` with a space on each side cuts the square along that diagonal. Name the left triangle first. **A cut needs both spaces:** `c /d` is one name, and so is `red/white`.
+- Only commas set the squares apart. If you paste rows from a spreadsheet, a tab between two words of a name is refused, and so is a row with a semicolon and no comma. A tab beside a comma or a cut, or at either end of a row, is just space.
+- **Quotes don't protect a comma,** here or in a list of seams. `"shirt, blue"` is two names.
 - One shirt can give many patches. They're numbered in reading order, so this quilt has "sky 1" and "sky 2".
-- The title is optional. It goes before `layout:`, and so does any note, which is a line that begins with `#`. A name can't begin with `#`, or have a `|` in it.
+- The title is optional. It goes before `layout:`, and so does any note, which is a line that begins with `#`. A name can't begin with `#`, or have a `|` in it. **A `#` later in a line doesn't begin a note:** `tie # blue` is one name.
 - Set-in (Y) seams can't be planned. So a patch can't have an inward corner, as an L does, and wherever seams meet inside the quilt, one has to run straight through.
 
 If your quilt doesn't fit on squares, list its seams instead, as described below. `--seams` prints a layout as such a list, for you to amend. The layout's order is exactly the one that this list gets, and the seams have their numbers from it.
@@ -36,6 +38,8 @@ Build it with `stet build`, which writes tmp/main. Then:
     tmp/main examples/memory-quilt.txt                  # prints the order for a list of seams
 
 With no file, it reads standard input. The pages are page-001.svg, page-002.svg and so on: first a layout's map, then the branches, and then the steps to tick off. Open them in a browser, and print them on Letter paper, sideways. Nothing on them is smaller than 18 points, as long as you leave the browser's scale and margins as they are.
+
+**`--pages` replaces another quilt's pages in that folder,** without asking, and removes any that are left over. So give each quilt a folder of its own.
 
 It exits with 1 for a mistake in the layout or the list, 2 if the command line is wrong or the file can't be read, and 3 if the output can't be saved. `--seams` with a list of seams, or with `--pages` or `--per-sitting`, is a wrong command line.
 
@@ -69,7 +73,7 @@ None of those seams can be sewn whole at first, so the order begins:
         Line up "apron" with "gown" at the end away from "tie".
         Sew from there, and stop halfway along the shorter patch.
 
-- The title is optional, and a line that begins with `#` is a note. So don't begin a patch's name with `#`.
+- The title is optional, and a line that begins with `#` is a note. So don't begin a patch's name with `#`. A `#` later in a line doesn't begin a note, and is part of a name.
 - Triangles are fine. Leave a patch off a seam that it only touches with its point.
 - Two seams may cross, as in a nine-patch, and other seams may end at that point. One of the two is then sewn as shorter seams, such as 3.1 and 3.2. Where three or more cross at one point, as in a star, list one from end to end, and each of the others as two seams that stop there. Let the same direction run through at every such point, such as the rows, or you may get partial seams that you don't need.
 - For a sawtooth edge, whose points aren't sewn to each other, list a seam for each point: `hem | point 1`, and then `hem | point 2`. As one seam it's refused, since a forgotten seam would look the same.
@@ -80,7 +84,7 @@ In a quilt of up to 150 patches, you can't spare a partial seam by dividing the 
 - That isn't always the least number possible. Changing several crossings at once may spare more, and so may listing the lines in another order.
 - Where three or more seams cross, the one that you list as running through does so.
 - In a larger quilt, the crossings aren't tried both ways.
-- At 150 patches it usually takes less than a second. Only one contrived kind of list is known to take more than a few: eight or more wedges of pinwheels that meet at one point, and could each be either way up. That can take minutes.
+- At 150 patches it usually takes less than a second.
 
 In a layout, where three or more seams cross, the level one runs through, or else the upright one. Another does only to spare a partial seam.
 - A layout that can be taken apart by one straight cut after another never gets a partial seam, whatever its size.
@@ -95,7 +99,7 @@ Each unit gets the next letter. If one of your patches is called "B", "block B" 
 ## What's proved, and what's tested
 The plan is the list of steps that the order and the pages are made from. A unit is a patch, or patches that have been sewn together. The proofs have three limits:
 - They begin with the seams as they were read. Reading your list, turning a layout into seams, and getting a plan at all are only tested.
-- They take as given where one seam runs into another, and where a crossed seam is divided. Finding those places is only tested, and with `--per-sitting` the seams' ends are looked for afresh. **So it isn't proved that you never have to unpick.** REVIEWS.md has a list for which you would.
+- They take as given where one seam runs into another, and where a crossed seam is divided. Finding those places is only tested, and with `--per-sitting` the seams' ends are looked for afresh. **So it isn't proved that you never have to unpick.**
 - They stop before the plan is put into words or drawn. The wording, the map, the SVG and the numbers printed on the pages are only tested.
 
 These are proved of every plan, with or without `--per-sitting`. Most are stated in src/rules.stet.
@@ -129,13 +133,16 @@ And these are proved of refusing and saving:
 - A file is replaced or removed only after it has been recognized as a page from this program, which may be another quilt's. Noticing a file and recognizing a page are only tested, and another program could change a file after it's been looked at.
 - If the program reports that another file is in the way, it has saved and removed nothing.
 
-The rest is only tested. Plans for generated quilts of rectangles, triangles and other patches with seams at many slants are sewn in a model that has real coordinates.
+The rest is only tested. Plans for generated quilts of rectangles, triangles and other patches with seams at many slants are sewn in a model that has real coordinates. So are quilts of up to 26 sashed blocks, of kinds whose seams are hard to place.
 - In that model you never have to unpick, and no partial seam is started while a whole seam is ready. If a list fits together in two ways, a seam waits for the ends of both. The test accepts such a wait only if it can draw the second quilt, though that may bend a divided seam where it was divided.
-- Such a quilt always gets a plan. The search for where its seams meet gives up in the end, so that a list with a mistake is refused promptly, but no correct list has been seen to reach that point. The search for a reason to rule out a second quilt has a limit too, and the seam then waits.
+- Each of those quilts gets a plan, and so does a list of 20 by 20 such blocks. The search for where the seams meet gives up in the end, so that a list with a mistake is refused promptly. Its limit is for each point, and not for the whole quilt, and no correct list is known to reach it.
+- Once that search is done, the ends that a second quilt would bring to each point are found with no limit. The search for a reason to rule that quilt out does have one, and the seam then waits.
 - It gets a partial seam only if it can't be taken apart by one listed seam after another, or by their stretches between crossings.
 - With up to 150 patches, it gets no fewer if the other seam is divided at any one crossing. The test finds the crossings by their coordinates.
 - A list is refused if it lacks a seam between its patches, sews two patches together twice, or puts a patch between two that have a seam to themselves. Many other slips are noticed too, but one that describes some other quilt gets that quilt's plan, so check your list. The check on the order of a side has a limit, and may not reach the last seams of a very large quilt.
 - A layout's list sews two patches together just where they share an edge, and its order is that list's. Rows are refused as set-in just if they are. The tests draw the seams first, and read the rows off them.
+- Rows with tabs or semicolons in place of their commas are refused.
+- Columns of up to 24 sashed blocks each get an order within eight seconds. Up to 150 patches, they get just the partial seams that their blocks get alone.
 - A layout gets a partial seam only if it can't be cut apart, and an unusual seam runs through a point only if a more usual one would give more partial seams.
 - The map has every patch, name, seam and partial seam in its place, and no tag covers a name. The tests read that back from the SVG.
 - With `--per-sitting`, the plans are sewn in that model too. Sittings are split as described above, with no gaps in their numbers, and none is filled up from the next. The order, the branches and the steps show the same sittings. The tests read that back from the text and the SVG.
@@ -144,4 +151,5 @@ The rest is only tested. Plans for generated quilts of rectangles, triangles and
 - Partial seams are marked in the order, the branches and the steps, and stand out in black and white. Boxes stay on their page and clear of each other.
 - Reading the list, the wording, and saving the pages, with lists of up to 10,000 patches and layouts of 100 by 100 squares.
 - Text gets the room that it takes, and Latin, Greek and Cyrillic letters are fitted about as closely as English ones. slow/letters.py measures a card of each letter in Chromium, with Liberation Sans and DejaVu Sans. A letter that Arial lacks may be wider in another computer's fonts, and other scripts are fitted loosely.
+- A full stop or comma stays with the word before it, and a word that's too long for a line is broken after a hyphen, if it has one.
 - Each page prints on one sheet, at its full size. That's measured in Chromium alone, by slow/print.py.

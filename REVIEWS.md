@@ -1,4 +1,5 @@
 # Reviews
+The three bugs below have since been fixed, and the owner has answered the questions. README.md and NOTES.md say what holds today.
 
 ## 2027-01-09, after `--per-sitting`
 Two bugs were found, both in quilts with a long column of pinwheels and sashing. The shell lines below use this, after `stet build`:
