@@ -37,7 +37,7 @@ There are none.
 - Every step makes a newly lettered unit, including a start and a finish. Letters run A to Z and then AA, and skip I, O and any that's a patch's whole name, by itself or after "block" or "strip". That's compared as names are, and goes for every kind of unit.
 - A unit is only ever continued on a later page, and both pages name the other.
 - In the branches, a name of more than eight lines loses its middle. A title is cut to one line. The steps always give names in full.
-- On the pages, a full stop or comma stays on the line of the word before it, even after a closing quote or a space. A word is broken only if it's too long for a line, and then after the last hyphen that fits, if there is one. That goes for the cards, the steps and the key.
+- On the pages, a full stop or comma stays on the line of the word before it, even after a closing quote or a space. A word is broken only if it's too long for a line, and then after the last hyphen that fits, if there is one. That goes for the cards, the steps and the key, and for where a title is cut.
 - Saving replaces the pages of an earlier run, and removes any that are left over. It never replaces or removes another file: if one has a new page's name, nothing is saved.
 - A list that doesn't join up into one quilt top is refused, with no order and no pages. So is one whose seams are found not to fit together, as when two names are swapped. The message gives a line at or near the slip. A slip that describes some other quilt can't be noticed, and a few others aren't.
 

@@ -115,6 +115,7 @@ fn Survey.of(work: Work) -> Survey {
     seam: survey.outlines.ends[survey.unsettled(survey.joints).first() else 0].seam,
   }
 
+  // A joint that has a walk is left as it is, unless too many crossings were found.
   for joint in copy survey.joints {
     if not survey.mend(joint) { fail misfit }
   }
