@@ -25,7 +25,7 @@ If your quilt doesn't fit on squares, list its seams instead, as described below
 ## The map
 A layout's pages begin with a map, so check it against your quilt before you sew.
 - The rows and columns are numbered, and the foot of each page says which ones it shows. A quilt of 10 by 12 squares takes six pages. A patch that goes on to another page has no line on that side, and is named on both.
-- A name that won't fit gets a mark such as #1, and the key follows the map.
+- A name that won't fit gets a mark such as #1, and the key follows the map. **The map names just the first page of its key,** so look on the next pages for a mark that isn't there.
 - A partial seam is a heavy line. Start it at the dot, beside the tag that says "Start" and its number. On a page that doesn't show that end, the tag says "No." and its number.
 
 ## Running it
