@@ -746,7 +746,7 @@ test "a layout that's refused gets no order, list or pages" with scenarios {
 
 test "--seams isn't for a list of seams, or for pages" with scenarios {
   with_tool(() => {
-    expect run_command("--seams", input: each("a | b", "a |", ""))
+    expect run_command("--seams", input: each("apron | tie\n", "a | b", "a |", ""))
       == refusal(2, "--seams is for a layout, which has a line layout:")
     result = run_command("--seams --pages out", input: "layout:\na, b")
     expect result.exit_code == 2 and result.stdout == "" and read_file("out/page-001.svg") is none
@@ -1072,5 +1072,138 @@ test "a name with a hyphen is whole in the order, however its card breaks it" wi
   with_tool(() => {
     result = run_command("--pages pages", input: "great-grandmother's apron | tie\n")
     expect result.exit_code == 0 and result.stdout == expected
+  })
+}
+
+test "with a limit of 1, one pinwheel is finished before the next is started" with scenarios {
+  list = """
+    apron | gown, tie
+    overalls | apron, gown
+    overalls, gown | scarf
+    gown, scarf | tie
+    bib | lace, plaid
+    denim | bib, lace
+    denim, lace | satin
+    lace, satin | plaid
+    apron, tie | denim, satin
+    """
+  expected = """
+    My quilt
+    10 patches, 9 seams (2 partial), 11 sittings.
+
+    Sitting 1
+    [ ] START partial seam 1: sew "apron" to "gown", part way, to make block A.
+        Line up "apron" with "gown" at the end away from "tie".
+        Sew from there, and stop halfway along the shorter patch.
+
+    Sitting 2
+    [ ] Seam 2: sew "overalls" to block A to make block B.
+        "overalls" runs from "apron" to "gown".
+
+    Sitting 3
+    [ ] Seam 3: sew block B to "scarf" to make block C.
+        "scarf" runs from "overalls" to "gown".
+
+    Sitting 4
+    [ ] Seam 4: sew block C to "tie" to make block D.
+        "tie" runs from "gown" to "scarf".
+
+    Sitting 5
+    [ ] FINISH partial seam 1: close it in block D to make block E.
+        "apron" runs from "gown" to "tie".
+        Sew on from where you stopped.
+
+    Sitting 6
+    [ ] START partial seam 5: sew "bib" to "lace", part way, to make block F.
+        Line up "bib" with "lace" at the end away from "plaid".
+        Sew from there, and stop halfway along the shorter patch.
+
+    Sitting 7
+    [ ] Seam 6: sew "denim" to block F to make block G.
+        "denim" runs from "bib" to "lace".
+
+    Sitting 8
+    [ ] Seam 7: sew block G to "satin" to make block H.
+        "satin" runs from "denim" to "lace".
+
+    Sitting 9
+    [ ] Seam 8: sew block H to "plaid" to make block J.
+        "plaid" runs from "lace" to "satin".
+
+    Sitting 10
+    [ ] FINISH partial seam 5: close it in block J to make block K.
+        "bib" runs from "lace" to "plaid".
+        Sew on from where you stopped.
+
+    Sitting 11
+    [ ] Seam 9: sew block E to block K to make the quilt top, L.
+        Match "apron" with "denim", and "tie" with "satin".
+
+    """
+  with_tool(() => {
+    expect run_command("--per-sitting 1", input: list) == CommandResult { stdout: expected }
+  })
+}
+
+test "a word processor's list may have a # in a name, and its title last" with scenarios {
+  list =
+    "\u{feff}Tom's  shirt | tie # blue\r\n# a note\r\ntom’s\tSHIRT | hem\r\nTitle: Sunday best\r\n"
+  expected = """
+    Sunday best
+    3 patches, 2 seams, 2 sittings.
+
+    Sitting 1
+    [ ] Seam 1: sew "Tom's shirt" to "tie # blue" to make strip A.
+
+    Sitting 2
+    [ ] Seam 2: sew strip A to "hem" to make the quilt top, B.
+        "Tom's shirt" meets "hem".
+
+    """
+  with_tool(() => {
+    expect run_command("", input: list) == CommandResult { stdout: expected }
+  })
+}
+
+test "a cut needs both spaces, and quotes don't protect a comma" with scenarios {
+  typed = "layout:\nc /d, tie # blue\n\"shirt, blue\"\n"
+  expected = """
+    c /d, tie # blue | "shirt, blue"
+    c /d, "shirt | tie # blue, blue"
+
+    """
+  with_tool(() => {
+    expect run_command("--seams", input: typed) == CommandResult { stdout: expected }
+  })
+}
+
+test "a layout can't have two titles" with scenarios {
+  with_tool(() => {
+    expect run_command("", input: "title: Goose\n# a note\ntitle: Gander\nlayout:\napron, tie\n")
+      == refusal(1, "line 3: the quilt already has a title")
+  })
+}
+
+test "a slip in a list is reported with its line" with scenarios {
+  backward = "apron | tie\nscarf | shirt\napron, tie | shirt, scarf\napron, scarf | hem\n"
+  misnamed = "apron | bib\nbib | gown\ncuff | hem\napron, bib, cuff | hem\n"
+  with_tool(() => {
+    expect run_command("", input: backward)
+      == refusal(1, "line 3: list both sides of this seam from the same end")
+    expect run_command("", input: misnamed) == refusal(
+      1,
+      "line 4: this seam doesn't fit with the others. Is a name wrong or out of order, here or on "
+        + "a seam nearby?",
+    )
+  })
+}
+
+test "no order is printed and no page saved if the first is in the way" with scenarios {
+  with_tool(() => {
+    write_file("pages/page-001.svg", "my own drawing\n")
+    result = run_command("--pages pages", input: "apron | tie\n")
+    expect result.exit_code == 3 and result.stdout == "" and result.stderr.contains("page-001.svg")
+    expect read_file("pages/page-001.svg") == "my own drawing\n"
+    expect read_file("pages/page-002.svg") is none
   })
 }
