@@ -3,7 +3,7 @@
 import graph
 import ./junctions { Crossing, Junctions }
 import ./quilt { Quilt, Seam, are_same_seams, have_own_labels, side_of, sides_add_up }
-import ./sewing { Unit, Work }
+import ./sewing { Unit, Work, whole_seams_sewn }
 
 // A seam is outermost if it doesn't run into a crossed seam, even by way of others. It can be left
 // until last in its part of the quilt, so letting it run through never makes a pinwheel.
@@ -174,8 +174,7 @@ pub fn without_crossings<E>(
   var quilt = listed
   loop {
     // Crossings show up between units, so triangles have to be joined first.
-    var work = Work.new(quilt)
-    work.sew_all_that_is_ready()
+    var work = whole_seams_sewn(quilt)
     found = find(work)
     if found.crossings.is_empty() { return Quilt { ..quilt, seams: number_parts(quilt.seams) } }
 
@@ -230,8 +229,7 @@ pub fn without_plain_crossings(listed: Quilt) -> Quilt {
   starts = List.filled_by(listed.seams.size, seam => Place { seam })
   var rest = Remainder { quilt: listed, starts }
   loop {
-    var work = Work.new(rest.quilt)
-    work.sew_all_that_is_ready()
+    var work = whole_seams_sewn(rest.quilt)
     found = junctions.find(work)
     if found.crossings.is_empty() { break }
     chosen = choose(edit work, found, none).map(crossing => place_of(crossing))

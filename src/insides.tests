@@ -2,14 +2,8 @@ import random
 import ./cloth { Point, Stitch }
 import ./listing
 import ./quilt { Quilt }
+import ./sewing { whole_seams_sewn }
 import ./slants
-
-// The work when it first comes to a stop.
-fn work_on(quilt: Quilt) -> Work {
-  var work = Work.new(quilt)
-  work.sew_all_that_is_ready()
-  work
-}
 
 // The corner between two edges, each given by its seam's number and its patch's name.
 fn corner(quilt: Quilt, one: (Size, Str), other: (Size, Str)) -> Link {
@@ -23,7 +17,7 @@ fn corner(quilt: Quilt, one: (Size, Str), other: (Size, Str)) -> Link {
 // The seams with an x never become ready, so they're the sides of the unit that the others make.
 test "a seam inside a unit can't have both ends on one of its sides" {
   quilt = listing.parse("a, b | x1, x2\nb | x3, x4\na | x5, x6\na | b")
-  work = work_on(quilt)
+  work = whole_seams_sewn(quilt)
   var insides = Insides(work, [], 1000)
   expect insides.has_room_for(corner(quilt, (1, "b"), (2, "b")))
   expect insides.has_room_for(corner(quilt, (2, "b"), (3, "a")))
@@ -38,7 +32,7 @@ test "a unit can't close up and leave no edge for one of its seams" {
   sides = "a | x1, x2\na | x3, x4\na | x5, x6\n"
   has_tip = each(false, true)
   quilt = listing.parse(if has_tip { "{sides}a | tip" } else { sides })
-  work = work_on(quilt)
+  work = whole_seams_sewn(quilt)
   var insides =
     Insides(work, [corner(quilt, (1, "a"), (2, "a")), corner(quilt, (2, "a"), (3, "a"))], 1000)
   expect insides.has_room_for(corner(quilt, (3, "a"), (1, "a"))) == not has_tip
@@ -80,7 +74,7 @@ test "no corner of a real quilt is ruled out" (size: Squares, seed: Int) {
   var rng = random.new(seed)
   seams = slants.seams(size, edit rng)
   quilt = listing.parse(cloth.written(seams, edit rng))
-  work = work_on(quilt)
+  work = whole_seams_sewn(quilt)
   corners = real_corners(quilt, work, seams.flat_map(seam => seam))
   for at, last in corners {
     var insides = Insides(work, corners[..at] + corners[at + 1..], Int.max_value())

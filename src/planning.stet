@@ -7,7 +7,7 @@ import ./junctions { Junctions }
 import ./pinwheels
 import ./quilt { End, Quilt, have_own_labels }
 import ./rules
-import ./sewing { Landings, Move, Step, Work }
+import ./sewing { Landings, Move, Step, Work, whole_seams_sewn }
 import ./survey
 
 // Trying a crossing the other way takes a whole plan, which is too slow for a larger quilt.
@@ -79,16 +79,6 @@ fn obstacle_to(work: Work, names: [Text]) -> Obstacle {
 
   stuck = work.stages.find_where(stage => stage is not :sewn) else panic("the work is done")
   :no_order(work.seams[stuck].line)
-}
-
-// The work when it first comes to a stop.
-fn whole_seams_sewn(quilt: Quilt) -> Work {
-  claim result.seams == quilt.seams and result.unit_of.size == quilt.patch_names.size
-  claim rules.run_out_of_whole_seams(quilt.seams, quilt.patch_names.size, result.steps)
-
-  var work = Work.new(quilt)
-  work.sew_all_that_is_ready()
-  work
 }
 
 // Sews every seam, and starts partial seams whenever nothing else is ready.

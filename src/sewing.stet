@@ -267,3 +267,14 @@ pub fn Work.sew_all_that_is_ready(edit self) {
     @sew_sitting(moves)
   }
 }
+
+// The work when it first comes to a stop. Either it's done, or the seams that are left cross or
+// wait for each other.
+pub fn whole_seams_sewn(quilt: Quilt) -> Work {
+  claim result.seams == quilt.seams and result.unit_of.size == quilt.patch_names.size
+  claim rules.run_out_of_whole_seams(quilt.seams, quilt.patch_names.size, result.steps)
+
+  var work = Work.new(quilt)
+  work.sew_all_that_is_ready()
+  work
+}

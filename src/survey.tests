@@ -1,4 +1,5 @@
 import ./listing
+import ./sewing { whole_seams_sewn }
 
 fn number(seam: Size?) -> Text {
   if seam is some(at) { "{at + 1}" } else { "-" }
@@ -6,8 +7,7 @@ fn number(seam: Size?) -> Text {
 
 // The crossings, such as "1x2", and then each unsewn seam between the two that its ends run into.
 fn found_in(list: Str) -> Text {
-  var work = Work.new(listing.parse(list))
-  work.sew_all_that_is_ready()
+  work = whole_seams_sewn(listing.parse(list))
   found = find(work) catch Misfit(_) { return "misfit" }
   var words = found.crossings.map(crossing => "{number(crossing.seam)}x{number(crossing.other)}")
   for seam, landings in found.landings {
