@@ -1,5 +1,5 @@
 // Finds the order of sewing, or says why there is none.
-part pacing
+part pacing, sparing
 
 import ./dividing { Choice, with_one_changed }
 import ./insides
@@ -10,9 +10,6 @@ import ./quilt { End, Quilt, have_own_labels }
 import ./rules
 import ./sewing { Landings, Move, Step, Work, whole_seams_sewn }
 import ./survey
-
-// Trying a crossing the other way takes a whole plan, which is too slow for a larger quilt.
-pub const max_patches_to_retry = 150
 
 // The steps are in order, and the last one makes the quilt top. None of the quilt's seams cross.
 pub type Plan {
@@ -160,42 +157,6 @@ fn better_plan(listed: Quilt) -> Plan {
   if late is none { quick } else { surveyed }
 }
 
-// Only a list with a slip can have a plan for some choices and none for others.
-fn plan_for(listed: Quilt, choices: [Choice]) -> Plan? {
-  claim if result is some(made) { made.quilt.is_same_as(listed) }
-
-  better_plan(dividing.as_chosen(listed, choices)) catch _ { return none }
-}
-
-// Whether dividing the other seam at one crossing would give fewer partial seams than `made` has.
-spec fn can_spare_at(listed: Quilt, made: Plan, choices: [Choice], at: Size) -> Bool {
-  plan_for(listed, with_one_changed(choices, at)) is some(other)
-    and other.partial_count() < made.partial_count()
-}
-
-// Divides the other seam wherever that spares a partial seam, one crossing at a time. `choices`
-// begin as those of the first plan, and end as those of the result.
-fn with_fewer_partials(listed: Quilt, first: Plan, edit choices: List<Choice>) -> Plan {
-  claim every at in 0..choices.size { not can_spare_at(listed, result, choices, at) }
-  claim (result == first and choices == old choices)
-    or (result.partial_count() < first.partial_count() and plan_for(listed, choices) == result)
-
-  var best = first
-  loop {
-    var has_spared = false
-    for at in 0..choices.size {
-      changed = with_one_changed(choices, at)
-      if plan_for(listed, changed) is some(other) and other.partial_count() < best.partial_count() {
-        best = other
-        choices = changed
-        has_spared = true
-      }
-    }
-
-    if not has_spared { return best }
-  }
-}
-
 pub fn plan(listed: Quilt) -> Plan {
   claim if succeeds { result.quilt.is_same_as(listed) }
 
@@ -210,8 +171,5 @@ pub fn plan(listed: Quilt) -> Plan {
     fail Obstacle.misfit(made.quilt.seams[seam].line)
   }
 
-  if made.partial_count() == 0 or listed.patch_names.size > max_patches_to_retry { return made }
-  crossings = all_junctions(whole_seams_sewn(listed)).crossings
-  var choices = dividing.choices_in(made.quilt, listed, crossings)
-  with_fewer_partials(listed, made, edit choices)
+  with_partials_spared(listed, made)
 }
