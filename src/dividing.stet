@@ -3,7 +3,7 @@
 import graph
 import ./junctions { Crossing, Junctions }
 import ./quilt { Quilt, Seam, are_same_seams, have_own_labels, side_of, sides_add_up }
-import ./sewing { Unit, Work, whole_seams_sewn }
+import ./sewing { Landings, Unit, Work, whole_seams_sewn }
 
 // A seam is outermost if it doesn't run into a crossed seam, even by way of others. It can be left
 // until last in its part of the quilt, so letting it run through never makes a pinwheel.
@@ -162,21 +162,29 @@ fn number_parts(seams: [Seam]) -> List<Seam> {
   numbered
 }
 
+// A quilt in which no seams cross, and the landings that were found for its seams.
+pub data Divided { quilt: Quilt, landings: List<Landings> }
+
 // In pinwheels, one seam at a time runs through, and `find` is asked again after each. If more than
 // `max_one_by_one` crossings are left, they're all decided at once by the order of the list.
 pub fn without_crossings<E>(
   listed: Quilt,
   find: fn(Work) -> Junctions fails E,
   max_one_by_one: Int? = none,
-) -> Quilt {
-  claim if succeeds { result.is_same_as(listed) and have_own_labels(result.seams) }
+) -> Divided {
+  claim if succeeds {
+    result.quilt.is_same_as(listed) and have_own_labels(result.quilt.seams)
+  }
 
   var quilt = listed
   loop {
     // Crossings show up between units, so triangles have to be joined first.
     var work = whole_seams_sewn(quilt)
     found = find(work)
-    if found.crossings.is_empty() { return Quilt { ..quilt, seams: number_parts(quilt.seams) } }
+    if found.crossings.is_empty() {
+      numbered = Quilt { ..quilt, seams: number_parts(quilt.seams) }
+      return Divided { quilt: numbered, landings: found.landings }
+    }
 
     chosen = choose(edit work, found, max_one_by_one).map(crossing => place_of(crossing))
     quilt.seams = divide_all(quilt.seams, by_seam(chosen, quilt.seams.size))
@@ -221,7 +229,7 @@ fn Remainder.shrink(edit self, work: Work, chosen: [List<Place>]) {
   @starts = starts
 }
 
-// Gives the same as `without_crossings(listed, junctions.find)`. That search only asks which
+// Gives the same quilt as `without_crossings(listed, junctions.find)`. That search only asks which
 // patches are in the same unit, so hundreds of rounds needn't each sew the whole quilt again.
 pub fn without_plain_crossings(listed: Quilt) -> Quilt {
   claim result.is_same_as(listed) and have_own_labels(result.seams)

@@ -15,7 +15,7 @@ fn written(seams: [Seam], names: [Text]) -> List<Text> {
 // e f
 test "a seam is divided where others cross it, and its parts are numbered along it" {
   listed = listing.parse("x, b | c, d\nc, d | e, f\na, x, c, e | b, d, f\na | x")
-  quilt = without_crossings(listed, junctions.find)
+  quilt = without_crossings(listed, junctions.find).quilt
   expect written(quilt.seams, quilt.patch_names)
     == ["1: x b | c d", "2: c d | e f", "3.1: a x | b", "3.2: c | d", "3.3: e | f", "4: a | x"]
 }

@@ -83,19 +83,12 @@ fn quick_plan(listed: Quilt) -> Plan {
 
 // Goes by all of the junctions. There's none if the list has a mistake.
 fn surveyed_plan(listed: Quilt) -> Plan? {
-  // The last survey finds no crossing, so it's of the seams as they'll be sewn.
-  var landings = List<Landings>()
-
   // A survey is too slow to repeat for each of thousands of crossings.
-  quilt = dividing.without_crossings(listed, work => {
-    found = survey.find(work)
-    landings = found.landings
-    found
-  }, max_one_by_one: 100) catch _ {
+  divided = dividing.without_crossings(listed, survey.find, max_one_by_one: 100) catch _ {
     return none
   }
 
-  plan_divided(quilt, _ => landings) catch _ { return none }
+  plan_divided(divided.quilt, _ => divided.landings) catch _ { return none }
 }
 
 pub fn Plan.partial_count(self) -> Int { @steps.count(step => step.action is :start(_)) }

@@ -276,9 +276,9 @@ test "a quilter can follow the plan if crossings are decided all at once" (size:
   var rng = random.new(seed)
   seams = cloth.scattered(size, edit rng).seams(may_cross: true)
   listed = listing.parse(cloth.written(seams, edit rng))
-  quilt = dividing.without_crossings(listed, survey.find, max_one_by_one: 0)
-  found = survey.find(whole_seams_sewn(quilt))
-  rehearse(plan_divided(quilt, _ => found.landings), seams)
+  divided = dividing.without_crossings(listed, survey.find, max_one_by_one: 0)
+  expect divided.landings == survey.find(whole_seams_sewn(divided.quilt)).landings
+  rehearse(plan_divided(divided.quilt, _ => divided.landings), seams)
 }
 
 type Squares = Int where 2 <= it <= 6
@@ -438,7 +438,7 @@ test "setting sewn seams aside doesn't change where any list is divided" (size: 
     var quilt = listing.parse(cloth.written(seams, edit rng))
     for _ in 0..5 {
       expect dividing.without_plain_crossings(quilt)
-        == dividing.without_crossings(quilt, junctions.find)
+        == dividing.without_crossings(quilt, junctions.find).quilt
       quilt = with_a_slip(quilt, edit rng)
     }
   }
