@@ -120,34 +120,38 @@ fn all_junctions(work: Work) -> Junctions {
   survey.find(work) catch misfit { fail Obstacle.misfit(work.seams[misfit.seam].line) }
 }
 
-// A seam that the plan sews too late, so that another would have to be unpicked. If the survey
-// fails, then so does this, since the plan hasn't been shown to be safe.
-fn Plan.late_seam(self) -> Size? {
-  (try @late_ends(all_junctions(whole_seams_sewn(@quilt)).landings).first()).0
+// Whether the quick search finds all that a survey does. To that search, a slip in the list can
+// look like a pinwheel, so this fails if the survey does.
+fn has_only_plain_junctions(listed: Quilt) -> Bool {
+  work = whole_seams_sewn(listed)
+  all_junctions(work) == junctions.find(work)
 }
 
-// The quick plan stands unless it's at fault, even if the survey would order things differently.
+// There's none if a survey shows that nothing in the plan would have to be unpicked. A survey that
+// fails hasn't shown that, so it counts as a fault.
+fn Plan.fault(self) -> Obstacle? {
+  found = all_junctions(whole_seams_sewn(@quilt)) catch obstacle { return obstacle }
+  (late, _) = try @late_ends(found.landings).first()
+  Obstacle.misfit(@quilt.seams[late].line)
+}
+
+// The quick plan stands unless it has a fault, or the surveyed plan has fewer partial seams. If
+// there's no quick plan, or it has a fault, the list gets the surveyed plan or is refused.
 fn better_plan(listed: Quilt) -> Plan {
   claim if succeeds { result.quilt.is_same_as(listed) }
 
   quick = quick_plan(listed) catch obstacle { return surveyed_plan(listed) else fail obstacle }
 
-  // A plan of whole seams can't be at fault, since a whole side then has no loose end in it.
-  if quick.partial_count() == 0 { return quick }
-
-  // To the quick search, a slip in the list can look like a pinwheel.
-  work = whole_seams_sewn(listed)
-  if all_junctions(work) == junctions.find(work) { return quick }
+  // A second plan is slow, and can't help in these cases. A plan of whole seams has no fault, since
+  // a whole side then has no loose end in it.
+  if quick.partial_count() == 0 or has_only_plain_junctions(listed) { return quick }
 
   // Missing a junction can let the wrong seam run through a crossing, which makes a pinwheel.
-  surveyed = surveyed_plan(listed) else {
-    if quick.late_seam() is some(seam) { fail Obstacle.misfit(quick.quilt.seams[seam].line) }
-    return quick
-  }
+  surveyed = surveyed_plan(listed)
+  if surveyed is some(other) and other.partial_count() < quick.partial_count() { return other }
 
-  if quick.partial_count() > surveyed.partial_count() { return surveyed }
-  late = quick.late_seam() catch _ { return surveyed }
-  if late is none { quick } else { surveyed }
+  fault = quick.fault() else return quick
+  surveyed else fail fault
 }
 
 pub fn plan(listed: Quilt) -> Plan {
