@@ -86,7 +86,7 @@ pub fn Outlines.is_settled(self, end: Size) -> Bool { @corners.has(end) }
 
 // Follows a unit's outline along an end's edge, and on round its settled corners. Returns the end
 // at which that stops, and the number of edges. The outline mustn't have closed.
-fn Outlines.far_end(self, end: Size) -> (Size, Int) {
+pub fn Outlines.far_end(self, end: Size) -> (Size, Int) {
   var far = other_end(end), edge_count = 1
   while @corners.get(far) is some(next) {
     far = other_end(next)
@@ -229,6 +229,12 @@ pub fn Outlines.corners_of(self, walk: Walk) -> List<(Size, Size)> {
   })
 }
 
+// The ends of the seams that stop at a point that has these exits.
+pub fn Outlines.stops_of(self, exits: [Size]) -> List<(Size, End)> {
+  stops = exits.map(exit => @ends[exit]).filter(end => not end.is_joint)
+  stops.map(stop => (stop.seam, stop.end))
+}
+
 fn Outlines.meetings_of(self, walk: Walk) -> List<(Size, Size)> {
   seams = walk.exits.map(exit => @ends[exit].seam)
   seams.flat_map(one => seams.filter(other => other != one).map(other => (one, other)))
@@ -259,7 +265,7 @@ pub fn Outlines.unsettle(edit self, walk: Walk) {
 }
 
 // Whether a walk could take these exits.
-fn Outlines.allows(self, exits: [Size]) -> Bool {
+pub fn Outlines.allows(self, exits: [Size]) -> Bool {
   var walk = Walk { exits: [exits[0]], joints: [exits[0]] }
   for exit in exits[1..] + exits[..1] {
     if not @ways_on(walk).has(exit) { return false }
@@ -268,43 +274,4 @@ fn Outlines.allows(self, exits: [Size]) -> Bool {
   }
 
   true
-}
-
-// Follows a unit's outline from `from` out to the quilt's edge, and then goes along that as far as
-// one of `units`. Returns the exits that it takes there.
-fn Outlines.along_the_edge(self, from: Size, units: [Unit]) -> List<Size> {
-  var exits = List<Size>(), entry = from
-  loop {
-    (exit, _) = @far_end(entry)
-    exits.push(exit)
-    entry = @ends[exit].beyond
-    if units.has(@ends[entry].unit) { return exits }
-  }
-}
-
-// If two units meet at a point and both reach the quilt's edge, the list may not show which way up
-// the wedge between them is. As it was settled, it has a walk's exits in `from..to`. The other way
-// up, it would have those in `turned`, which now seem to be at the edge.
-pub data Wedge { from: Size, to: Size, turned: List<Size> }
-
-// The wedges at a walk's point that could be turned over, each without regard to the others. Every
-// joint has to be settled, so that any other end is at the quilt's edge. Then no search is needed.
-pub fn Outlines.wedges_at(edit self, walk: Walk) -> List<Wedge> {
-  units = walk.exits.map(exit => @ends[exit].unit)
-  var wedges = List<Wedge>()
-  var border: Size? = none
-  for to in 1..=units.size {
-    if @ends_of[units[to % units.size]].all(end => @is_settled(end)) { continue }
-    if border is some(from) and not walk.exits[from..to].any(exit => @ends[exit].is_joint) {
-      wedges.push(Wedge { from, to, turned: @along_the_edge(walk.exits[from], units) })
-    }
-
-    border = to
-  }
-
-  if wedges.is_empty() { return [] }
-  @unsettle(walk)
-  wedges.retain(wedge => @allows(walk.exits[..wedge.from] + wedge.turned + walk.exits[wedge.to..]))
-  @settle(walk)
-  wedges
 }

@@ -5,18 +5,16 @@
 // none, the walks near it are taken back, and every choice there is tried.
 part mending
 
-import graph
-import ./insides { Edge, Insides, Link }
 import ./junctions { Crossing, Junctions }
-import ./outlines { Limits, Outlines, Walk, Wedge, other_end, usual_stop_count }
-import ./quilt { End, Seam }
+import ./outlines { Limits, Outlines, Walk, other_end, usual_stop_count }
 import ./sewing { Landings, Work }
+import ./wedges
 
 // The units weren't found to fit together into one flat quilt. `seam` is where that first showed.
 pub data Misfit { seam: Size }
 
-// These limit the search for the shortest walks, and the look inside the units. Neither has to
-// finish: a joint that's left over is mended, and an end that isn't ruled out is waited for.
+// These limit the search for the shortest walks. It needn't finish, since a joint that's left over
+// is mended.
 const base_effort = 1_000_000
 const effort_per_end = 200
 
@@ -124,111 +122,6 @@ fn Survey.of(work: Work) -> Survey {
   survey
 }
 
-// The ends of the seams that stop at a point that has these exits.
-fn Survey.stops_of(self, exits: [Size]) -> List<(Size, End)> {
-  stops = exits.map(exit => @outlines.ends[exit]).filter(end => not end.is_joint)
-  stops.map(stop => (stop.seam, stop.end))
-}
-
-// Whether straight seams could make a wedge of `walk` the other way up. If two of its stops would
-// only reach the quilt's edge through this point and one other, they'd have to lie on one line.
-fn Survey.can_be_cut(self, wedge: Wedge, walk: Walk) -> Bool {
-  // The nodes are the ends of the seams, then the points, and last the edge. Each leads to those
-  // that it holds in place.
-  end_count = 2 * (@outlines.ends[@outlines.ends.size - 1].seam + 1)
-  edge = end_count + @walks.size
-  var holders = List.filled(end_count, edge), holds = List.filled(edge + 1, List<Int>())
-  for at, settled in @walks {
-    if settled == walk { continue }
-    for (seam, end) in @stops_of(settled.exits) { holders[node_of(seam, end)] = end_count + at }
-    for joint in settled.joints {
-      for end in End.all {
-        holds[node_of(@outlines.ends[joint].seam, end)].push(end_count + at)
-      }
-    }
-  }
-
-  stops = @stops_of(wedge.turned)
-  for node, holder in holders {
-    if not stops.any(((seam, end)) => node_of(seam, end) == node) { holds[holder].push(node) }
-  }
-
-  dominators = graph.Graph.of_lists(holds).dominators(edge)
-  anchors = stops.filter_map(((seam, end)) => {
-    dominators.tree.successors(edge)
-      .find_where(top => dominators.dominates(top, node_of(seam, end.other())))
-  })
-
-  Set.of(anchors).size == stops.size
-}
-
-fn node_of(seam: Size, end: End) -> Size { 2 * seam + Int(end) }
-
-// Whether an end is where its seam was divided, and so can't be at the edge.
-fn is_divided_at(seams: [Seam], seam: Size, end: End) -> Bool {
-  seams.get(if end is :first { seam - 1 } else { seam + 1 })?.number == seams[seam].number
-}
-
-// Every exit that may be at a walk's point: its own, and then those of any wedge that may be the
-// other way up. To miss one would mean unpicking, so there's no limit on the effort here.
-fn Survey.possible_exits(edit self, walk: Walk, seams: [Seam]) -> List<Size> {
-  var exits = copy walk.exits
-  for wedge in @outlines.wedges_at(walk) {
-    stops = @stops_of(walk.exits[wedge.from..wedge.to])
-    is_fixed = stops.any(((seam, end)) => is_divided_at(seams, seam, end))
-    if not is_fixed and @can_be_cut(wedge, walk) { exits.extend(wedge.turned) }
-  }
-
-  exits
-}
-
-// The edge of the patch that's at one end of a unit's edge.
-fn Survey.edge_at(self, end: Size, seams: [Seam]) -> Edge {
-  here = @outlines.ends[end]
-  side = if here.is_left { seams[here.seam].left[..] } else { seams[here.seam].right[..] }
-  Edge { seam: here.seam, patch: side[if here.end is :first { here.at } else { here.at - 1 }] }
-}
-
-fn Survey.link_of(self, entry: Size, exit: Size, seams: [Seam]) -> Link {
-  (@edge_at(entry, seams), @edge_at(exit, seams))
-}
-
-// Keeps the exits that lie on a way round their point whose corners all have room. If there's no
-// such way, it keeps them all.
-fn Survey.with_room(self, exits: [Size], edit insides: Insides, seams: [Seam]) -> List<Size> {
-  corners = graph.Graph.of(exits, (edges, before) => {
-    entry = @outlines.ends[before].beyond
-    for at, exit in exits {
-      is_a_corner = @outlines.ends[exit].unit == @outlines.ends[entry].unit
-      if is_a_corner and insides.has_room_for(@link_of(entry, exit, seams)) { edges.add(at) }
-    }
-  })
-
-  rings = corners.strongly_connected_components()
-  kept = List.filled_by(exits.size, at => at).filter(at => corners.is_on_cycle(rings, at))
-  if kept.is_empty() { copy exits } else { kept.map(at => exits[at]) }
-}
-
-// Drops the exits that the patches inside the units rule out. `possible` is by point. Only the
-// points that have no wedge in doubt are relied on.
-fn Survey.look_inside(self, edit possible: List<List<Size>>, work: Work) {
-  var doubtful = List<Size>(), certain = List<Link>()
-  for at, walk in @walks {
-    if possible[at] != walk.exits {
-      doubtful.push(at)
-    } else {
-      corners = @outlines.corners_of(walk)
-      certain.append(corners.map(((entry, exit)) => @link_of(entry, exit, work.seams)))
-    }
-  }
-
-  if doubtful.is_empty() { return }
-  var insides = Insides(work, certain, base_effort + effort_per_end * @outlines.ends.size)
-  for at in doubtful {
-    possible[at] = @with_room(possible[at], edit insides, work.seams)
-  }
-}
-
 // A crossing, as each of its two seams sees it.
 fn Survey.crossings_at(self, walk: Walk) -> List<Crossing> {
   joints = walk.joints.map(joint => @outlines.ends[joint])
@@ -245,15 +138,13 @@ pub fn find(work: Work) -> Junctions {
   if work.is_done() { return Junctions { crossings: [], landings: work.landings } }
 
   var survey = Survey.of(work)
-  var possible = List<List<Size>>()
-  for walk in copy survey.walks { possible.push(survey.possible_exits(walk, work.seams)) }
-  survey.look_inside(edit possible, work)
+  possible = wedges.possible_exits(edit survey.outlines, survey.walks, work)
 
   var crossings = List<Crossing>(), landings = List.filled(work.seams.size, Landings {})
   for at, walk in survey.walks {
     if walk.is_crossing() { crossings.append(survey.crossings_at(walk)) }
     through = survey.outlines.ends[walk.joints[0]].seam
-    for (seam, end) in survey.stops_of(possible[at]) {
+    for (seam, end) in survey.outlines.stops_of(possible[at]) {
       if end is :first { landings[seam].first = through } else { landings[seam].last = through }
     }
   }
