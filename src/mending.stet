@@ -10,26 +10,25 @@ const effort_per_attempt = 250_000
 
 // How far an attempt looks.
 data Scope {
-  stop_count: Int,  // the most stops that a new walk may have
-  reach: Int,       // how many units away a walk may be taken back
+  max_stops: Int,  // the most stops that a new walk may have
+  reach: Int,      // how many units away a walk may be taken back
 }
 
 // Settles all of these joints, or else leaves things as they were and returns false.
-fn Survey.try_every_choice(edit self, joints: [Size], stop_count: Int) -> Bool {
+fn Survey.try_every_choice(edit self, joints: [Size], max_stops: Int, edit effort: Effort) -> Bool {
   open = @unsettled(joints)
   if open.is_empty() { return @crossings_left >= 0 }
 
-  limits = Limits { stop_count, effort: @max_effort }
-  var fewest = @outlines.trace(open[0], limits).walks
+  var fewest = @outlines.trace(open[0], max_stops, edit effort).walks
   for joint in open[1..] {
     if fewest.size <= 1 { break }
-    walks = @outlines.trace(joint, limits).walks
+    walks = @outlines.trace(joint, max_stops, edit effort).walks
     if walks.size < fewest.size { fewest = walks }
   }
 
   for walk in fewest {
     @settle(walk)
-    if @try_every_choice(open, stop_count) { return true }
+    if @try_every_choice(open, max_stops, edit effort) { return true }
     _ = @take_back(@walks.size - 1)
   }
 
@@ -46,11 +45,11 @@ fn Survey.ends_near(self, ends: [Size]) -> List<Size> {
 
 // Settles the joint, or else leaves things as they were and returns false.
 fn Survey.attempt(edit self, joint: Size, scope: Scope) -> Bool {
-  @max_effort = @outlines.effort + effort_per_attempt + effort_per_end * scope.stop_count
+  var effort = Effort { left: effort_per_attempt + effort_per_end * scope.max_stops }
   var open: List<Size> = [joint], near = List<Size>(), taken = List<Walk>()
-  if @try_every_choice(open, scope.stop_count) { return true }
+  if @try_every_choice(open, scope.max_stops, edit effort) { return true }
 
-  var stop_count = scope.stop_count
+  var max_stops = scope.max_stops
   for _ in 0..scope.reach {
     near.extend(open)
     near = @ends_near(near)
@@ -59,13 +58,13 @@ fn Survey.attempt(edit self, joint: Size, scope: Scope) -> Bool {
       at = @walk_at[end] else continue
       walk = @take_back(at)
       open.extend(walk.joints.map(side => min(side, @outlines.ends[side].beyond)))
-      stop_count = max(stop_count, walk.stop_count())
+      max_stops = max(max_stops, walk.stop_count())
       taken.push(walk)
     }
 
     open.sort()
-    if taken.size > taken_count and @try_every_choice(open, stop_count) { return true }
-    if @is_spent() { break }
+    if taken.size > taken_count and @try_every_choice(open, max_stops, edit effort) { return true }
+    if effort.is_spent() { break }
   }
 
   for walk in taken { @settle(walk) }
@@ -74,10 +73,10 @@ fn Survey.attempt(edit self, joint: Size, scope: Scope) -> Bool {
 
 // Returns false if no way was found. The mistake is nearly always close by, and the walk short.
 fn Survey.mend(edit self, joint: Size) -> Bool {
-  var scope = Scope { stop_count: usual_stop_count, reach: 4 }
+  var scope = Scope { max_stops: usual_stop_count, reach: 4 }
   while not @attempt(joint, scope) {
-    if scope.stop_count >= @outlines.unit_count() { return false }
-    scope = Scope { stop_count: 4 * scope.stop_count, reach: 2 * scope.reach }
+    if scope.max_stops >= @outlines.unit_count() { return false }
+    scope = Scope { max_stops: 4 * scope.max_stops, reach: 2 * scope.reach }
   }
 
   true

@@ -37,7 +37,6 @@ pub data Traced { walks: List<Walk> = [], is_cut_short: Bool = false }
 
 pub type Outlines {
   pub readonly ends: List<EdgeEnd> = [],  // The two ends of an edge are side by side.
-  pub readonly effort: Int = 0,           // about how many corners have been tried
   pub readonly ends_of: Map<Unit, List<Size>> = Map(),
   corners: Map<Size, Size> = Map(),  // the ends that have been settled, each with the one it meets
   met: Set<(Size, Size)> = Set(),    // the pairs of seams that meet at a settled point
@@ -169,6 +168,11 @@ fn Outlines.ways_on(self, walk: Walk) -> List<Size> {
   exits.filter(exit => exit == walk.exits[0] and walk.joints.size is 1 | 4)
 }
 
+// About how many more corners may be tried. Searches that share one find nothing once it's spent.
+pub data Effort { left: Int }
+
+pub fn Effort.is_spent(self) -> Bool { @left < 0 }
+
 // Few points have more stops than this, and none in a layout.
 pub const usual_stop_count = 8
 
@@ -177,23 +181,24 @@ pub const usual_stop_count = 8
 const max_visits = 8
 
 fn Outlines.walk_on(
-  edit self,
+  self,
   edit walk: Walk,
   edit traced: Traced,
   edit visits: Map<Size, Int>,
-  limits: Limits,
+  max_stops: Int,
+  edit effort: Effort,
 ) {
   // The walk can turn to either end of any edge but the one that it came in by. Each of those is
   // checked against the whole walk, so a long one costs more.
   corner_count = @ends_of[@ends[@entry_of(walk)].unit].size - 2
-  @effort += corner_count * (1 + walk.exits.size / 32)
-  if @effort > limits.effort { return }
+  effort.left -= corner_count * (1 + walk.exits.size / 32)
+  if effort.is_spent() { return }
 
   for exit in @ways_on(walk) {
     is_joint = @ends[exit].is_joint
     if exit == walk.exits[0] {
       traced.walks.push(walk)
-    } else if not is_joint and walk.stop_count() == limits.stop_count {
+    } else if not is_joint and walk.stop_count() == max_stops {
       traced.is_cut_short = true
     } else {
       if walk.stop_count() > usual_stop_count {
@@ -203,21 +208,18 @@ fn Outlines.walk_on(
 
       walk.exits.push(exit)
       if is_joint { walk.joints.push(exit) }
-      @walk_on(edit walk, edit traced, edit visits, limits)
+      @walk_on(edit walk, edit traced, edit visits, max_stops, edit effort)
       _ = walk.exits.pop()
       if is_joint { _ = walk.joints.pop() }
     }
   }
 }
 
-// A search leaves out walks with more stops than this, and finds nothing once the effort is spent.
-pub data Limits { stop_count: Int, effort: Int }
-
 // The walks from a joint that agree with what's been settled, shortest first.
-pub fn Outlines.trace(edit self, joint: Size, limits: Limits) -> Traced {
+pub fn Outlines.trace(self, joint: Size, max_stops: Int, edit effort: Effort) -> Traced {
   var walk = Walk { exits: [joint], joints: [joint] }, traced = Traced {}
   var visits = Map<Size, Int>()
-  @walk_on(edit walk, edit traced, edit visits, limits)
+  @walk_on(edit walk, edit traced, edit visits, max_stops, edit effort)
   traced.walks.sort_by(found => found.stop_count())
   traced
 }

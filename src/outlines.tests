@@ -1,18 +1,21 @@
 import ./listing
 
-const unlimited = Limits { stop_count: 99, effort: 1_000_000 }
-
 // No seam is sewn first, so the units are the patches.
 fn outlines_of(list: Str) -> Outlines { Outlines(Work.new(listing.parse(list))) }
 
 // The first joint of the first seam.
 const joint = 1
 
+fn search(outlines: Outlines, max_stops: Int = 99, max_effort: Int = 1_000_000) -> Traced {
+  var effort = Effort { left: max_effort }
+  outlines.trace(joint, max_stops, edit effort)
+}
+
 // The patches that each walk from that joint goes through.
-fn walks_in(list: Str, limits: Limits = unlimited) -> List<Text> {
-  var outlines = outlines_of(list)
+fn walks_in(list: Str) -> List<Text> {
+  outlines = outlines_of(list)
   names = listing.parse(list).patch_names
-  outlines.trace(joint, limits).walks.map(walk => {
+  search(outlines).walks.map(walk => {
     walk.exits.map(exit => names[outlines.ends[exit].unit]).join(" ")
   })
 }
@@ -30,18 +33,17 @@ test "a walk around a crossing passes a slanting seam" {
 }
 
 test "a search says if it left out longer walks" {
-  var outlines = outlines_of(slanted)
-  expect outlines.trace(joint, Limits { ..unlimited, stop_count: 0 })
-    == Traced { is_cut_short: true }
-  expect not outlines.trace(joint, unlimited).is_cut_short
-  expect walks_in(slanted, Limits { ..unlimited, effort: 0 }).is_empty()
+  outlines = outlines_of(slanted)
+  expect search(outlines, max_stops: 0) == Traced { is_cut_short: true }
+  expect not search(outlines).is_cut_short
+  expect search(outlines, max_effort: 0).walks.is_empty()
 }
 
 test "a settled walk rules out its rivals until it's unsettled" {
   var outlines = outlines_of(slanted)
-  [one, other] = outlines.trace(joint, unlimited).walks else panic("there are two walks")
+  [one, other] = search(outlines).walks else panic("there are two walks")
   outlines.settle(one)
   expect outlines.is_settled(joint) and not outlines.fits(other)
   outlines.unsettle(one)
-  expect outlines.trace(joint, unlimited).walks == [one, other]
+  expect search(outlines).walks == [one, other]
 }

@@ -6,7 +6,7 @@
 part mending
 
 import ./junctions { Crossing, Junctions }
-import ./outlines { Limits, Outlines, Walk, other_end, usual_stop_count }
+import ./outlines { Effort, Outlines, Walk, other_end, usual_stop_count }
 import ./sewing { Landings, Work }
 import ./wedges
 
@@ -21,8 +21,7 @@ const effort_per_end = 200
 type Survey {
   outlines: Outlines,
   joints: List<Size>,
-  crossings_left: Int,  // how many more there have to be
-  max_effort: Int,
+  crossings_left: Int,     // how many more there have to be
   walks: List<Walk> = [],  // those that are settled
   walk_at: List<Size?>,    // by end: the position of the settled walk that leaves by it
 }
@@ -34,7 +33,6 @@ fn Survey.new(work: Work) -> Survey {
     joints: ends.filter(end => outlines.ends[end].is_joint and outlines.ends[end].end is :last),
     // Each seam joins two units into one, and each crossing makes one more seam.
     crossings_left: outlines.unit_count() - 1 - work.stages.count(stage => stage is :unsewn),
-    max_effort: base_effort + effort_per_end * ends.size,
     walk_at: List.filled(ends.size, none),
     outlines,
   }
@@ -43,8 +41,6 @@ fn Survey.new(work: Work) -> Survey {
 fn Survey.unsettled(self, joints: [Size]) -> List<Size> {
   joints.filter(joint => not @outlines.is_settled(joint))
 }
-
-fn Survey.is_spent(self) -> Bool { @outlines.effort > @max_effort }
 
 fn Survey.settle(edit self, walk: Walk) {
   @outlines.settle(walk)
@@ -83,11 +79,11 @@ fn Survey.is_in_doubt(self, walk: Walk, walks_from: Map<Size, List<Walk>>) -> Bo
 }
 
 fn Survey.settle_shortest_first(edit self) {
-  var limits = Limits { stop_count: 1, effort: @max_effort }
-  while not @is_spent() {
+  var effort = Effort { left: base_effort + effort_per_end * @outlines.ends.size }, max_stops = 1
+  while not effort.is_spent() {
     var walks_from = Map<Size, List<Walk>>(), is_cut_short = false
     for joint in @unsettled(@joints) {
-      traced = @outlines.trace(joint, limits)
+      traced = @outlines.trace(joint, max_stops, edit effort)
       is_cut_short = is_cut_short or traced.is_cut_short
       walks_from[joint] = traced.walks
     }
@@ -99,8 +95,8 @@ fn Survey.settle_shortest_first(edit self) {
     }
 
     if @walks.size > settled_count { continue }
-    if not is_cut_short or limits.stop_count >= usual_stop_count { return }
-    limits.stop_count += 1 + limits.stop_count / 4
+    if not is_cut_short or max_stops >= usual_stop_count { return }
+    max_stops += 1 + max_stops / 4
   }
 }
 
