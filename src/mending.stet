@@ -57,7 +57,7 @@ fn Survey.attempt(edit self, joint: Size, scope: Scope) -> Bool {
     for end in near {
       at = @walk_at[end] else continue
       walk = @take_back(at)
-      open.extend(walk.joints.map(side => min(side, @outlines.ends[side].beyond)))
+      open.extend(walk.joints.map(side => @outlines.joint_at(side)))
       max_stops = max(max_stops, walk.stop_count())
       taken.push(walk)
     }
@@ -80,4 +80,14 @@ fn Survey.mend(edit self, joint: Size) -> Bool {
   }
 
   true
+}
+
+// Returns false unless every joint gets a walk, and they make the right number of crossings.
+fn Survey.mend_all(edit self) -> Bool {
+  // A joint that has a walk is left as it is, unless too many crossings were found.
+  for joint in copy @joints {
+    if not @mend(joint) { return false }
+  }
+
+  @crossings_left == 0
 }

@@ -81,6 +81,16 @@ pub fn Outlines.new(work: Work) -> Outlines {
 
 pub fn Outlines.unit_count(self) -> Size { @ends_of.size }
 
+// Two edge ends meet at a joint, and a walk could begin from either. So that a joint is only
+// searched once, it always goes by the earlier of the two.
+pub fn Outlines.joint_at(self, end: Size) -> Size { min(end, @ends[end].beyond) }
+
+pub fn Outlines.joints(self) -> List<Size> {
+  List
+    .filled_by(@ends.size, end => Size(end))
+    .filter(end => @ends[end].is_joint and @joint_at(end) == end)
+}
+
 pub fn Outlines.is_settled(self, end: Size) -> Bool { @corners.has(end) }
 
 // Follows a unit's outline along an end's edge, and on round its settled corners. Returns the end

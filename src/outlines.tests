@@ -3,12 +3,10 @@ import ./listing
 // No seam is sewn first, so the units are the patches.
 fn outlines_of(list: Str) -> Outlines { Outlines(Work.new(listing.parse(list))) }
 
-// The first joint of the first seam.
-const joint = 1
-
+// The walks from the first joint.
 fn search(outlines: Outlines, max_stops: Int = 99, max_effort: Int = 1_000_000) -> Traced {
   var effort = Effort { left: max_effort }
-  outlines.trace(joint, max_stops, edit effort)
+  outlines.trace(outlines.joints()[0], max_stops, edit effort)
 }
 
 // The patches that each walk from that joint goes through.
@@ -43,7 +41,7 @@ test "a settled walk rules out its rivals until it's unsettled" {
   var outlines = outlines_of(slanted)
   [one, other] = search(outlines).walks else panic("there are two walks")
   outlines.settle(one)
-  expect outlines.is_settled(joint) and not outlines.fits(other)
+  expect outlines.is_settled(outlines.joints()[0]) and not outlines.fits(other)
   outlines.unsettle(one)
   expect search(outlines).walks == [one, other]
 }

@@ -28,12 +28,11 @@ type Survey {
 
 fn Survey.new(work: Work) -> Survey {
   outlines = Outlines(work)
-  ends = List.filled_by(outlines.ends.size, end => Size(end))
   Survey {
-    joints: ends.filter(end => outlines.ends[end].is_joint and outlines.ends[end].end is :last),
+    joints: outlines.joints(),
     // Each seam joins two units into one, and each crossing makes one more seam.
     crossings_left: outlines.unit_count() - 1 - work.stages.count(stage => stage is :unsewn),
-    walk_at: List.filled(ends.size, none),
+    walk_at: List.filled(outlines.ends.size, none),
     outlines,
   }
 }
@@ -71,9 +70,7 @@ fn Survey.is_in_doubt(self, walk: Walk, walks_from: Map<Size, List<Walk>>) -> Bo
     next = [other_end(stop), other_end(@outlines.ends[stop].beyond)]
     next.all(end => @outlines.ends[end].is_joint and not @outlines.is_settled(end))
       and next.any(end => {
-        walks_from[min(end, @outlines.ends[end].beyond)].all(
-          other => @outlines.takes_in(other, through)
-        )
+        walks_from[@outlines.joint_at(end)].all(other => @outlines.takes_in(other, through))
       })
   })
 }
@@ -103,19 +100,13 @@ fn Survey.settle_shortest_first(edit self) {
 fn Survey.of(work: Work) -> Survey {
   var survey = Survey(work)
   survey.settle_shortest_first()
+  left_over = survey.unsettled(survey.joints)
+  if survey.mend_all() { return survey }
 
-  // If every joint has a walk, only the count of crossings can be wrong, and any seam will do.
-  misfit = Misfit {
-    seam: survey.outlines.ends[survey.unsettled(survey.joints).first() else 0].seam,
-  }
-
-  // A joint that has a walk is left as it is, unless too many crossings were found.
-  for joint in copy survey.joints {
-    if not survey.mend(joint) { fail misfit }
-  }
-
-  if survey.crossings_left != 0 { fail misfit }
-  survey
+  // The first joint that the shortest walks left over is where the trouble first showed. Mending
+  // moves walks about, so the joint at which it gave up may be further from the slip. If none was
+  // left over, only the count of crossings is wrong, and any seam will do.
+  fail Misfit { seam: survey.outlines.ends[left_over.first() else 0].seam }
 }
 
 // A crossing, as each of its two seams sees it.
