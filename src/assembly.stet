@@ -2,7 +2,7 @@
 // order and every page agree on them.
 part proofs/assembly
 
-import ./listing { patch_key }
+import ./naming { patch_key }
 import ./planning { Plan }
 import ./quilt { Quilt, Seam }
 import ./rules { unit_after }

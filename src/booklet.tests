@@ -5,6 +5,7 @@ import ./cloth { Stitch }
 import ./instructions
 import ./layout { laid_out }
 import ./listing
+import ./naming { patch_key }
 import ./planning
 import ./sketches
 import ./slants
@@ -184,8 +185,8 @@ test "no unit is called what a patch is, in the order or on the pages" (size: Wi
     }
   }
 
-  patch_keys = Set.of(quilt.patch_names.map(name => listing.patch_key(name)))
-  expect unit_names.filter(name => patch_keys.has(listing.patch_key(name))) == []
+  patch_keys = Set.of(quilt.patch_names.map(name => patch_key(name)))
+  expect unit_names.filter(name => patch_keys.has(patch_key(name))) == []
 }
 
 test "no print is under 18 points" {

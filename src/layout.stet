@@ -1,6 +1,6 @@
 // The patches of a quilt that was typed as rows, and where each one lies.
 import graph
-import ./listing { patch_key }
+import ./naming { patch_key }
 import ./rows { Square, Typed }
 
 // A corner of the squares, across and then down from the quilt's top left.

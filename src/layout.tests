@@ -1,3 +1,5 @@
+import ./listing
+
 pub fn laid_out(text: Str) -> Layout {
   lines = listing.lines_of(text)
   Layout.of(rows.parse(lines, rows.find_layout(lines) else panic("it's a layout")))

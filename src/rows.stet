@@ -1,6 +1,7 @@
 // Reads a quilt that's typed as it lies, in rows of squares. README.md describes it.
 import unicode
-import ./listing { Patches, patch_key, single_spaced }
+import ./listing
+import ./naming { Patches, patch_key, single_spaced }
 
 // A square is two triangles, on either side of a / or a \. One that isn't cut has two of the same.
 pub data Square { left: Size, right: Size, is_rising: Bool = true }
