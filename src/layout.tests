@@ -1,7 +1,7 @@
-import ./listing
+import ./typing
 
 pub fn laid_out(text: Str) -> Layout {
-  lines = listing.lines_of(text)
+  lines = typing.lines_of(text)
   Layout.of(rows.parse(lines, rows.find_layout(lines) else panic("it's a layout")))
 }
 

@@ -1,4 +1,5 @@
 import random
+import unicode
 import ./cloth
 
 test "reads a title and seams, and skips notes and blank lines" {

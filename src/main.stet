@@ -17,6 +17,7 @@ import ./rows
 import ./rules
 import ./stars
 import ./tracing { Traced }
+import ./typing
 
 // The N of --per-sitting, which may have any number of digits.
 data StepCount { limit: Limit }
@@ -65,7 +66,7 @@ fn read_list(file: cli.FileOrDash?) -> Text {
     else fail Failure { exit_code: 2, message: "the list has to be saved as plain text, in UTF-8" }
 }
 
-fn lines_in(file: Str) -> List<Text> { listing.lines_of(file.trim_prefix("\u{feff}")) }
+fn lines_in(file: Str) -> List<Text> { typing.lines_of(file.trim_prefix("\u{feff}")) }
 
 // There's none if the lines are a list of seams.
 fn read_layout(lines: [Text]) -> Traced? {

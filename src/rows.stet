@@ -1,7 +1,8 @@
 // Reads a quilt that's typed as it lies, in rows of squares. README.md describes it.
 import unicode
-import ./listing
+import ./mistakes { Mistake }
 import ./naming { Patches, patch_key, single_spaced }
+import ./typing
 
 // A square is two triangles, on either side of a / or a \. One that isn't cut has two of the same.
 pub data Square { left: Size, right: Size, is_rising: Bool = true }
@@ -25,42 +26,6 @@ pub type Typed {
   claim @rows.size > 0
   claim every row in @rows { row.squares.size == @rows[0].squares.size }
 
-pub type Mistake =
-  | before_layout(line: Int)
-  | no_rows(line: Int)
-  | wrong_length(line: Int, length: Int, first_length: Int)
-  | tab(line: Int, before: Text, after: Text)
-  | semicolon(line: Int)
-  | missing_name(line: Int)
-  | two_cuts(line: Int, square: Text)
-  | bar(line: Int, name: Text)
-  | hash(line: Int, name: Text)
-  | as_in_a_list(listing.Mistake)
-
-pub fn Mistake.message(self) -> Text {
-  match self {
-    :before_layout(line) =>
-      "line {line}: only the title and notes can come before layout:. Give either seams or rows"
-    :no_rows(line) =>
-      "line {line}: there are no rows after layout:. Write one on each line, as in: apron, tie"
-    :wrong_length(line, length, first_length) =>
-      "line {line}: this row has {length.with_noun("square", "squares")}, and the first row has "
-        + first_length.with_commas()
-    :tab(line, before, after) =>
-      "line {line}: there's a tab between \"{before}\" and \"{after}\". Put commas between the "
-        + "squares"
-    :semicolon(line) =>
-      "line {line}: this row has a semicolon and no comma. Put commas between the squares"
-    :missing_name(line) => "line {line}: a patch's name is missing beside a comma or a cut"
-    :two_cuts(line, square) => "line {line}: a square can only have one cut, unlike \"{square}\""
-    :bar(line, name) =>
-      "line {line}: \"{name}\" has a | in it. A layout has no seams, only commas between squares"
-    :hash(line, name) =>
-      "line {line}: a name can't begin with #, as \"{name}\" does. Notes go before layout:"
-    :as_in_a_list(mistake) => mistake.message()
-  }
-}
-
 // The position of the line that begins a layout. A list of seams has none.
 pub fn find_layout(lines: [Text]) -> Size? {
   lines.find_where(text => {
@@ -74,15 +39,8 @@ fn parse_title(lines: [Text]) -> Text? {
   var title: Text? = none
   for index, text in lines {
     line = index + 1
-    if text.starts_with("#") and listing.may_be_a_seam(text, Patches {}) {
-      fail Mistake.as_in_a_list(:note_or_seam(line))
-    }
-
-    if text.is_empty() or text.starts_with("#") { continue }
-    if not listing.is_printable(text) { fail Mistake.as_in_a_list(:control_character(line)) }
-    given = listing.title_in(text) else fail Mistake.before_layout(line)
-    if title is not none { fail Mistake.as_in_a_list(:second_title(line)) }
-    if not given.is_empty() { title = given }
+    typing.check_note(text, line, Patches {})
+    if not typing.read_note_or_title(text, line, edit title) { fail Mistake.before_layout(line) }
   }
 
   title
@@ -91,7 +49,7 @@ fn parse_title(lines: [Text]) -> Text? {
 fn parse_name(words: [Str], line: Int, edit names: Patches) -> Size {
   name = words.join(" ")
   key = patch_key(name)
-  if key.is_empty() { fail Mistake.missing_name(line) }
+  if key.is_empty() { fail Mistake.missing_square_name(line) }
   if key.has('|') { fail Mistake.bar(line, name) }
   if key.starts_with("#") { fail Mistake.hash(line, name) }
   names.find_or_add(name, key)
@@ -138,7 +96,7 @@ pub fn parse(lines: [Text], start: Size) -> Typed {
   for index in start + 1..lines.size {
     (text, line) = (single_spaced(lines[index]), index + 1)
     if text.is_empty() { continue }
-    if not listing.is_printable(text) { fail Mistake.as_in_a_list(:control_character(line)) }
+    typing.check_printable(text, line)
     check_for_commas(lines[index], line)
 
     var squares = List<Square>()

@@ -2,7 +2,7 @@ import random
 import ./sketches
 
 fn read(text: Str) -> Typed {
-  lines = listing.lines_of(text)
+  lines = typing.lines_of(text)
   parse(lines, find_layout(lines) else panic("it's a layout"))
 }
 
@@ -24,9 +24,9 @@ test "reads a title and rows, and skips blank lines" {
 }
 
 test "only a line that's just layout: begins one" {
-  expect find_layout(listing.lines_of("title: a\n\t{each("Layout:", "layout :")} \nb, c")) == 1
+  expect find_layout(typing.lines_of("title: a\n\t{each("Layout:", "layout :")} \nb, c")) == 1
   for list in ["layout: | a", "a | layout:", "# layout:", "title: layout:", "layout", "layout: a"] {
-    expect find_layout(listing.lines_of(list)) is none
+    expect find_layout(typing.lines_of(list)) is none
   }
 }
 
