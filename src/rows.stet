@@ -46,8 +46,27 @@ fn parse_title(lines: [Text]) -> Text? {
   title
 }
 
-fn parse_name(words: [Str], line: Int, edit names: Patches) -> Size {
-  name = words.join(" ")
+// A word of a square, and how many tabs come before it there.
+data Word { text: Str, tab_count: Size }
+
+fn words_in(square: Str) -> List<Word> {
+  var words = List<Word>()
+  for tab_count, cell in square.split('\t').list() {
+    for text in unicode.words(cell) { words.push(Word { text, tab_count }) }
+  }
+
+  words
+}
+
+fn joined(words: [Word]) -> Text { words.map(word => word.text).join(" ") }
+
+// It goes by the key, so that a character that can't be seen doesn't turn a cut into a name.
+fn Word.is_a_cut(self) -> Bool {
+  (@text.has('/') or @text.has('\\')) and patch_key(@text) is "/" | "\\"
+}
+
+fn parse_name(words: [Word], line: Int, edit names: Patches) -> Size {
+  name = joined(words)
   key = patch_key(name)
   if key.is_empty() { fail Mistake.missing_square_name(line) }
   if key.has('|') { fail Mistake.bar(line, name) }
@@ -55,38 +74,40 @@ fn parse_name(words: [Str], line: Int, edit names: Patches) -> Size {
   names.find_or_add(name, key)
 }
 
-// It goes by the key, so that a character that can't be seen doesn't turn a cut into a name.
-fn is_a_cut(word: Str) -> Bool {
-  (word.has('/') or word.has('\\')) and patch_key(word) is "/" | "\\"
-}
-
-fn parse_square(text: Str, line: Int, edit names: Patches) -> Square {
-  words = text.words().list()
-  if words.count(word => is_a_cut(word)) > 1 { fail Mistake.two_cuts(line, text.trim()) }
-  cut = words.find_where(word => is_a_cut(word)) else {
+fn parse_square(words: [Word], line: Int, edit names: Patches) -> Square {
+  if words.count(word => word.is_a_cut()) > 1 { fail Mistake.two_cuts(line, joined(words)) }
+  cut = words.find_where(word => word.is_a_cut()) else {
     name = parse_name(words, line, edit names)
     return Square { left: name, right: name }
   }
 
   left = parse_name(words[..cut], line, edit names)
   right = parse_name(words[cut + 1..], line, edit names)
-  Square { left, right, is_rising: words[cut].has('/') }
+  Square { left, right, is_rising: words[cut].text.has('/') }
 }
 
-// A row from a spreadsheet has tabs or semicolons between its squares, and would be read as one
-// name.
-fn check_for_commas(row: Str, line: Int) {
-  if row.has(';') and not row.has(',') { fail Mistake.semicolon(line) }
-  for square in row.split(',') {
-    if not square.has('\t') { continue }
-    var cells = square.split('\t')
-      .map(cell => unicode.words(cell).filter(word => not patch_key(word).is_empty()))
-    cells.retain(words => not words.is_empty())
-    for at in 1..cells.size {
-      (before, after) = (cells[at - 1][cells[at - 1].size - 1], cells[at][0])
-      if not (is_a_cut(before) or is_a_cut(after)) { fail Mistake.tab(line, before, after) }
-    }
+// Refuses a tab between two words of one name. A word that can't be seen doesn't count.
+fn check_for_tabs(square: [Word], line: Int) {
+  if square.all(word => word.tab_count == 0) { return }
+  seen = square.filter(word => not patch_key(word.text).is_empty())
+  for name in seen.split_where(word => word.is_a_cut()) {
+    first = name.first() else continue
+    next = name.find_where(word => word.tab_count > first.tab_count) else continue
+    fail Mistake.tab(line, name[next - 1].text, name[next].text)
   }
+}
+
+fn parse_row(row: Str, line: Int, edit names: Patches) -> List<Square> {
+  written = row.split(',').map(square => words_in(square))
+
+  // A row from a spreadsheet has tabs or semicolons between its squares, and would be read as one
+  // name. That's reported first, since it may be the cause of any other mistake.
+  if written.size == 1 and row.has(';') { fail Mistake.semicolon(line) }
+  for words in written { check_for_tabs(words, line) }
+
+  var squares = List<Square>()
+  for words in written { squares.push(parse_square(words, line, edit names)) }
+  squares
 }
 
 // `start` is the position of the line that begins the layout.
@@ -97,10 +118,7 @@ pub fn parse(lines: [Text], start: Size) -> Typed {
     (text, line) = (single_spaced(lines[index]), index + 1)
     if text.is_empty() { continue }
     typing.check_printable(text, line)
-    check_for_commas(lines[index], line)
-
-    var squares = List<Square>()
-    for written in text.split(',') { squares.push(parse_square(written, line, edit names)) }
+    squares = parse_row(lines[index], line, edit names)
     if rows.first() is some(first) and first.squares.size != squares.size {
       fail Mistake.wrong_length(line, squares.size, first.squares.size)
     }

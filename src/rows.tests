@@ -62,6 +62,11 @@ test "every square and triangle needs a name" {
     == "a patch's name is missing beside a comma or a cut"
 }
 
+test "a tab is reported with the words beside it, before any other mistake in the row" {
+  expect mistake_in_row(each("#c, d / old red\t\u{200b} tie top\them", "c /\td / old red\t\ttie"))
+    == "there's a tab between \"red\" and \"tie\". Put commas between the squares"
+}
+
 test "a mistake in a square is reported with what was typed" {
   expect mistake_in_row("c, d / e \\ f") == "a square can only have one cut, unlike \"d / e \\ f\""
   expect mistake_in_row("c | d").starts_with("\"c | d\" has a | in it")
