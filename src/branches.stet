@@ -140,9 +140,9 @@ fn Page.spread_out(edit self, packed_height: Int) {
 }
 
 // The pages are numbered on from `first_page`.
-pub data Layout { first_page: Int, pages: List<Page>, page_of: List<Int> }  // page_of is by unit.
+pub data Branches { first_page: Int, pages: List<Page>, page_of: List<Int> }  // page_of is by unit.
 
-spec fn Layout.shows_making_of(self, at: Int) -> Bool {
+spec fn Branches.shows_making_of(self, at: Int) -> Bool {
   number = @page_of.get(at) else return false
   page = @pages.get(number - @first_page) else return false
   page.nodes.any(node => node.makes(at))
@@ -248,7 +248,7 @@ spec fn is_on_sheet(sheets: [Sheet], first_page: Int, page_of: [Int], at: Int) -
   sheet.figures.has(at)
 }
 
-pub fn lay_out(assembly: Assembly, first_page: Int = 1) -> Layout {
+pub fn lay_out(assembly: Assembly, first_page: Int = 1) -> Branches {
   claim result.first_page == first_page
   claim every page in result.pages { are_lettered(page.nodes, assembly.units, result.page_of) }
 
@@ -291,5 +291,5 @@ pub fn lay_out(assembly: Assembly, first_page: Int = 1) -> Layout {
 
   placer = Placer { assembly, figures, page_of }
   pages = sheets.map(sheet => placer.page_for(sheet, next_pages))
-  Layout { first_page, pages, page_of: placer.page_of }
+  Branches { first_page, pages, page_of: placer.page_of }
 }

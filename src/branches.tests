@@ -17,10 +17,10 @@ test "a pinwheel fits on one page" {
 
 test "a sixth sitting goes on the next page" {
   list = "p | q\np, q | r\nq, r | s\nr, s | t\ns, t | u\nt, u | v"
-  layout = lay_out(assembled(list))
-  expect layout.page_of == [1, 1, 1, 1, 1, 2]
-  expect layout.pages[0].nodes.last()?.next_page == 2
-  expect layout.pages[1].nodes.map(node => words_on(node))
+  tree = lay_out(assembled(list))
+  expect tree.page_of == [1, 1, 1, 1, 1, 2]
+  expect tree.pages[0].nodes.last()?.next_page == 2
+  expect tree.pages[1].nodes.map(node => words_on(node))
     == ["block E from page 1", "v", "quilt top F"]
 }
 

@@ -3,7 +3,7 @@
 import graph
 import ./junctions { Crossing, Junctions }
 import ./quilt { Quilt, Seam, are_same_seams, have_own_labels, side_of, sides_add_up }
-import ./sewing { Landings, Unit, Work, whole_seams_sewn }
+import ./sewing { Landings, UnitId, Work, whole_seams_sewn }
 
 // A seam is outermost if it doesn't run into a crossed seam, even by way of others. It can be left
 // until last in its part of the quilt, so letting it run through never makes a pinwheel.
@@ -57,20 +57,20 @@ fn choose(edit work: Work, found: Junctions, max_one_by_one: Int?) -> List<Cross
 }
 
 // A place along a seam, with how many patches come before it on each side.
-data Place { seam: Size, left: Size = 0, right: Size = 0 }
+data SeamPlace { seam: Size, left: Size = 0, right: Size = 0 }
 
-fn place_of(crossing: Crossing) -> Place {
-  Place { seam: crossing.seam, left: crossing.left, right: crossing.right }
+fn place_of(crossing: Crossing) -> SeamPlace {
+  SeamPlace { seam: crossing.seam, left: crossing.left, right: crossing.right }
 }
 
-fn by_seam(places: [Place], seam_count: Size) -> List<List<Place>> {
-  var found = List.filled(seam_count, List<Place>())
+fn by_seam(places: [SeamPlace], seam_count: Size) -> List<List<SeamPlace>> {
+  var found = List.filled(seam_count, List<SeamPlace>())
   for place in places { found[place.seam].push(place) }
   found
 }
 
 // `crossings` are in order along the seam's left side.
-fn divide(seam: Seam, crossings: [Place]) -> List<Seam> {
+fn divide(seam: Seam, crossings: [SeamPlace]) -> List<Seam> {
   claim are_same_seams(result, [seam])
 
   var parts = List<Seam>(), left = 0, right = 0
@@ -100,7 +100,7 @@ fn divide(seam: Seam, crossings: [Place]) -> List<Seam> {
 }
 
 // `chosen` has the crossings at which to divide each seam.
-fn divide_all(seams: [Seam], chosen: [List<Place>]) -> List<Seam> {
+fn divide_all(seams: [Seam], chosen: [List<SeamPlace>]) -> List<Seam> {
   claim are_same_seams(result, seams)
 
   var divided = List<Seam>()
@@ -191,7 +191,7 @@ pub fn without_crossings<E>(
   }
 }
 
-fn divided_at(listed: Quilt, places: [Place]) -> Quilt {
+fn divided_at(listed: Quilt, places: [SeamPlace]) -> Quilt {
   claim result.is_same_as(listed)
 
   chosen = by_seam(places.sorted_by(place => place.left), listed.seams.size)
@@ -201,16 +201,16 @@ fn divided_at(listed: Quilt, places: [Place]) -> Quilt {
 // What's left to sew, as a smaller quilt whose patches are the units that have been made.
 type Remainder {
   quilt: Quilt,
-  starts: List<Place>,     // where each of its seams begins, along a listed one
-  cuts: List<Place> = [],  // where the listed seams have been divided so far
+  starts: List<SeamPlace>,     // where each of its seams begins, along a listed one
+  cuts: List<SeamPlace> = [],  // where the listed seams have been divided so far
 }
 
 // Sets the sewn seams aside, and divides the others at the crossings that were chosen for each.
-fn Remainder.shrink(edit self, work: Work, chosen: [List<Place>]) {
-  var units = Map<Unit, Size>(), patch_for = List<Size>()
+fn Remainder.shrink(edit self, work: Work, chosen: [List<SeamPlace>]) {
+  var units = Map<UnitId, Size>(), patch_for = List<Size>()
   for unit in work.unit_of { patch_for.push(units.get_or_insert(unit, units.size)) }
 
-  var seams = List<Seam>(), starts = List<Place>()
+  var seams = List<Seam>(), starts = List<SeamPlace>()
   for index, seam in work.seams {
     if work.stages[index] is :sewn { continue }
     left = seam.left.map(patch => patch_for[patch])
@@ -234,7 +234,7 @@ fn Remainder.shrink(edit self, work: Work, chosen: [List<Place>]) {
 pub fn without_plain_crossings(listed: Quilt) -> Quilt {
   claim result.is_same_as(listed) and have_own_labels(result.seams)
 
-  starts = List.filled_by(listed.seams.size, seam => Place { seam })
+  starts = List.filled_by(listed.seams.size, seam => SeamPlace { seam })
   var rest = Remainder { quilt: listed, starts }
   loop {
     var work = whole_seams_sewn(rest.quilt)

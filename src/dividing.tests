@@ -22,7 +22,7 @@ test "a seam is divided where others cross it, and its parts are numbered along 
 
 test "crossings that are out of order on one side don't divide a seam twice" {
   listed = listing.parse("a, b, c | d, e, f")
-  crossings = [(1, 2), (2, 1)].map(((left, right)) => Place { seam: 0, left, right })
+  crossings = [(1, 2), (2, 1)].map(((left, right)) => SeamPlace { seam: 0, left, right })
   expect written(divide(listed.seams[0], crossings), listed.patch_names)
     == ["1: a | d e", "1: b c | f"]
 }

@@ -4,7 +4,7 @@
 // that seam has to end. So each half gets an outline of its own, and is checked in turn. A corner
 // that isn't known is left open, as if the quilt's edge were there, which rules nothing out.
 import ./quilt { End }
-import ./sewing { Unit, Work }
+import ./sewing { UnitId, Work }
 
 // The stretch of a patch's outline that lies along a seam.
 pub data Edge { seam: Size, patch: Size }
@@ -14,9 +14,9 @@ pub type Link = (Edge, Edge)
 
 pub type Insides {
   work: read Work,
-  parents: List<Unit?>,                     // by unit: the one that it went into
-  seam_counts: List<Int>,                   // by patch
-  links_of: Map<Unit, List<Link>> = Map(),  // those that are known
+  parents: List<UnitId?>,                     // by unit: the one that it went into
+  seam_counts: List<Int>,                     // by patch
+  links_of: Map<UnitId, List<Link>> = Map(),  // those that are known
   effort_left: Int,
 }
 
@@ -58,7 +58,7 @@ pub fn Insides.new(work: Work, corners: [Link], max_effort: Int) -> Insides {
   insides
 }
 
-fn Insides.is_in(edit self, patch: Size, unit: Unit) -> Bool {
+fn Insides.is_in(edit self, patch: Size, unit: UnitId) -> Bool {
   var holder = patch
   while holder < unit and @parents[holder] is some(parent) {
     holder = parent
@@ -89,7 +89,7 @@ fn can_be_ends(cuts: [Link]) -> Bool {
   [one.0, one.1].all(edge => edge.seam != other.0.seam and edge.seam != other.1.seam)
 }
 
-fn Insides.fits_unit(edit self, unit: Unit, links: [Link]) -> Bool {
+fn Insides.fits_unit(edit self, unit: UnitId, links: [Link]) -> Bool {
   @effort_left -= 1 + links.size
   if @effort_left < 0 { return true }
   step = @work.steps.get(unit - @work.unit_of.size) else return @fits_patch(unit, links)

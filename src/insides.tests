@@ -44,7 +44,7 @@ fn real_corners(quilt: Quilt, work: Work, stitches: [Stitch]) -> List<Link> {
     List.filled_by(quilt.patch_names.size, patch => patch),
     patch => (quilt.patch_names[patch], patch),
   )
-  var edges_at = Map<(Point, Unit), List<Edge>>()
+  var edges_at = Map<(Point, UnitId), List<Edge>>()
   for stitch in stitches {
     (one, other) = (patch_of[stitch.patches.0], patch_of[stitch.patches.1])
     seam = quilt.seams.find_where(seam => {

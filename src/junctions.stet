@@ -7,7 +7,7 @@
 // That's quick, and what it finds is right. But it misses any point at which further seams are
 // still unsewn, such as a slanting seam that stops at a crossing. survey.stet finds those too.
 import ./quilt { End, Quilt }
-import ./sewing { Landings, Unit, Work }
+import ./sewing { Landings, UnitId, Work }
 
 // A place on one side of a seam where two neighboring patches aren't yet in the same unit.
 pub data Joint {
@@ -15,7 +15,7 @@ pub data Joint {
   is_left: Bool,
   at: Size,  // This many of the side's patches come before it.
   patches: (Size, Size),
-  units: (Unit, Unit),
+  units: (UnitId, UnitId),
 }
 
 fn Joint.is_opposite(self, other: Joint) -> Bool {
@@ -23,9 +23,9 @@ fn Joint.is_opposite(self, other: Joint) -> Bool {
 }
 
 // Two units, whichever way round they were given.
-type Pair = (Unit, Unit)
+type Pair = (UnitId, UnitId)
 
-fn pair_of(units: (Unit, Unit)) -> Pair { (min(units.0, units.1), max(units.0, units.1)) }
+fn pair_of(units: (UnitId, UnitId)) -> Pair { (min(units.0, units.1), max(units.0, units.1)) }
 
 fn joints(work: Work) -> List<Joint> {
   var found = List<Joint>()

@@ -28,15 +28,15 @@ pub type Layout {
 }
 
 // An inner corner is between two rows, so it has the line of each.
-pub data Place { line: Int, next_line: Int, column: Int }
+pub data Corner { line: Int, next_line: Int, column: Int }
 
 pub type Mistake =
   | one_patch(line: Int, name: Text)
   | same_name(line: Int, name: Text, other_line: Int)
-  | inward_corner(Place, name: Text)
-  | none_runs_through(Place, names: List<Text>)
+  | inward_corner(Corner, name: Text)
+  | none_runs_through(Corner, names: List<Text>)
 
-fn Place.words(self) -> Text {
+fn Corner.words(self) -> Text {
   "after square {@column}, between this row and the one on line {@next_line}"
 }
 
@@ -46,11 +46,11 @@ pub fn Mistake.message(self) -> Text {
     :same_name(line, name, other_line) =>
       "line {line}: once patches are numbered, \"{name}\" would be the name of two, here and on "
         + "line {other_line}. Rename one"
-    :inward_corner(place, name) =>
-      "line {place.line}: \"{name}\" has an inward corner {place.words()}. That needs a set-in "
+    :inward_corner(corner, name) =>
+      "line {corner.line}: \"{name}\" has an inward corner {corner.words()}. That needs a set-in "
         + "seam, so give part of it another name"
-    :none_runs_through(place, names) =>
-      "line {place.line}: \"{names.join("\" and \"")}\" meet {place.words()}, and no seam runs "
+    :none_runs_through(corner, names) =>
+      "line {corner.line}: \"{names.join("\" and \"")}\" meet {corner.words()}, and no seam runs "
         + "through there. That needs a set-in seam, so give part of one another name"
   }
 }
@@ -152,15 +152,15 @@ fn own_names(origins: [Origin], typed_names: [Text]) -> List<Text> {
 fn Layout.check_corners(self, typed: Typed) {
   for point in @inner_points() {
     (column, row) = point
-    place = Place { line: typed.rows[row - 1].line, next_line: typed.rows[row].line, column }
+    corner = Corner { line: typed.rows[row - 1].line, next_line: typed.rows[row].line, column }
     around = @around(point)
     if around.all(patch => patch == around[0]) { continue }
     if around.first_where(patch => around.count(other => other == patch) > 4) is some(patch) {
-      fail Mistake.inward_corner(place, @patch_names[patch])
+      fail Mistake.inward_corner(corner, @patch_names[patch])
     }
 
     if @seams_through(point).is_empty() {
-      fail Mistake.none_runs_through(place, Set.of(around).map(patch => @patch_names[patch]))
+      fail Mistake.none_runs_through(corner, Set.of(around).map(patch => @patch_names[patch]))
     }
   }
 }

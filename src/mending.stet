@@ -19,10 +19,10 @@ fn Survey.try_every_choice(edit self, joints: [Size], max_stops: Int, edit effor
   open = @unsettled(joints)
   if open.is_empty() { return @crossings_left >= 0 }
 
-  var fewest = @outlines.trace(open[0], max_stops, edit effort).walks
+  var fewest = @outlines.walks_from(open[0], max_stops, edit effort).walks
   for joint in open[1..] {
     if fewest.size <= 1 { break }
-    walks = @outlines.trace(joint, max_stops, edit effort).walks
+    walks = @outlines.walks_from(joint, max_stops, edit effort).walks
     if walks.size < fewest.size { fewest = walks }
   }
 

@@ -6,7 +6,7 @@
 //
 // No seam may be open. Every unit is then convex, which rules out most wrong guesses.
 import ./quilt { End }
-import ./sewing { Unit, Work }
+import ./sewing { UnitId, Work }
 
 // One end of a unit's edge.
 pub data EdgeEnd {
@@ -14,7 +14,7 @@ pub data EdgeEnd {
   is_left: Bool,
   end: End,
   at: Size,  // This many of the side's patches come before it.
-  unit: Unit,
+  unit: UnitId,
   // At a joint, this is the next edge along the same side. At the seam's own end, it's the edge on
   // the other side.
   beyond: Size,
@@ -33,11 +33,11 @@ pub fn Walk.is_crossing(self) -> Bool { @joints.size == 4 }
 pub fn Walk.stop_count(self) -> Int { @exits.size - @joints.size }
 
 // The walks from one joint, and whether there might be others that pass more stops.
-pub data Traced { walks: List<Walk> = [], is_cut_short: Bool = false }
+pub data FoundWalks { walks: List<Walk> = [], is_cut_short: Bool = false }
 
 pub type Outlines {
   pub readonly ends: List<EdgeEnd> = [],  // The two ends of an edge are side by side.
-  pub readonly ends_of: Map<Unit, List<Size>> = Map(),
+  pub readonly ends_of: Map<UnitId, List<Size>> = Map(),
   corners: Map<Size, Size> = Map(),  // the ends that have been settled, each with the one it meets
   met: Set<(Size, Size)> = Set(),    // the pairs of seams that meet at a settled point
 }
@@ -112,7 +112,7 @@ fn Outlines.can_turn(self, entry: Size, exit: Size) -> Bool {
   far != exit or (edge_count >= 3 and 2 * edge_count == @ends_of[@ends[exit].unit].size)
 }
 
-fn Outlines.lies_along(self, unit: Unit, seam: Size) -> Bool {
+fn Outlines.lies_along(self, unit: UnitId, seam: Size) -> Bool {
   @ends_of[unit].any(end => @ends[end].seam == seam)
 }
 
@@ -193,7 +193,7 @@ const max_visits = 8
 fn Outlines.walk_on(
   self,
   edit walk: Walk,
-  edit traced: Traced,
+  edit found: FoundWalks,
   edit visits: Map<Size, Int>,
   max_stops: Int,
   edit effort: Effort,
@@ -207,9 +207,9 @@ fn Outlines.walk_on(
   for exit in @ways_on(walk) {
     is_joint = @ends[exit].is_joint
     if exit == walk.exits[0] {
-      traced.walks.push(walk)
+      found.walks.push(walk)
     } else if not is_joint and walk.stop_count() == max_stops {
-      traced.is_cut_short = true
+      found.is_cut_short = true
     } else {
       if walk.stop_count() > usual_stop_count {
         visits.increment(exit)
@@ -218,7 +218,7 @@ fn Outlines.walk_on(
 
       walk.exits.push(exit)
       if is_joint { walk.joints.push(exit) }
-      @walk_on(edit walk, edit traced, edit visits, max_stops, edit effort)
+      @walk_on(edit walk, edit found, edit visits, max_stops, edit effort)
       _ = walk.exits.pop()
       if is_joint { _ = walk.joints.pop() }
     }
@@ -226,12 +226,12 @@ fn Outlines.walk_on(
 }
 
 // The walks from a joint that agree with what's been settled, shortest first.
-pub fn Outlines.trace(self, joint: Size, max_stops: Int, edit effort: Effort) -> Traced {
-  var walk = Walk { exits: [joint], joints: [joint] }, traced = Traced {}
+pub fn Outlines.walks_from(self, joint: Size, max_stops: Int, edit effort: Effort) -> FoundWalks {
+  var walk = Walk { exits: [joint], joints: [joint] }, found = FoundWalks {}
   var visits = Map<Size, Int>()
-  @walk_on(edit walk, edit traced, edit visits, max_stops, edit effort)
-  traced.walks.sort_by(found => found.stop_count())
-  traced
+  @walk_on(edit walk, edit found, edit visits, max_stops, edit effort)
+  found.walks.sort_by(one => one.stop_count())
+  found
 }
 
 // Each corner of a walk, as its entry and its exit.

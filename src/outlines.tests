@@ -4,9 +4,9 @@ import ./listing
 fn outlines_of(list: Str) -> Outlines { Outlines(Work.new(listing.parse(list))) }
 
 // The walks from the first joint.
-fn search(outlines: Outlines, max_stops: Int = 99, max_effort: Int = 1_000_000) -> Traced {
+fn search(outlines: Outlines, max_stops: Int = 99, max_effort: Int = 1_000_000) -> FoundWalks {
   var effort = Effort { left: max_effort }
-  outlines.trace(outlines.joints()[0], max_stops, edit effort)
+  outlines.walks_from(outlines.joints()[0], max_stops, edit effort)
 }
 
 // The patches that each walk from that joint goes through.
@@ -32,7 +32,7 @@ test "a walk around a crossing passes a slanting seam" {
 
 test "a search says if it left out longer walks" {
   outlines = outlines_of(slanted)
-  expect search(outlines, max_stops: 0) == Traced { is_cut_short: true }
+  expect search(outlines, max_stops: 0) == FoundWalks { is_cut_short: true }
   expect not search(outlines).is_cut_short
   expect search(outlines, max_effort: 0).walks.is_empty()
 }

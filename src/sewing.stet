@@ -6,7 +6,7 @@ import ./rules { Table, are_apart, finishes_follow_starts, has_reached, stage_af
 
 // A piece of work that can be picked up. The first units are the patches themselves, with their own
 // numbers, and each step then makes the next one.
-pub type Unit = Size
+pub type UnitId = Size
 
 // A start only joins the two patches at one end, and leaves the rest of the seam open.
 pub type Action = whole | start(End) | finish
@@ -24,13 +24,13 @@ pub data Move { seam: Size, action: Action }
 
 // A move that has been made, with the units that were on its two sides. For a finish, those
 // are the same unit.
-pub data Step { sitting: Int, seam: Size, action: Action, left: Unit, right: Unit }
+pub data Step { sitting: Int, seam: Size, action: Action, left: UnitId, right: UnitId }
 
 pub type Work {
   pub readonly seams: List<Seam>,
   pub readonly stages: List<Stage>,       // by seam
   pub readonly landings: List<Landings>,  // by seam, as far as they're known
-  pub readonly unit_of: List<Unit>,       // by patch
+  pub readonly unit_of: List<UnitId>,     // by patch
   pub readonly steps: List<Step> = [],
   sitting_count: Int = 0,
   pub readonly landings_then: ProofOnly<List<List<Landings>>> = proof_only([]),  // by sitting
@@ -73,7 +73,7 @@ pub fn Work.is_done(self) -> Bool { @stages.all(stage => stage is :sewn) }
 
 pub fn Work.has_open_seam(self) -> Bool { @stages.any(stage => stage is :started(_)) }
 
-pub fn Work.units_at(self, seam: Size, end: End) -> (Unit, Unit) {
+pub fn Work.units_at(self, seam: Size, end: End) -> (UnitId, UnitId) {
   (left, right) = @seams[seam].patches_at(end)
   (@unit_of[left], @unit_of[right])
 }
@@ -171,7 +171,7 @@ fn Work.next_sitting(self, moves: [Move]) -> List<Step> {
     every earlier in 0..later { are_apart(result[earlier], result[later]) }
   }
 
-  var steps = List<Step>(), units = Set<Unit>(), seams = Set<Size>()
+  var steps = List<Step>(), units = Set<UnitId>(), seams = Set<Size>()
   for move in moves {
     invariant every step in steps {
       seams.has(step.seam) and units.has(step.left) and units.has(step.right)

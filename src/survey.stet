@@ -63,14 +63,14 @@ fn Survey.take_back(edit self, at: Size) -> Walk {
 // A seam that seems to stop on another may really cross it, and have its end elsewhere. It would
 // then have a joint on each side at that same point. So the walk is in doubt until those two joints
 // are known to have somewhere else to be.
-fn Survey.is_in_doubt(self, walk: Walk, walks_from: Map<Size, List<Walk>>) -> Bool {
+fn Survey.is_in_doubt(self, walk: Walk, by_joint: Map<Size, List<Walk>>) -> Bool {
   if walk.is_crossing() { return false }
   through = @outlines.ends[walk.joints[0]].seam
   walk.exits[1..].any(stop => {
     next = [other_end(stop), other_end(@outlines.ends[stop].beyond)]
     next.all(end => @outlines.ends[end].is_joint and not @outlines.is_settled(end))
       and next.any(end => {
-        walks_from[@outlines.joint_at(end)].all(other => @outlines.takes_in(other, through))
+        by_joint[@outlines.joint_at(end)].all(other => @outlines.takes_in(other, through))
       })
   })
 }
@@ -78,17 +78,17 @@ fn Survey.is_in_doubt(self, walk: Walk, walks_from: Map<Size, List<Walk>>) -> Bo
 fn Survey.settle_shortest_first(edit self) {
   var effort = Effort { left: base_effort + effort_per_end * @outlines.ends.size }, max_stops = 1
   while not effort.is_spent() {
-    var walks_from = Map<Size, List<Walk>>(), is_cut_short = false
+    var by_joint = Map<Size, List<Walk>>(), is_cut_short = false
     for joint in @unsettled(@joints) {
-      traced = @outlines.trace(joint, max_stops, edit effort)
-      is_cut_short = is_cut_short or traced.is_cut_short
-      walks_from[joint] = traced.walks
+      found = @outlines.walks_from(joint, max_stops, edit effort)
+      is_cut_short = is_cut_short or found.is_cut_short
+      by_joint[joint] = found.walks
     }
 
     settled_count = @walks.size
-    walks = walks_from.values().flat_map(found => found)
+    walks = by_joint.values().flat_map(found => found)
     for walk in walks.sorted_by(found => (found.stop_count(), not found.is_crossing())) {
-      if @outlines.fits(walk) and not @is_in_doubt(walk, walks_from) { @settle(walk) }
+      if @outlines.fits(walk) and not @is_in_doubt(walk, by_joint) { @settle(walk) }
     }
 
     if @walks.size > settled_count { continue }

@@ -6,7 +6,7 @@ import graph
 import ./insides { Edge, Insides, Link }
 import ./outlines { Outlines, Walk }
 import ./quilt { End, Seam }
-import ./sewing { Unit, Work }
+import ./sewing { UnitId, Work }
 
 // These limit the look inside the units. It needn't finish, since an end that isn't ruled out is
 // waited for.
@@ -20,7 +20,7 @@ data Wedge { from: Size, to: Size, turned: List<Size> }
 
 // Follows a unit's outline from `from` out to the quilt's edge, and then goes along that as far as
 // one of `units`. Returns the exits that it takes there.
-fn along_the_edge(outlines: Outlines, from: Size, units: [Unit]) -> List<Size> {
+fn along_the_edge(outlines: Outlines, from: Size, units: [UnitId]) -> List<Size> {
   var exits = List<Size>(), entry = from
   loop {
     (exit, _) = outlines.far_end(entry)
