@@ -1,6 +1,6 @@
 // The boxes that the branches join: what each one says, and how large it is.
 import ./assembly { Kind, Unit, called }
-import ./lettering { Font, body, bold }
+import ./lettering { Font, Line, body, bold }
 
 // A leaf is a box at the left of a page, where a branch begins.
 pub const leaf_width = 170
@@ -10,7 +10,6 @@ const max_name_lines = 8  // Any two leaves have to fit on one page.
 const letter_font = Font { size: 22, is_bold: true }
 
 pub type Look = patch | unit(Kind) | partial
-pub data Line { text: Text, font: Font }
 pub data Card { look: Look, width: Int, lines: List<Line>, has_open_seam: Bool = false }
 
 pub fn Card.height(self) -> Int { @lines.sum(line => line.font.line_height()) + 2 * padding }

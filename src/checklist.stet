@@ -1,7 +1,7 @@
 // Sets the written order in large print, with a box to tick for each step.
 import markup
 import ./instructions { Instruction, Sitting }
-import ./lettering { Font, body }
+import ./lettering { Font, Line, body }
 import ./paper { Contents }
 
 const heading_font = Font { size: 24, is_bold: true }
@@ -35,8 +35,6 @@ fn Writer.make_room(edit self, height: Int) {
   @end_page()
   if @sitting is some(number) { @add_heading("Sitting {number}, continued") }
 }
-
-data Line { text: Text, font: Font }
 
 // Joins the last two words with a space that doesn't break, so that "strip A" stays on one line.
 fn without_stray_word(sentence: Str) -> Text {

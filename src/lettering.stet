@@ -10,6 +10,8 @@ pub data Font { size: Int, is_bold: Bool = false } where size >= least_size
 pub const body = Font { size: least_size }
 pub const bold = Font { size: least_size, is_bold: true }
 
+pub data Line { text: Text, font: Font }
+
 pub fn Font.line_height(self) -> Int { @size + 4 }
 
 // An SVG file can't measure its own text, so this goes by Arial, and errs on the wide side. It's in
