@@ -49,7 +49,8 @@ fn Font.measure(self, text: Str) -> Int {
   hundredths * @size * if @is_bold { 11 } else { 10 }
 }
 
-pub fn Font.width_of(self, text: Str) -> F64 { F64(@measure(text)) / F64(per_point) }
+// The room that a text needs, rounded up to a whole point.
+pub fn Font.width_of(self, text: Str) -> Int { @measure(text).ceil_div(per_point) }
 
 fn is_a_stop(c: Char) -> Bool { c is '.' | ',' | '。' | '，' | '、' }
 
@@ -140,6 +141,6 @@ pub fn Font.wrap_within(self, text: Str, width: Int, max_lines: Int) -> List<Tex
 
 // Cuts a text down to one line.
 pub fn Font.shorten(self, text: Str, width: Int) -> Text {
-  if @width_of(text) <= F64(width) { return text }
+  if @width_of(text) <= width { return text }
   "{@wrap(text, width - 2 * @size)[0]}…"
 }

@@ -6,7 +6,7 @@ test "wraps at spaces, and inside a word only if it has to" {
   expect body.wrap("着物着物", 50) == ["着物", "着物"]
 }
 
-test "an accent takes no room" { expect body.width_of("résumé") == body.width_of("resume") }
+test "an accent takes no room" { expect body.measure("résumé") == body.measure("resume") }
 
 test "a long text keeps its beginning and its end" {
   expect body.wrap_within("one two three four five 6", 50, 4) == ["one", "two", "…", "five 6"]
@@ -19,7 +19,7 @@ test "wrapping loses no letter, and leaves no line too wide" (words: List<Text>)
   text = unicode.words(words.join(" ")).join(" ")
   lines = bold.wrap(text, 100)
   expect lines.join("").replace(" ", "") == text.replace(" ", "")
-  expect lines.all(line => bold.width_of(line) <= 100.001 or unicode.grapheme_count(line) == 1)
+  expect lines.all(line => bold.width_of(line) <= 100 or unicode.grapheme_count(line) == 1)
 }
 
 // These widths are those of Chromium's letters, in plain and in bold print, without kerning.
@@ -40,8 +40,8 @@ test "text is given all the room that it takes, and little more, in any of these
     ("ǄѼ", 46.8, 46.8),
   )
   for (font, width) in [(body, plain_width), (bold, bold_width)] {
-    expect width <= font.width_of(text) <= 1.15 * width
-    expect font.width_of(unicode.nfd(text)) == font.width_of(text)
+    expect width <= F64(font.measure(text)) / F64(per_point) <= 1.15 * width
+    expect font.measure(unicode.nfd(text)) == font.measure(text)
   }
 }
 
@@ -60,7 +60,7 @@ fn sentence(edit rng: random.Rng) -> Text {
 fn expect_good_breaks(font: Font, text: Str, width: Int) {
   var done = 0
   for line in font.wrap(text, width) {
-    expect text[done..].starts_with(line) and font.width_of(line) <= F64(width)
+    expect text[done..].starts_with(line) and font.width_of(line) <= width
     expect line.trim_chars(ascii_set("\" ")).get(0) is not '.' | ',' | none
     done += line.size
     if done == text.size { return }
@@ -72,7 +72,7 @@ fn expect_good_breaks(font: Font, text: Str, width: Int) {
     // Only a word that's too long for a line is broken, and after a hyphen if there's one.
     marked = text.replace(" .", "\t.")
     start = if marked[..done].find_last(' ') is some(space) { space + 1 } else { 0 }
-    expect font.width_of(text[start..done + marked[done..].find_or_end(' ')]) > F64(width)
+    expect font.width_of(text[start..done + marked[done..].find_or_end(' ')]) > width
     expect line.ends_with("-") or not line.has('-')
   }
 
@@ -84,7 +84,7 @@ test "at any width, a line ends only where a reader would expect" (seed: Int) {
   text = sentence(edit rng)
   for font in [body, bold, Font { size: 20 }] {
     // A line that only just fits is the likeliest to go wrong.
-    for width in [158, rng.between(60, 600), font.width_of(text).ceil().to_int_clamped(60, 9999)] {
+    for width in [158, rng.between(60, 600), font.width_of(text).clamp(60, 9999)] {
       expect_good_breaks(font, text, width)
     }
   }

@@ -6,7 +6,6 @@ import ./layout { Point }
 import ./lettering { body }
 import ./paper { partial_color }
 import ./quilt { End }
-import ./shapes { width_of }
 import ./tracing { Traced }
 
 const line_width = 8
@@ -51,7 +50,7 @@ fn Partial.words(self, has_start: Bool) -> Text {
   if has_start { "Start {@label}" } else { "No. {@label}" }
 }
 
-fn tag_length(words: Str) -> Int { width_of(words).round_up(2) + 2 * tag_padding }
+fn tag_length(words: Str) -> Int { body.width_of(words).round_up(2) + 2 * tag_padding }
 
 // The smallest square along which its tag fits.
 pub fn Partial.least_square(self) -> Int { tag_length(@words(true)) + 2 * corner_gap }

@@ -187,7 +187,7 @@ fn Window.draw(
 }
 
 fn draw_key(marks: Map<Size, Int>, names: [Text]) -> List<Contents> {
-  name_left = paper.left + shapes.width_of(mark(marks.size)) + 2 * number_gap
+  name_left = paper.left + body.width_of(mark(marks.size)) + 2 * number_gap
   var lines = List<(Text, Text)>()
   for patch, number in marks {
     for at, line in body.wrap(names[patch], paper.right - name_left) {
@@ -211,7 +211,7 @@ fn draw_key(marks: Map<Size, Int>, names: [Text]) -> List<Contents> {
 fn least_square(layout: Layout, partials: [Partial]) -> Int {
   // The least room for a mark is in a triangle that has a tag on each side.
   margins = 2 * partial_seams.tag_margin + shapes.slanted(partial_seams.tag_margin)
-  mark_width = shapes.width_of(mark(layout.patch_names.size)).round_up(2)
+  mark_width = body.width_of(mark(layout.patch_names.size)).round_up(2)
   var least = max(usual_square, mark_width + shapes.ink_height + margins)
   for partial in partials { least = max(least, partial.least_square()) }
   least

@@ -29,7 +29,7 @@ fn spots_in(text: Str) -> List<Spot> {
 // The corners of the ink in a line of text that's centered.
 fn box_of(text: Str) -> List<Spot> {
   (x, y) = (number_after(text, " x=\""), number_after(text, " y=\""))
-  half = body.width_of(words_in(text)[0]) / 2.0
+  half = F64(body.width_of(words_in(text)[0])) / 2.0
   [(x - half, y - 15.0), (x + half, y - 15.0), (x + half, y + 4.0), (x - half, y + 4.0)]
 }
 

@@ -52,15 +52,11 @@ pub fn Shape.keep_clear(edit self, from: Point, to: Point, margin: Int) {
   }
 }
 
-pub fn width_of(line: Str) -> Int {
-  body.width_of(line).ceil().to_int() else panic("it's finite")
-}
-
 // Where to put the middle of the first line's top, if the lines fit at all.
 pub fn Shape.place_for(self, lines: [Text]) -> Point? {
   var ink = List<Point>()
   for at, line in lines {
-    half = width_of(line).ceil_div(2)
+    half = body.width_of(line).ceil_div(2)
     for y in [ink_top, ink_bottom] {
       ink.extend([-half, half].map(x => (x, at * body.line_height() + y)))
     }
@@ -90,7 +86,7 @@ pub fn Shape.label_for(self, name: Str) -> Label? {
     is_too_tall = lines.size * body.line_height() > @reaches[2] + @reaches[6]
     if is_too_tall or lines.join(" ") != name { return none }
     if @place_for(lines) is some(place) { return Label { lines, place } }
-    widest = lines.map(line => width_of(line)).max() else panic("a name has a line")
+    widest = lines.map(line => body.width_of(line)).max() else panic("a name has a line")
     width = min(width, widest) - 1
   }
 

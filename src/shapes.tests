@@ -37,7 +37,7 @@ test "a short name fits any triangle, and stays clear of its sides" {
   label = Shape.around(corners).label_for(each("a", "overalls", "denim 120")) else panic("it fits")
   for at, line in label.lines {
     for side in [-0.5, 0.5] {
-      x = F64(label.place.0) + side * body.width_of(line)
+      x = F64(label.place.0) + side * F64(body.width_of(line))
       expect [2, 21].all(y => is_inside(corners, x, F64(label.place.1 + 22 * at + y), 4.0))
     }
   }
