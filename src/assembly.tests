@@ -1,8 +1,10 @@
 import ./listing
 import ./planning
 
+pub fn assembled(list: Str) -> Assembly { assemble(planning.plan(listing.parse(list))) }
+
 fn units_of(list: Str) -> Text {
-  units = assemble(planning.plan(listing.parse(list))).units
+  units = assembled(list).units
   units.map(unit => "{unit.kind.noun} {unit.letter}").join(", ")
 }
 
@@ -30,6 +32,6 @@ test "patches become strips, then blocks, then the top" {
 
 test "a seam is open from its start until its finish" {
   list = "n | c, e\nw | n, c\nw, c | s\nc, s | e\nn, e | border"
-  units = assemble(planning.plan(listing.parse(list))).units
+  units = assembled(list).units
   expect units.map(unit => unit.open_seam_count) == [1, 1, 1, 1, 0, 0]
 }

@@ -1,31 +1,14 @@
 // These tests read the finished SVG, as the quilter does.
 import random
-import ./assembly { assemble }
+import ./assembly { assemble, assembled }
 import ./cloth { Stitch }
 import ./instructions
-import ./layout { laid_out }
 import ./listing
 import ./naming { patch_key }
 import ./planning
+import ./printouts { between, cards_on, drawn_layout, texts_in, words_in }
 import ./sketches
 import ./slants
-import ./stars
-import ./tracing
-
-fn assembled(list: Str) -> Assembly { assemble(planning.plan(listing.parse(list))) }
-
-pub fn between(text: Str, before: Str, after: Str) -> Text {
-  rest = text.cut_text(before).1 else panic("there's no {before}")
-  rest.cut_text(after).0
-}
-
-pub fn words_in(svg: Str) -> List<Text> {
-  svg.lines().filter(line => line.starts_with("<text")).map(line => between(line, ">", "</text>"))
-}
-
-fn cards_on(svg: Str) -> List<Text> {
-  svg.split_text("<g class=\"card\">").list()[1..].map(rest => Text(rest.cut_text("</g>").0))
-}
 
 test "a partial seam is marked in words, and by dashes until it's finished" {
   page = pages(assembled("n | x, y\nw | n, x\nw, x | s\nx, s | y\nn, y | hem"))[0]
@@ -114,14 +97,6 @@ test "a letter means the same patches on every page and in the written order" (
   expect drawn.values().has(assembly.quilt.patch_names.sorted())
 }
 
-// A layout's assembly and its pages.
-pub fn drawn_layout(typed: Str) -> (Assembly, List<Text>) {
-  laid = laid_out(typed)
-  traced = tracing.trace(laid, stars.choose(laid))
-  assembly = assembled(traced.list())
-  (assembly, pages(assembly, traced))
-}
-
 test "the pages that follow a map and its key still name each other" (size: Squares, seed: Int) {
   var rng = random.new(seed)
   names: List<Text> = ["sky", "grandmother", "tie"]
@@ -207,7 +182,7 @@ test "a page asks for a whole sheet, so that a browser doesn't shrink it to fit 
 fn read_checklist(svgs: [Text]) -> List<(Text, Int)> {
   var steps = List<(Text, Int)>()
   for svg in svgs.filter(svg => cards_on(svg).is_empty()) {
-    for line in svg.lines().filter(line => line.starts_with("<text")) {
+    for line in texts_in(svg) {
       words = between(line, ">", "</text>").replace("&quot;", "\"").replace("\u{a0}", " ")
       if words.strip_prefix("page ") is some(page) {
         steps.push(("", page.to_int() else panic("a page has a number")))
@@ -240,18 +215,24 @@ test "the checklist has every word of the order, and each step's picture" (
   }
 }
 
-// The sittings in which the written order has a step that begins with these words.
-fn sittings_with(order: Str, words: Str) -> List<Int> {
-  var found = List<Int>(), sitting = 0
+// The first line of each step in the written order, with its sitting.
+fn steps_in(order: Str) -> List<(Text, Int)> {
+  var found = List<(Text, Int)>(), sitting = 0
   for line in order.lines() {
     if line.strip_prefix("Sitting ") is some(number) {
       sitting = number.to_int() else panic("a sitting has a number")
     }
 
-    if line.starts_with("[ ] {words}:") { found.push(sitting) }
+    if line.strip_prefix("[ ] ") is some(step) { found.push((step, sitting)) }
   }
 
   found
+}
+
+// The sittings in which the written order has a step that begins with these words.
+fn sittings_with(order: Str, words: Str) -> List<Int> {
+  steps_in(order)
+    .filter_map(((step, sitting)) => if step.starts_with("{words}:") { sitting } else { none })
 }
 
 // The words that have a bar beside them in the checklist.
@@ -340,18 +321,9 @@ test "a muddled list is refused, or is drawn with every patch in the top" (seed:
 
 // The letters that the written order makes, with the sitting of each.
 fn sittings_in_order(order: Str) -> List<(Text, Int)> {
-  var found = List<(Text, Int)>(), sitting = 0
-  for line in order.lines() {
-    if line.strip_prefix("Sitting ") is some(number) {
-      sitting = number.to_int() else panic("a sitting has a number")
-    }
-
-    if line.starts_with("[ ]") {
-      found.push((line.trim_suffix(".").cut_last(' ').1 else panic("it has words"), sitting))
-    }
-  }
-
-  found
+  steps_in(order).map(((step, sitting)) => {
+    (Text(step.trim_suffix(".").cut_last(' ').1 else panic("it has words")), sitting)
+  })
 }
 
 // The same, by the heading of the column that each card is in.
@@ -410,9 +382,8 @@ test "with a limit, the order and every page have the same short sittings" (
 test "the last step of a plain layout keeps its full stop" {
   (columns, rows, letter) = each((6, 8, "AY"), (10, 12, "DY"))
   lines = List.filled_by(rows, y => List.filled_by(columns, x => "p{x}-{y}").join(", "))
-  layout = laid_out("layout:\n{lines.join("\n")}")
-  list = tracing.trace(layout, stars.choose(layout)).list()
-  words = pages(assembled(list)).flat_map(svg => words_in(svg))
+  (_, svgs) = drawn_layout("layout:\n{lines.join("\n")}")
+  words = svgs.flat_map(svg => words_in(svg))
   expect words.any(line => line.ends_with("top,\u{a0}{letter}.")) and not words.has(".")
 }
 

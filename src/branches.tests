@@ -1,10 +1,6 @@
 import random
-import ./assembly { assemble }
+import ./assembly { assembled }
 import ./cloth
-import ./listing
-import ./planning
-
-fn assembled(list: Str) -> Assembly { assemble(planning.plan(listing.parse(list))) }
 
 fn words_on(node: Node) -> Text { node.card.lines.map(line => line.text).join(" ") }
 

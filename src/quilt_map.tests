@@ -1,24 +1,12 @@
 // These tests read the finished SVG, and compare it with the sketch that the rows came from.
 import random
-import ./booklet { between, drawn_layout, words_in }
-import ./layout { laid_out }
 import ./instructions
+import ./layout { laid_out }
+import ./printouts { between, drawn_layout, groups_on, number_after, texts_in, words_in }
 import ./sketches { Sketch, sketch }
 import ./slants
 
 type Spot = (F64, F64)
-
-fn number_after(text: Str, before: Str, after: Str = "\"") -> F64 {
-  between(text, before, after).to_float() else panic("a number follows {before}")
-}
-
-fn groups_on(svg: Str, class: Str) -> List<Text> {
-  svg.split_text("<g class=\"{class}\"").list()[1..].map(rest => Text(rest.cut_text("</g>").0))
-}
-
-fn texts_in(svg: Str) -> List<Text> {
-  svg.lines().filter(line => line.starts_with("<text")).map(line => Text(line))
-}
 
 // The pairs of numbers in a polygon's points, or in a path.
 fn spots_in(text: Str) -> List<Spot> {
