@@ -1,5 +1,6 @@
 import ./listing
 import ./planning
+import ./samples { pinwheel }
 
 pub fn assembled(list: Str) -> Assembly { assemble(planning.plan(listing.parse(list))) }
 
@@ -31,7 +32,7 @@ test "patches become strips, then blocks, then the top" {
 }
 
 test "a seam is open from its start until its finish" {
-  list = "n | c, e\nw | n, c\nw, c | s\nc, s | e\nn, e | border"
+  list = "{pinwheel}n, y | border"
   units = assembled(list).units
   expect units.map(unit => unit.open_seam_count) == [1, 1, 1, 1, 0, 0]
 }

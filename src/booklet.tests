@@ -7,11 +7,12 @@ import ./listing
 import ./naming { patch_key }
 import ./planning
 import ./printouts { between, cards_on, drawn_layout, texts_in, words_in }
+import ./samples { pinwheel }
 import ./sketches
 import ./slants
 
 test "a partial seam is marked in words, and by dashes until it's finished" {
-  page = pages(assembled("n | x, y\nw | n, x\nw, x | s\nx, s | y\nn, y | hem"))[0]
+  page = pages(assembled("{pinwheel}n, y | hem"))[0]
   dark = cards_on(page).filter(card => card.contains("fill=\"#9c1c12\""))
   expect dark.map(card => words_in(card).join(" ")) == ["START seam 1 A", "FINISH seam 1 E"]
   branch_lines = page.lines().filter(line => line.starts_with("<path"))
@@ -165,7 +166,7 @@ test "no unit is called what a patch is, in the order or on the pages" (size: Wi
 }
 
 test "no print is under 18 points" {
-  svg = pages(assembled("n | x, y\nw | n, x\nw, x | s\nx, s | y\nn, y | hem")).join("")
+  svg = pages(assembled("{pinwheel}n, y | hem")).join("")
   for line in svg.lines().filter(line => line.contains("<text")) {
     expect between(line, "font-size=\"", "\"").to_int() is some(size) and size >= 18
   }
@@ -293,7 +294,7 @@ fn gray_of(color: Str) -> Int {
 }
 
 test "in black and white, a partial seam's cards are the only dark ones" {
-  list = "n | x, y\nw | n, x\nw, x | s\nx, s | y\nn, y | hem, cuff\nhem | cuff"
+  list = "{pinwheel}n, y | hem, cuff\nhem | cuff"
   for card in pages(assembled(list)).flat_map(svg => cards_on(svg)) {
     fills = card.split_text(" fill=\"").list()[1..].map(rest => gray_of(rest))
     is_partial = words_in(card)[0] is "START" | "FINISH"

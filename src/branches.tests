@@ -1,11 +1,12 @@
 import random
 import ./assembly { assembled }
 import ./cloth
+import ./samples { pinwheel }
 
 fn words_on(node: Node) -> Text { node.card.lines.map(line => line.text).join(" ") }
 
 test "a pinwheel fits on one page" {
-  [page] = lay_out(assembled("n | x, y\nw | n, x\nw, x | s\nx, s | y")).pages else panic("pages")
+  [page] = lay_out(assembled(pinwheel)).pages else panic("pages")
   expect page.sittings == [1, 2, 3, 4, 5]
   expect page.nodes.map(node => words_on(node)).join(", ")
     == "w, n, x, START seam 1 A, block B, s, block C, y, block D, FINISH seam 1 quilt top E"

@@ -1,5 +1,6 @@
 // These tests run the real main on a simulated machine.
 import server/scenarios { CommandResult, read_file, run_command, write_file }
+import ./samples { pinwheel_layout, slanted }
 
 const four_patch: Str = embed "../examples/four-patch.txt"
 const pinwheel: Str = embed "../examples/pinwheel.txt"
@@ -80,12 +81,6 @@ test "explains the numbers of a seam that was divided" with scenarios {
 }
 
 test "a slanting seam may end where two seams cross" with scenarios {
-  list = """
-    gown, scarf | apron, shirt
-    gown, bib | scarf, shirt
-    bib, shirt | tie
-    apron | bib, tie
-    """
   expected = """
     My quilt
     6 patches, 5 seams, 4 sittings.
@@ -109,7 +104,7 @@ test "a slanting seam may end where two seams cross" with scenarios {
 
     """
   with_tool(() => {
-    expect run_command("", input: list) == CommandResult { stdout: expected }
+    expect run_command("", input: slanted) == CommandResult { stdout: expected }
   })
 }
 
@@ -664,13 +659,6 @@ test "a layout gets an order, with its patches numbered" with scenarios {
 }
 
 test "a layout's pinwheel gets a partial seam, and its pages begin with a map" with scenarios {
-  typed = """
-    title: Ada's pinwheel
-    layout:
-    overalls, apron, apron
-    overalls, gown, tie
-    scarf, scarf, tie
-    """
   expected = """
     Ada's pinwheel
     5 patches, 4 seams (1 partial), 5 sittings.
@@ -699,7 +687,7 @@ test "a layout's pinwheel gets a partial seam, and its pages begin with a map" w
 
     """
   with_tool(() => {
-    write_file("ada.txt", typed)
+    write_file("ada.txt", pinwheel_layout)
     expect run_command("ada.txt --pages pages")
       == CommandResult { stdout: expected, stderr: "Saved 4 pages.\n" }
     expect read_file("pages/page-001.svg") is some(map) and map.contains(">Start 1</text>")

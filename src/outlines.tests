@@ -1,4 +1,5 @@
 import ./listing
+import ./samples { pinwheel, slanted }
 
 // No seam is sewn first, so the units are the patches.
 fn outlines_of(list: Str) -> Outlines { Outlines(Work.new(listing.parse(list))) }
@@ -18,12 +19,7 @@ fn walks_in(list: Str) -> List<Text> {
   })
 }
 
-const pinwheel = "c, e | n\nw | n, c\nw, c | s\nc, s | e"
-
-const slanted =
-  "gown, scarf | apron, shirt\ngown, bib | scarf, shirt\nbib, shirt | tie\napron | bib, tie"
-
-test "a walk passes the seam that stops at a joint" { expect walks_in(pinwheel) == ["c e"] }
+test "a walk passes the seam that stops at a joint" { expect walks_in(pinwheel) == ["x y"] }
 
 test "a walk around a crossing passes a slanting seam" {
   // The first is a wrong guess, which takes the second seam's end at the edge for this point.

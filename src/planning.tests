@@ -3,6 +3,7 @@ import ./cloth { Point, Stitch }
 import ./listing
 import ./rehearsal { Wait, divided_the_other_way, rehearse, waits_in }
 import ./samplers
+import ./samples { pinwheel, pinwheels_in_a_row, slanted_with_a_gap }
 import ./sewing { Action }
 import ./slants
 
@@ -73,11 +74,6 @@ test "a side whose patches are out of order is refused" {
     .starts_with("line 1: this seam doesn't fit with the others")
 }
 
-// w n n
-// w c e
-// s s e
-const pinwheel = "n | c, e\nw | n, c\nw, c | s\nc, s | e\n"
-
 test "a pinwheel's first seam is started early and finished last" {
   expect outline(pinwheel) == "start 1 / 2 / 3 / 4 / finish 1"
 }
@@ -94,12 +90,12 @@ test "a pinwheel is noticed when triangles meet in its corners" {
 }
 
 test "separate pinwheels are sewn in the same sittings" {
-  expect outline("{pinwheel}N2 | C2, E2\nW2 | N2, C2\nW2, C2 | S2\nC2, S2 | E2\nn, e | W2, S2")
+  expect outline(pinwheels_in_a_row(2))
     == "start 1 start 5 / 2 6 / 3 7 / 4 8 / finish 1 finish 5 / 9"
 }
 
 test "a pinwheel inside a pinwheel is sewn first" {
-  outer = "N2 | w, n, E2\nW2 | N2, w, s\nW2, s, e | S2\nn, e, S2 | E2\n"
+  outer = "N2 | w, n, E2\nW2 | N2, w, s\nW2, s, y | S2\nn, y, S2 | E2\n"
   expect outline("{outer}{pinwheel}")
     == "start 5 / 6 / 7 / 8 / finish 5 / start 1 / 2 / 3 / 4 / finish 1"
 }
@@ -125,7 +121,7 @@ test "four seams through one point are refused, with what to do about it" {
 }
 
 test "a missing seam isn't taken for one that ends at a crossing" {
-  expect outline("gown, scarf | apron, shirt\ngown, bib | scarf, shirt\nbib, shirt | tie")
+  expect outline(slanted_with_a_gap)
     .starts_with("line 1: \"apron\" and \"shirt\" are next to each other here")
 }
 
@@ -450,14 +446,6 @@ test "a long sitting is split, and a short one isn't filled up" {
   expect outline(list) == "5.1 5.2 5.3 5.4 5.5 / 1 3 / 2 / 4"
   expect outline(list, 2) == "5.1 5.2 / 5.3 5.4 / 5.5 / 1 3 / 2 / 4"
   expect outline(list, 5) == outline(list)
-}
-
-// Pinwheels in a row, and then the seams between them.
-fn pinwheels_in_a_row(count: Size) -> Text {
-  block = "n@ | c@, e@\nw@ | n@, c@\nw@, c@ | s@\nc@, s@ | e@"
-  blocks = List.filled_by(count, at => block.replace("@", "{at}"))
-  joins = List.filled_by(count - 1, at => "n{at}, e{at} | w{at + 1}, s{at + 1}")
-  (blocks + joins).join("\n")
 }
 
 test "a start that's put off waits until no whole seam is ready" {

@@ -3,6 +3,7 @@ import random
 import ./instructions
 import ./layout { laid_out }
 import ./printouts { between, drawn_layout, groups_on, number_after, texts_in, words_in }
+import ./samples { pinwheel_layout }
 import ./sketches { Sketch, sketch }
 import ./slants
 
@@ -278,8 +279,7 @@ test "each partial seam is drawn where it lies, with its number and its start, c
 }
 
 test "a pinwheel's start is at the end away from the tie" {
-  (_, svgs) =
-    drawn_layout("layout:\noveralls, apron, apron\noveralls, gown, tie\nscarf, scarf, tie")
+  (_, svgs) = drawn_layout(pinwheel_layout)
   [sheet] = sheets_in(svgs) else panic("it fits on a page")
   sheet.expect_partial_seams(Map.of_pairs([(Text("1"), [(1, 1), (2, 1), (3, 1)])]))
 }

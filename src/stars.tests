@@ -4,6 +4,7 @@ import ./layout { laid_out }
 import ./listing
 import ./planning { Plan }
 import ./rehearsal { rehearse }
+import ./samples { pinwheel_layout }
 import ./sketches { Sketch, sketch }
 import ./slants
 
@@ -65,10 +66,9 @@ const block: List<Text> = [
   "plaid@ / denim@, shirt@, shirt@, tie@",
 ]
 
-const pinwheel: List<Text> = ["w, n, n", "w, c, e", "s, s, e"]
-
 // The partial seams and the unusual stars in a row of those blocks, which may end in a pinwheel.
 fn counts_for(block_count: Int, has_pinwheel: Bool) -> (Int, Int) {
+  pinwheel = pinwheel_layout.lines().last_items(3).map(row => Text(row))
   rows = List.filled_by(3, y => {
     blocks = List.filled_by(block_count, at => block[y].replace("@", "-{at}")).join(", ")
     if has_pinwheel { "{blocks}, {pinwheel[y]}" } else { blocks }

@@ -1,4 +1,5 @@
 import ./listing
+import ./samples { pinwheel, slanted, slanted_with_a_gap }
 import ./sewing { whole_seams_sewn }
 
 fn number(seam: Size?) -> Text {
@@ -19,16 +20,14 @@ fn found_in(list: Str) -> Text {
 }
 
 test "each seam of a pinwheel runs into the next" {
-  expect found_in("n | c, e\nw | n, c\nw, c | s\nc, s | e") == "2(1)- -(2)3 -(3)4 1(4)-"
+  expect found_in(pinwheel) == "2(1)- -(2)3 -(3)4 1(4)-"
 }
-
-const slanted = "gown, scarf | apron, shirt\ngown, bib | scarf, shirt\nbib, shirt | tie\n"
 
 test "a crossing is found past a seam that stops there" {
-  expect found_in("{slanted}apron | bib, tie") == "1x2 2x1 -(1)- -(2)3 4(3)- 1(4)-"
+  expect found_in(slanted) == "1x2 2x1 -(1)- -(2)3 4(3)- 1(4)-"
 }
 
-test "units that leave a gap don't fit" { expect found_in(slanted) == "misfit" }
+test "units that leave a gap don't fit" { expect found_in(slanted_with_a_gap) == "misfit" }
 
 test "a shortest walk is taken back if it leaves another joint with none" {
   list = "h, a | b\na | h, i\nb, e | c, f\nc, j | g\nj, g | f\nh, c | i, j\ne | i, a"
