@@ -84,10 +84,8 @@ fn read_order(assembly: Assembly) -> Map<Text, List<Text>> {
   patches_in
 }
 
-type Width = Int where 4 <= it <= 12
-
 test "a letter means the same patches on every page and in the written order" (
-  size: Width,
+  size: cloth.Width,
   seed: Int,
 ) {
   var rng = random.new(seed)
@@ -98,7 +96,10 @@ test "a letter means the same patches on every page and in the written order" (
   expect drawn.values().has(assembly.quilt.patch_names.sorted())
 }
 
-test "the pages that follow a map and its key still name each other" (size: Squares, seed: Int) {
+test "the pages that follow a map and its key still name each other" (
+  size: sketches.ShortSpan,
+  seed: Int,
+) {
   var rng = random.new(seed)
   names: List<Text> = ["sky", "grandmother", "tie"]
   (assembly, svgs) = drawn_layout(sketches.sketch(size + 2, size, edit rng, names).typed())
@@ -119,10 +120,8 @@ fn is_a_chain(patches: [Text], stitches: [Stitch]) -> Bool {
     and patches.all(patch => touching.count(((one, other)) => patch == one or patch == other) <= 2)
 }
 
-type Squares = Int where 2 <= it <= 6
-
 test "only a chain of patches is called a strip, in the order and on the pages" (
-  size: Squares,
+  size: slants.GridSize,
   seed: Int,
 ) {
   var rng = random.new(seed)
@@ -138,7 +137,10 @@ test "only a chain of patches is called a strip, in the order and on the pages" 
   }
 }
 
-test "no unit is called what a patch is, in the order or on the pages" (size: Width, seed: Int) {
+test "no unit is called what a patch is, in the order or on the pages" (
+  size: cloth.Width,
+  seed: Int,
+) {
   var rng = random.new(seed)
   var quilt = listing.parse(cloth.written(cloth.scattered(size, edit rng).seams(), edit rng))
 
@@ -250,7 +252,7 @@ fn barred_words(svgs: [Text]) -> Text {
 }
 
 test "each seam is ticked off once, and a partial one is marked wherever it appears" (
-  size: Width,
+  size: cloth.Width,
   seed: Int,
   is_hopscotch: Bool,
 ) {
@@ -359,7 +361,7 @@ fn sittings_in_checklist(svgs: [Text]) -> List<Int> {
 }
 
 test "with a limit, the order and every page have the same short sittings" (
-  size: Width,
+  size: cloth.Width,
   seed: Int,
   is_hopscotch: Bool,
 ) {

@@ -33,11 +33,10 @@ fn expect_no_overlap(page: Page) {
   }
 }
 
-type Width = Int where 4 <= it <= 12
 type Repeats = Int where 0 <= it <= 40
 
 test "cards stay on their pages and clear of each other, whatever the names" (
-  size: Width,
+  size: cloth.Width,
   seed: Int,
   repeats: Repeats,
 ) {

@@ -11,6 +11,9 @@ pub data Stitch { patches: (Text, Text), from: Point, to: Point }
 type Cut = uncut | falling | rising
 data Tile { x: Int, y: Int, width: Int, height: Int, cut: Cut = :uncut }
 
+// The widths at which generated quilts are tried, in cells.
+pub type Width = Int where 4 <= it <= 12
+
 // A square grid, with the tile that covers each cell.
 pub type Cloth { size: Int, tiles: List<Tile> = [], cells: Map<Point, Int> = Map() }
 

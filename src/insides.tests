@@ -67,10 +67,8 @@ fn real_corners(quilt: Quilt, work: Work, stitches: [Stitch]) -> List<Link> {
   })
 }
 
-type Squares = Int where 2 <= it <= 6
-
 // Ruling out a real corner could have a seam sewn across an open end.
-test "no corner of a real quilt is ruled out" (size: Squares, seed: Int) {
+test "no corner of a real quilt is ruled out" (size: slants.GridSize, seed: Int) {
   var rng = random.new(seed)
   seams = slants.seams(size, edit rng)
   quilt = listing.parse(cloth.written(seams, edit rng))

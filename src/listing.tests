@@ -70,9 +70,7 @@ test "any list is refused, or has just the patches that its seams name" (tokens:
   expect named.size == quilt.patch_names.size and named.all(patch => patch < named.size)
 }
 
-type Width = Int where 4 <= it <= 12
-
-test "each seam has the patches of its line, in order" (size: Width, seed: Int) {
+test "each seam has the patches of its line, in order" (size: cloth.Width, seed: Int) {
   var rng = random.new(seed)
   list = cloth.written(cloth.scattered(size, edit rng).seams(may_cross: true), edit rng)
   quilt = parse(list)
@@ -101,7 +99,7 @@ const notes: List<Text> = [
 ]
 
 test "no seam is lost among notes, however lines end and patches are numbered" (
-  size: Width,
+  size: cloth.Width,
   seed: Int,
   has_hashes: Bool,
 ) {
@@ -146,7 +144,7 @@ fn retyped(text: Str, edit rng: random.Rng) -> Text {
   typed
 }
 
-test "a list is the same quilt however each name is typed" (size: Width, seed: Int) {
+test "a list is the same quilt however each name is typed" (size: cloth.Width, seed: Int) {
   var rng = random.new(seed)
   list = cloth.written(cloth.scattered(size, edit rng).seams(), edit rng)
     .replace("tile", "Zoé's '70s \"best\" 2\" square")

@@ -240,15 +240,13 @@ test "the rehearsal tells a real early start from a wait that has a reason" {
     == [Wait { label: "8", has_reason: false }]
 }
 
-type Width = Int where 4 <= it <= 12
-
-test "a quilter can follow the plan for scattered patches" (size: Width, seed: Int) {
+test "a quilter can follow the plan for scattered patches" (size: cloth.Width, seed: Int) {
   var rng = random.new(seed)
   seams = cloth.scattered(size, edit rng).seams()
   rehearse(plan(listing.parse(cloth.written(seams, edit rng))), seams)
 }
 
-test "a quilter can follow the plan for interlocking pinwheels" (size: Width, seed: Int) {
+test "a quilter can follow the plan for interlocking pinwheels" (size: cloth.Width, seed: Int) {
   var rng = random.new(seed), hopscotch = cloth.hopscotch(size)
   hopscotch.cut_triangles(edit rng)
   seams = hopscotch.seams()
@@ -256,7 +254,7 @@ test "a quilter can follow the plan for interlocking pinwheels" (size: Width, se
 }
 
 test "with seams that cross, a partial seam is used only if the layout needs one" (
-  size: Width,
+  size: cloth.Width,
   seed: Int,
 ) {
   var rng = random.new(seed)
@@ -268,7 +266,10 @@ test "with seams that cross, a partial seam is used only if the layout needs one
 }
 
 // A large quilt's crossings are all decided at once, which these sizes wouldn't otherwise reach.
-test "a quilter can follow the plan if crossings are decided all at once" (size: Width, seed: Int) {
+test "a quilter can follow the plan if crossings are decided all at once" (
+  size: cloth.Width,
+  seed: Int,
+) {
   var rng = random.new(seed)
   seams = cloth.scattered(size, edit rng).seams(may_cross: true)
   listed = listing.parse(cloth.written(seams, edit rng))
@@ -277,16 +278,14 @@ test "a quilter can follow the plan if crossings are decided all at once" (size:
   rehearse(plan_divided(divided.quilt, _ => divided.landings), seams)
 }
 
-type Squares = Int where 2 <= it <= 6
-
-test "a quilter can follow the plan for seams at any slant" (size: Squares, seed: Int) {
+test "a quilter can follow the plan for seams at any slant" (size: slants.GridSize, seed: Int) {
   var rng = random.new(seed)
   seams = slants.seams(size, edit rng)
   rehearse(plan(listing.parse(cloth.written(seams, edit rng))), seams)
 }
 
 test "at any slant, a partial seam is used only if the layout needs one" (
-  size: Squares,
+  size: slants.GridSize,
   seed: Int,
 ) {
   var rng = random.new(seed)
@@ -310,7 +309,7 @@ fn expect_none_to_spare(list: Str, seams: [List<Stitch>]) {
 }
 
 test "no partial seam can be spared by dividing the other seam at a crossing" (
-  size: Width,
+  size: cloth.Width,
   seed: Int,
 ) {
   var rng = random.new(seed)
@@ -353,7 +352,7 @@ test "being in one unit isn't enough while seams are open" {
 }
 
 test "a list with a seam left out, or listed twice, is refused" (
-  size: Width,
+  size: cloth.Width,
   seed: Int,
   is_twice: Bool,
 ) {
@@ -409,7 +408,11 @@ fn parts_a_pair(quilt: Quilt) -> Bool {
 
 fn is_impossible(quilt: Quilt) -> Bool { sews_a_pair_twice(quilt) or parts_a_pair(quilt) }
 
-test "a slip that no cloth could match is refused" (size: Squares, seed: Int, has_slants: Bool) {
+test "a slip that no cloth could match is refused" (
+  size: slants.GridSize,
+  seed: Int,
+  has_slants: Bool,
+) {
   var rng = random.new(seed)
   seams = if has_slants {
     slants.seams(size, edit rng)
@@ -425,7 +428,10 @@ test "a slip that no cloth could match is refused" (size: Squares, seed: Int, ha
   }
 }
 
-test "setting sewn seams aside doesn't change where any list is divided" (size: Width, seed: Int) {
+test "setting sewn seams aside doesn't change where any list is divided" (
+  size: cloth.Width,
+  seed: Int,
+) {
   var rng = random.new(seed)
   for seams in [
     cloth.scattered(size, edit rng).seams(may_cross: true),
@@ -500,7 +506,7 @@ fn expect_well_paced(made: Plan, limit: Limit, seams: [List<Stitch>]) {
   }
 }
 
-test "a quilter can follow the plan with a limit on its sittings" (size: Width, seed: Int) {
+test "a quilter can follow the plan with a limit on its sittings" (size: cloth.Width, seed: Int) {
   var rng = random.new(seed), hopscotch = cloth.hopscotch(size)
   hopscotch.cut_triangles(edit rng)
   for seams in [
@@ -513,7 +519,7 @@ test "a quilter can follow the plan with a limit on its sittings" (size: Width, 
   }
 }
 
-test "a list with an unnoticed slip can be paced too" (size: Width, seed: Int) {
+test "a list with an unnoticed slip can be paced too" (size: cloth.Width, seed: Int) {
   var rng = random.new(seed)
   for seams in [cloth.scattered(size, edit rng).seams(), slants.seams(size / 2, edit rng)] {
     listed = listing.parse(cloth.written(seams, edit rng))

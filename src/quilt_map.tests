@@ -137,11 +137,9 @@ const mixed_names: List<Text> = [
   "бабушкино платье",
 ]
 
-type Squares = Int where 1 <= it <= 9
-
 test "the map shows every patch in its place, and names it on each page that shows some of it" (
-  width: Squares,
-  height: Squares,
+  width: sketches.AnySpan,
+  height: sketches.AnySpan,
   seed: Int,
 ) {
   var rng = random.new(seed), shown = List<Point>()
@@ -261,10 +259,8 @@ fn Sheet.expect_partial_seams(self, started: Map<Text, List<Point>>) {
   expect @svg.contains("Heavy line: partial seam.") == (at > 0)
 }
 
-type Width = Int where 6 <= it <= 9
-
 test "each partial seam is drawn where it lies, with its number and its start, clear of any name" (
-  width: Width,
+  width: sketches.PinwheelSpan,
   seed: Int,
 ) {
   var rng = random.new(seed)

@@ -75,12 +75,10 @@ test "a mistake in a square is reported with what was typed" {
   expect mistake_in_row("c, d\u{1b}") == "there's a character here that can't be printed"
 }
 
-type Squares = Int where 2 <= it <= 5
-
 // Every row has to be read as it was meant, or else the first that can't be is refused.
 test "however a spreadsheet sets the squares apart, they're never read as another quilt" (
-  width: Squares,
-  height: Squares,
+  width: sketches.ShortSpan,
+  height: sketches.ShortSpan,
   seed: Int,
 ) {
   var rng = random.new(seed)

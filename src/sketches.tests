@@ -10,6 +10,13 @@ pub const slants: List<Point> = [(1, 0), (0, 1), (-1, 1), (1, 1)]
 pub type Side = top | right | bottom | left
 pub type Quarter = (Point, Side)
 
+// How many squares a generated quilt has along one side. A test that looks for something rare draws
+// from the sizes that make it likely.
+pub type AnySpan = Int where 1 <= it <= 9
+pub type ShortSpan = Int where 2 <= it <= 6
+pub type StarSpan = Int where 3 <= it <= 8
+pub type PinwheelSpan = Int where 6 <= it <= 9
+
 pub data Sketch {
   width: Int,
   height: Int,

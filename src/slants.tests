@@ -7,6 +7,9 @@ import ./cloth { Point, Stitch }
 // The side of a grid square. It's a multiple of 1 to 18, so lines only meet at whole coordinates.
 pub const cell = 12_252_240
 
+// The widths at which generated quilts are tried, in grid squares. Each may have many patches.
+pub type GridSize = Int where 2 <= it <= 6
+
 const everyday_slants: List<Point> = [(1, 0), (0, 1), (1, 1), (1, -1)]
 const other_slants: List<Point> = [(1, 2), (2, 1), (1, 3), (3, 1), (2, 3), (3, 2)]
 

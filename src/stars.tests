@@ -48,11 +48,9 @@ fn expect_good_choices(drawn: Sketch) {
   }
 }
 
-type Squares = Int where 3 <= it <= 8
-
 test "a layout gets a partial seam only if it needs one, and an unusual seam only to spare one" (
-  width: Squares,
-  height: Squares,
+  width: sketches.StarSpan,
+  height: sketches.StarSpan,
   seed: Int,
 ) {
   var rng = random.new(seed)

@@ -22,11 +22,9 @@ test "with no level seam, the upright one runs through a star" {
     == "a, c | b, d\nw | a\nb | e\nw | c\nd | e\n"
 }
 
-type Squares = Int where 1 <= it <= 8
-
 test "a layout's list has just the seams that were drawn, in order" (
-  width: Squares,
-  height: Squares,
+  width: sketches.AnySpan,
+  height: sketches.AnySpan,
   seed: Int,
 ) {
   var rng = random.new(seed)
