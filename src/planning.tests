@@ -4,30 +4,9 @@ import ./listing
 import ./rehearsal { Wait, divided_the_other_way, rehearse, waits_in }
 import ./samplers
 import ./samples { pinwheel, pinwheels_in_a_row, slanted_with_a_gap }
-import ./sewing { Action }
+import ./shorthand { outline }
 import ./slants
-
-fn sign(action: Action) -> Str {
-  match action {
-    :whole => ""
-    :start(_) => "start "
-    :finish => "finish "
-  }
-}
-
-// The plan in short, such as "1 2 / 3" for two sittings, or the message if there's no plan.
-fn outline(list: Str, limit: Limit? = none) -> Text {
-  var made = plan(listing.parse(list)) catch Obstacle(obstacle) { return obstacle.message() }
-  if limit is some(most) { made = made.paced(most) }
-  var sittings = List<Text>()
-  for steps in made.steps.chunks_by(step => step.sitting) {
-    sittings.push(
-      steps.map(step => "{sign(step.action)}{made.quilt.seams[step.seam].label()}").join(" ")
-    )
-  }
-
-  sittings.join(" / ")
-}
+import ./slips { is_impossible, with_a_slip }
 
 test "a four-patch is two pairs, and then the long seam" {
   expect outline("a, b | c, d\na | b\nc | d") == "2 3 / 1"
@@ -367,47 +346,6 @@ test "a list with a seam left out, or listed twice, is refused" (
   if quilt.patch_names.size == patch_count { expect plan(quilt) fails Obstacle(_) }
 }
 
-// Reverses one side of a seam, swaps two of its patches, or puts a wrong name in it.
-fn with_a_slip(take quilt: Quilt, edit rng: random.Rng) -> Quilt {
-  edit seam = quilt.seams[rng.below(quilt.seams.size)]
-  wrong = rng.below(quilt.patch_names.size)
-  is_on_the_seam = (seam.left + seam.right).has(wrong)
-  var side = copy seam.left
-  (one, other) = (rng.below(side.size), rng.below(side.size))
-  match rng.below(3) {
-    0 => side.reverse()
-    1 if not is_on_the_seam => side[one] = wrong
-    else => side.swap(one, other)
-  }
-
-  seam.left = side
-  quilt
-}
-
-// Two patches that are sewn together can't face each other at the end of a second seam.
-fn sews_a_pair_twice(quilt: Quilt) -> Bool {
-  pairs = quilt.seams.flat_map(seam => {
-    ends = End.all.map(end => seam.patches_at(end))
-    Set.of(ends.map(((left, right)) => (min(left, right), max(left, right)))).keys()
-  })
-
-  Set.of(pairs).size < pairs.size
-}
-
-// If two patches have a seam to themselves, no other can come between them along a side.
-fn parts_a_pair(quilt: Quilt) -> Bool {
-  sides = quilt.seams.map(seam => seam.left) + quilt.seams.map(seam => seam.right)
-  quilt.seams.filter(seam => seam.left.size == 1 and seam.right.size == 1).any(pair => {
-    sides.any(side => {
-      side.find(pair.left[0]) is some(one)
-        and side.find(pair.right[0]) is some(other)
-        and (one - other).abs() > 1
-    })
-  })
-}
-
-fn is_impossible(quilt: Quilt) -> Bool { sews_a_pair_twice(quilt) or parts_a_pair(quilt) }
-
 test "a slip that no cloth could match is refused" (
   size: slants.GridSize,
   seed: Int,
@@ -442,92 +380,6 @@ test "setting sewn seams aside doesn't change where any list is divided" (
       expect dividing.without_plain_crossings(quilt)
         == dividing.without_crossings(quilt, junctions.find).quilt
       quilt = with_a_slip(quilt, edit rng)
-    }
-  }
-}
-
-test "a long sitting is split, and a short one isn't filled up" {
-  rows = "a, c, e, g, i | b, d, f, h, j\n"
-  list = "a, b | c, d\nc, d | e, f\ne, f | g, h\ng, h | i, j\n{rows}"
-  expect outline(list) == "5.1 5.2 5.3 5.4 5.5 / 1 3 / 2 / 4"
-  expect outline(list, 2) == "5.1 5.2 / 5.3 5.4 / 5.5 / 1 3 / 2 / 4"
-  expect outline(list, 5) == outline(list)
-}
-
-test "a start that's put off waits until no whole seam is ready" {
-  expect outline(pinwheels_in_a_row(2), 1)
-    == "start 1 / 2 / 3 / 4 / finish 1 / start 5 / 6 / 7 / 8 / finish 5 / 9"
-  expect outline(pinwheels_in_a_row(3), 2)
-    == "start 1 start 5 / 2 6 / 3 7 / 4 8 / finish 1 finish 5 / 13 / "
-      + "start 9 / 10 / 11 / 12 / finish 9 / 14"
-}
-
-// The ticket's rule, with no thought for partial seams.
-fn plainly_split(steps: [Step], limit: Limit) -> List<Step> {
-  var split = List<Step>(), sitting = 0
-  for today in steps.chunks_by(step => step.sitting) {
-    for at, step in today {
-      if at % limit == 0 { sitting += 1 }
-      split.push(Step { ..step, sitting })
-    }
-  }
-
-  split
-}
-
-fn expect_short_sittings(paced: Plan, limit: Limit) {
-  for at, sitting in paced.steps.chunks_by(step => step.sitting) {
-    expect sitting[0].sitting == at + 1 and sitting.size <= limit
-  }
-}
-
-fn expect_well_paced(made: Plan, limit: Limit, seams: [List<Stitch>]) {
-  paced = made.paced(limit)
-  rehearse(paced, seams)
-  expect_short_sittings(paced, limit)
-  expect paced.quilt == made.quilt and paced.steps.size == made.steps.size
-
-  // Each step is one of the plan's own, and shares its sitting only with those that it did there.
-  for sitting in paced.steps.chunks_by(step => step.sitting) {
-    places = sitting.map(step => {
-      made.steps.find_where(own => own.seam == step.seam and own.action == step.action)
-        else panic("the step is new")
-    })
-
-    expect places.is_sorted() and Set.of(places.map(at => made.steps[at].sitting)).size == 1
-  }
-
-  // It only differs from a plain split from where that would start a seam while one is ready.
-  for at, step in plainly_split(made.steps, limit) {
-    if step == paced.steps[at] { continue }
-    expect step.action is :start(_) and paced.steps[at].action is not :start(_)
-    expect made.steps[at - 1].sitting == made.steps[at].sitting
-    return
-  }
-}
-
-test "a quilter can follow the plan with a limit on its sittings" (size: cloth.Width, seed: Int) {
-  var rng = random.new(seed), hopscotch = cloth.hopscotch(size)
-  hopscotch.cut_triangles(edit rng)
-  for seams in [
-    cloth.scattered(size, edit rng).seams(may_cross: true),
-    slants.seams(size / 2, edit rng),
-    hopscotch.seams(),
-  ] {
-    made = plan(listing.parse(cloth.written(seams, edit rng)))
-    for limit in [1, 2 + rng.below(9)] { expect_well_paced(made, limit, seams) }
-  }
-}
-
-test "a list with an unnoticed slip can be paced too" (size: cloth.Width, seed: Int) {
-  var rng = random.new(seed)
-  for seams in [cloth.scattered(size, edit rng).seams(), slants.seams(size / 2, edit rng)] {
-    listed = listing.parse(cloth.written(seams, edit rng))
-    for _ in 0..5 {
-      made = plan(with_a_slip(listed, edit rng)) catch _ { continue }
-      paced = made.paced(1)
-      expect_short_sittings(paced, 1)
-      expect paced.steps.size == made.steps.size and paced.partial_count() == made.partial_count()
     }
   }
 }
