@@ -1,5 +1,9 @@
+import random
+import ./cloth
 import ./junctions
 import ./listing
+import ./slants
+import ./slips { with_a_slip }
 
 // Writes seams out as a list, with their labels.
 fn written(seams: [Seam], names: [Text]) -> List<Text> {
@@ -25,4 +29,21 @@ test "crossings that are out of order on one side don't divide a seam twice" {
   crossings = [(1, 2), (2, 1)].map(((left, right)) => SeamPlace { seam: 0, left, right })
   expect written(divide(listed.seams[0], crossings), listed.patch_names)
     == ["1: a | d e", "1: b c | f"]
+}
+
+test "setting sewn seams aside doesn't change where any list is divided" (
+  size: cloth.Width,
+  seed: Int,
+) {
+  var rng = random.new(seed)
+  for seams in [
+    cloth.scattered(size, edit rng).seams(may_cross: true),
+    slants.seams(size / 2, edit rng),
+  ] {
+    var quilt = listing.parse(cloth.written(seams, edit rng))
+    for _ in 0..5 {
+      expect without_plain_crossings(quilt) == without_crossings(quilt, junctions.find).quilt
+      quilt = with_a_slip(quilt, edit rng)
+    }
+  }
 }
