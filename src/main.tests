@@ -2,11 +2,15 @@
 import server/scenarios { CommandResult, read_file, run_command, write_file }
 import ./samples { pinwheel_layout, slanted }
 
-const four_patch: Str = embed "../examples/four-patch.txt"
+pub const four_patch: Str = embed "../examples/four-patch.txt"
 const pinwheel: Str = embed "../examples/pinwheel.txt"
 
-fn with_tool(scene: fn()) {
+pub fn with_tool(scene: fn()) {
   scenarios.run(main, autostart: false, files: [("four-patch", four_patch)], scene)
+}
+
+pub fn refusal(exit_code: Int, message: Str) -> CommandResult {
+  CommandResult { exit_code, stderr: "quilt-order: {message}\n" }
 }
 
 test "prints the order for a file or for standard input" with scenarios {
@@ -491,10 +495,6 @@ test "a letter is only skipped for a whole name, however that's typed" with scen
   })
 }
 
-fn refusal(exit_code: Int, message: Str) -> CommandResult {
-  CommandResult { exit_code, stderr: "quilt-order: {message}\n" }
-}
-
 test "a character that can't be seen doesn't make a correct list wrong" with scenarios {
   list = "apron | tie\nscarf | shirt\napron\u{200b}, t\u{2060}ie | \u{feff}scarf, sh\u{ad}irt\n"
   expected = """
@@ -533,68 +533,6 @@ test "a zero-width space doesn't make a second tie, and is no name by itself" wi
       == CommandResult { stdout: expected }
     expect run_command("", input: "apron | tie\ntie | \u{200b}\n")
       == refusal(1, "line 2: a patch's name is missing beside a comma or the |")
-  })
-}
-
-test "a list that can't be read or sewn prints only the reason" with scenarios {
-  with_tool(() => {
-    expect run_command("lost") == refusal(2, "\"lost\": no such file or folder")
-    expect run_command("", input: [0xff])
-      == refusal(2, "the list has to be saved as plain text, in UTF-8")
-    expect run_command("", input: "a |")
-      == refusal(1, "line 1: a patch's name is missing beside a comma or the |")
-    expect run_command("", input: "a | b\nc | d")
-      == refusal(1, "no seams connect \"a\" with \"c\". Is a seam missing, or a name misspelled?")
-  })
-}
-
-test "saves pages, and still prints the order" with scenarios {
-  with_tool(() => {
-    expect run_command("four-patch --pages out/ada")
-      == CommandResult { stdout: run_command("four-patch").stdout, stderr: "Saved 2 pages.\n" }
-    expect read_file("out/ada/page-001.svg") is some(page) and page.contains(">Four-patch</text>")
-  })
-}
-
-test "a shorter plan leaves no page of a longer one, and keeps other files" with scenarios {
-  long_strip = List.filled_by(60, at => "patch {at} | patch {at + 1}").join("\n")
-  with_tool(() => {
-    expect run_command("--pages out", input: long_strip).exit_code == 0
-    expect read_file("out/page-005.svg") is not none
-    write_file("out/page-006.svg", "my own drawing")
-    write_file("out/page-4.svg", read_file("out/page-004.svg") else "")
-
-    expect run_command("four-patch --pages out").exit_code == 0
-    expect read_file("out/page-005.svg") is none
-    expect read_file("out/page-006.svg") == "my own drawing"
-    expect read_file("out/page-4.svg") is not none
-  })
-}
-
-test "someone else's file is never replaced" with scenarios {
-  with_tool(() => {
-    write_file("out/page-001.svg", "my own drawing")
-    result = run_command("four-patch --pages out")
-    expect result.exit_code == 3
-      and result.stderr.contains("page-001.svg is already in that folder")
-    expect read_file("out/page-001.svg") == "my own drawing"
-
-    result_in_file = run_command("four-patch --pages four-patch")
-    expect result_in_file.exit_code == 3 and result_in_file.stderr.contains("weren't all saved")
-    expect read_file("four-patch") == four_patch
-  })
-}
-
-test "no page is saved or removed if a later one is in the way" with scenarios {
-  long_strip = List.filled_by(60, at => "patch {at} | patch {at + 1}").join("\n")
-  with_tool(() => {
-    expect run_command("--pages out", input: long_strip).exit_code == 0
-    first_page = read_file("out/page-001.svg")
-    write_file("out/page-002.svg", "my own drawing")
-
-    expect run_command("four-patch --pages out").exit_code == 3
-    expect read_file("out/page-001.svg") == first_page
-    expect read_file("out/page-005.svg") is not none
   })
 }
 
@@ -712,23 +650,6 @@ test "the level seam runs through a star" with scenarios {
     """
   with_tool(() => {
     expect run_command("--seams", input: typed) == CommandResult { stdout: expected }
-  })
-}
-
-test "a layout that's refused gets no order, list or pages" with scenarios {
-  (typed, words) = each(
-    ("layout:\ndenim, bib\ndenim, denim\n", "line 2: \"denim\" has an inward corner"),
-    ("layout:\napron, apron / tie\nbib, tie\n", "set-in"),
-    ("layout:\ntie, bib, tie\napron, tie 2, gown\n", "\"tie 2\" would be the name of two"),
-    ("a | b\nlayout:\na, b\n", "line 1: only the title and notes"),
-  )
-  with_tool(() => {
-    for arguments in ["", "--seams", "--pages out"] {
-      result = run_command(arguments, input: typed)
-      expect result.exit_code == 1 and result.stdout == "" and result.stderr.contains(words)
-    }
-
-    expect read_file("out/page-001.svg") is none
   })
 }
 
@@ -1024,20 +945,6 @@ test "a block of triangles above 16 pinwheels gets an order" with scenarios {
   })
 }
 
-test "rows that were pasted from a spreadsheet get no order, list or pages" with scenarios {
-  typed = "layout:\napron bib denim\ngown lace plaid\n".replace(" ", each("\t", ";"))
-  with_tool(() => {
-    for arguments in ["", "--seams", "--pages out"] {
-      result = run_command(arguments, input: typed)
-      expect result.exit_code == 1 and result.stdout == ""
-      expect result.stderr.contains("line 2: ")
-        and result.stderr.contains("commas between the squares")
-    }
-
-    expect read_file("out/page-001.svg") is none
-  })
-}
-
 test "a tab beside a comma or a cut is just space, and a name may have a semicolon" with scenarios {
   typed = "layout:\n\tapron,\tbib; faded\t\ngown\t/\tlace,\ttie\n"
   expected = "apron, bib; faded | gown, tie\napron, lace | bib; faded, tie\ngown | lace\n"
@@ -1162,36 +1069,5 @@ test "a cut needs both spaces, and quotes don't protect a comma" with scenarios 
     """
   with_tool(() => {
     expect run_command("--seams", input: typed) == CommandResult { stdout: expected }
-  })
-}
-
-test "a layout can't have two titles" with scenarios {
-  with_tool(() => {
-    expect run_command("", input: "title: Goose\n# a note\ntitle: Gander\nlayout:\napron, tie\n")
-      == refusal(1, "line 3: the quilt already has a title")
-  })
-}
-
-test "a slip in a list is reported with its line" with scenarios {
-  backward = "apron | tie\nscarf | shirt\napron, tie | shirt, scarf\napron, scarf | hem\n"
-  misnamed = "apron | bib\nbib | gown\ncuff | hem\napron, bib, cuff | hem\n"
-  with_tool(() => {
-    expect run_command("", input: backward)
-      == refusal(1, "line 3: list both sides of this seam from the same end")
-    expect run_command("", input: misnamed) == refusal(
-      1,
-      "line 4: this seam doesn't fit with the others. Is a name wrong or out of order, here or on "
-        + "a seam nearby?",
-    )
-  })
-}
-
-test "no order is printed and no page saved if the first is in the way" with scenarios {
-  with_tool(() => {
-    write_file("pages/page-001.svg", "my own drawing\n")
-    result = run_command("--pages pages", input: "apron | tie\n")
-    expect result.exit_code == 3 and result.stdout == "" and result.stderr.contains("page-001.svg")
-    expect read_file("pages/page-001.svg") == "my own drawing\n"
-    expect read_file("pages/page-002.svg") is none
   })
 }
