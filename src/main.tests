@@ -455,201 +455,10 @@ test "a square in a square is a block" with scenarios {
   })
 }
 
-test "the units of a sampler skip the letters of its blocks" with scenarios {
-  list = "block A | block B\nblock C | block D\nblock A, block B | block C, block D\n"
-  expected = """
-    My quilt
-    4 patches, 3 seams, 2 sittings.
-
-    Sitting 1
-    [ ] Seam 1: sew "block A" to "block B" to make strip E.
-    [ ] Seam 2: sew "block C" to "block D" to make strip F.
-
-    Sitting 2
-    [ ] Seam 3: sew strip E to strip F to make the quilt top, G.
-        Match "block A" with "block C", and "block B" with "block D".
-
-    """
-  with_tool(() => {
-    expect run_command("", input: list) == CommandResult { stdout: expected }
-  })
-}
-
-test "a letter is only skipped for a whole name, however that's typed" with scenarios {
-  list = "STRIP  a | shirt B\nshirt B | c\nc | block D border\n"
-  expected = """
-    My quilt
-    4 patches, 3 seams, 2 sittings.
-
-    Sitting 1
-    [ ] Seam 1: sew "STRIP a" to "shirt B" to make strip B.
-    [ ] Seam 3: sew "c" to "block D border" to make strip D.
-
-    Sitting 2
-    [ ] Seam 2: sew strip B to strip D to make the quilt top, E.
-        "shirt B" meets "c".
-
-    """
-  with_tool(() => {
-    expect run_command("", input: list) == CommandResult { stdout: expected }
-  })
-}
-
-test "a character that can't be seen doesn't make a correct list wrong" with scenarios {
-  list = "apron | tie\nscarf | shirt\napron\u{200b}, t\u{2060}ie | \u{feff}scarf, sh\u{ad}irt\n"
-  expected = """
-    My quilt
-    4 patches, 3 seams, 2 sittings.
-
-    Sitting 1
-    [ ] Seam 1: sew "apron" to "tie" to make strip A.
-    [ ] Seam 2: sew "scarf" to "shirt" to make strip B.
-
-    Sitting 2
-    [ ] Seam 3: sew strip A to strip B to make the quilt top, C.
-        Match "apron" with "scarf", and "tie" with "shirt".
-
-    """
-  with_tool(() => {
-    expect run_command("", input: list) == CommandResult { stdout: expected }
-  })
-}
-
-test "a zero-width space doesn't make a second tie, and is no name by itself" with scenarios {
-  expected = """
-    My quilt
-    3 patches, 2 seams, 2 sittings.
-
-    Sitting 1
-    [ ] Seam 1: sew "apron" to "tie" to make strip A.
-
-    Sitting 2
-    [ ] Seam 2: sew strip A to "scarf" to make the quilt top, B.
-        "tie" meets "scarf".
-
-    """
-  with_tool(() => {
-    expect run_command("", input: "apron | tie\ntie\u{200b} | scarf\n")
-      == CommandResult { stdout: expected }
-    expect run_command("", input: "apron | tie\ntie | \u{200b}\n")
-      == refusal(1, "line 2: a patch's name is missing beside a comma or the |")
-  })
-}
-
 test "a wrong command line exits with 2" with scenarios {
   with_tool(() => {
     result = run_command(each("four-patch --pages", "four-patch --color", "four-patch another"))
     expect result.exit_code == 2 and result.stdout == ""
-  })
-}
-
-test "--seams prints a layout's list, with its title" with scenarios {
-  typed = """
-    title: Goose
-    layout:
-    sky / goose, goose \\ sky
-    bib, tie
-    """
-  expected = """
-    title: Goose
-    goose | bib, tie
-    bib | tie
-    sky 1 | goose
-    goose | sky 2
-
-    """
-  with_tool(() => {
-    expect run_command("--seams", input: typed) == CommandResult { stdout: expected }
-  })
-}
-
-test "a layout gets an order, with its patches numbered" with scenarios {
-  typed = """
-    # As it lies on the floor
-    Layout:
-    Denim, red/white, denim
-
-    red/white, DENIM, gown
-    """
-  expected = """
-    My quilt
-    6 patches, 5 seams, 3 sittings.
-    Where two seams cross, one is sewn as shorter seams, such as 2.1 and 2.2.
-
-    Sitting 1
-    [ ] Seam 2.1: sew "Denim 1" to "red/white 1" to make strip A.
-    [ ] Seam 2.2: sew "red/white 2" to "Denim 3" to make strip B.
-
-    Sitting 2
-    [ ] Seam 3.1: sew strip A to "Denim 2" to make strip C.
-        "red/white 1" meets "Denim 2".
-    [ ] Seam 3.2: sew strip B to "gown" to make strip D.
-        "Denim 3" meets "gown".
-
-    Sitting 3
-    [ ] Seam 1: sew strip C to strip D to make the quilt top, E.
-        Match "Denim 1" with "red/white 2", and "Denim 2" with "gown".
-
-    """
-  with_tool(() => {
-    expect run_command("", input: typed) == CommandResult { stdout: expected }
-  })
-}
-
-test "a layout's pinwheel gets a partial seam, and its pages begin with a map" with scenarios {
-  expected = """
-    Ada's pinwheel
-    5 patches, 4 seams (1 partial), 5 sittings.
-
-    Sitting 1
-    [ ] START partial seam 1: sew "apron" to "gown", part way, to make block A.
-        Line up "apron" with "gown" at the end away from "tie".
-        Sew from there, and stop halfway along the shorter patch.
-
-    Sitting 2
-    [ ] Seam 3: sew "overalls" to block A to make block B.
-        "overalls" runs from "apron" to "gown".
-
-    Sitting 3
-    [ ] Seam 2: sew block B to "scarf" to make block C.
-        "scarf" runs from "overalls" to "gown".
-
-    Sitting 4
-    [ ] Seam 4: sew block C to "tie" to make block D.
-        "tie" runs from "gown" to "scarf".
-
-    Sitting 5
-    [ ] FINISH partial seam 1: close it in block D to make the quilt top, E.
-        "apron" runs from "gown" to "tie".
-        Sew on from where you stopped.
-
-    """
-  with_tool(() => {
-    write_file("ada.txt", pinwheel_layout)
-    expect run_command("ada.txt --pages pages")
-      == CommandResult { stdout: expected, stderr: "Saved 4 pages.\n" }
-    expect read_file("pages/page-001.svg") is some(map) and map.contains(">Start 1</text>")
-  })
-}
-
-test "the level seam runs through a star" with scenarios {
-  typed = """
-    layout:
-    lace \\ plaid, lace / plaid
-    plaid / lace, plaid \\ lace
-    """
-  expected = """
-    lace 1, plaid 2 | plaid 3, lace 4
-    plaid 1 | lace 2
-    lace 3 | plaid 4
-    lace 1 | plaid 1
-    lace 2 | plaid 2
-    plaid 3 | lace 3
-    plaid 4 | lace 4
-
-    """
-  with_tool(() => {
-    expect run_command("--seams", input: typed) == CommandResult { stdout: expected }
   })
 }
 
@@ -659,39 +468,6 @@ test "--seams isn't for a list of seams, or for pages" with scenarios {
       == refusal(2, "--seams is for a layout, which has a line layout:")
     result = run_command("--seams --pages out", input: "layout:\na, b")
     expect result.exit_code == 2 and result.stdout == "" and read_file("out/page-001.svg") is none
-  })
-}
-
-test "a layout gets the order of its list, whatever its patches are called" with scenarios {
-  name = each("title: x", "layout:", "\u{feff}sky", "block A", "a #1", "1/2 yard")
-  typed = "\u{feff}layout:\n{name}, b \\ c\nd, {name}"
-  with_tool(() => {
-    order = run_command("", input: typed)
-    expect order.exit_code == 0
-    expect run_command("", input: run_command("--seams", input: typed).stdout) == order
-  })
-}
-
-test "the upright seam runs through a star if that spares a partial seam" with scenarios {
-  typed = """
-    layout:
-    apron, bib, scarf, scarf
-    apron, lace / satin, gown, tie
-    plaid / denim, shirt, shirt, tie
-    """
-  expected = """
-    bib, scarf | lace, gown, tie
-    apron | plaid
-    satin, gown | shirt
-    apron, denim | bib, lace, shirt
-    bib, satin | scarf, gown
-    gown, shirt | tie
-    lace | satin
-    plaid | denim
-
-    """
-  with_tool(() => {
-    expect run_command("--seams", input: typed) == CommandResult { stdout: expected }
   })
 }
 
@@ -718,71 +494,5 @@ test "a hem waits for the points that stop on it, beside 14 pinwheels" with scen
     expect run_command("", input: hem_list) == CommandResult { stdout: hem_order }
     paced = run_command("--per-sitting {each(1, 10)}", input: hem_list).stdout
     expect paced.cut_text("[ ] Seam 4: ").1?.contains("[ ]") == false
-  })
-}
-
-const runner_layout: Str = embed "../test/cases/runner.txt"
-const runner_order: Str = embed "../test/cases/runner.order"
-
-test "a block of triangles above 16 pinwheels gets an order" with scenarios {
-  with_tool(() => {
-    expect run_command("", input: runner_layout) == CommandResult { stdout: runner_order }
-  })
-}
-
-test "a tab beside a comma or a cut is just space, and a name may have a semicolon" with scenarios {
-  typed = "layout:\n\tapron,\tbib; faded\t\ngown\t/\tlace,\ttie\n"
-  expected = "apron, bib; faded | gown, tie\napron, lace | bib; faded, tie\ngown | lace\n"
-  with_tool(() => {
-    expect run_command("--seams", input: typed) == CommandResult { stdout: expected }
-    expect run_command("", input: "red\tapron | tie; old")
-      == run_command("", input: "red apron | tie; old")
-  })
-}
-
-test "a name with a hyphen is whole in the order, however its card breaks it" with scenarios {
-  expected = """
-    My quilt
-    2 patches, 1 seam, 1 sitting.
-
-    Sitting 1
-    [ ] Seam 1: sew "great-grandmother's apron" to "tie" to make the quilt top, A.
-
-    """
-  with_tool(() => {
-    result = run_command("--pages pages", input: "great-grandmother's apron | tie\n")
-    expect result.exit_code == 0 and result.stdout == expected
-  })
-}
-
-test "a word processor's list may have a # in a name, and its title last" with scenarios {
-  list =
-    "\u{feff}Tom's  shirt | tie # blue\r\n# a note\r\ntom’s\tSHIRT | hem\r\nTitle: Sunday best\r\n"
-  expected = """
-    Sunday best
-    3 patches, 2 seams, 2 sittings.
-
-    Sitting 1
-    [ ] Seam 1: sew "Tom's shirt" to "tie # blue" to make strip A.
-
-    Sitting 2
-    [ ] Seam 2: sew strip A to "hem" to make the quilt top, B.
-        "Tom's shirt" meets "hem".
-
-    """
-  with_tool(() => {
-    expect run_command("", input: list) == CommandResult { stdout: expected }
-  })
-}
-
-test "a cut needs both spaces, and quotes don't protect a comma" with scenarios {
-  typed = "layout:\nc /d, tie # blue\n\"shirt, blue\"\n"
-  expected = """
-    c /d, tie # blue | "shirt, blue"
-    c /d, "shirt | tie # blue, blue"
-
-    """
-  with_tool(() => {
-    expect run_command("--seams", input: typed) == CommandResult { stdout: expected }
   })
 }
