@@ -14,6 +14,20 @@ for number in range(1, count + 1):
 PYTHON
 }
 
+# Runs the program with the arguments after the first, and expects it to exit promptly with that code.
+exits_with() {
+  expected=$1 code=0
+  shift
+  timeout 20 "$PROGRAM" "$@" 2> message || code=$?
+  [ "$code" -eq "$expected" ]
+}
+
+# The same, and it has to print no order.
+refused() {
+  exits_with "$@" > order
+  [ ! -s order ]
+}
+
 # A postage-stamp quilt of 100 by 100 squares, with every seam listed from edge to edge.
 awk 'function row(line, across,   at, text) {
   for (at = 0; at < 100; at++) text = text (at ? ", " : "") (across ? line "-" at : at "-" line)
@@ -68,16 +82,10 @@ sashed 800 1 | "$PROGRAM" > order
 grep -q '^9,599 patches, 9,598 seams, ' order
 
 # With a seam left out, a name misspelled or a seam listed twice, they're refused promptly.
-refused() {
-  code=0
-  timeout 20 "$PROGRAM" > order 2> message || code=$?
-  [ "$code" -eq 1 ]
-  [ ! -s order ]
-}
 for slip in '/^g19-19 /d' 's/^f10-10 /ff10-10 /' '/^a0-0 /p'; do
-  sashed 20 20 | sed "$slip" | refused
+  sashed 20 20 | sed "$slip" | refused 1
 done
-sashed 800 1 | sed '/^i0-0, a0-0 /d' | refused
+sashed 800 1 | sed '/^i0-0, a0-0 /d' | refused 1
 
 # The largest quilt whose crossings are tried both ways: 15 blocks that need one partial seam each,
 # and would get three by the order of their lines.
@@ -143,26 +151,19 @@ LIST
 check_pages pages
 
 # A mistake saves nothing.
-code=0
-echo 'a | b, c' | "$PROGRAM" --pages refused > order 2> message || code=$?
-[ "$code" -eq 1 ]
-[ ! -s order ]
-[ ! -e refused ]
+echo 'a | b, c' | refused 1 --pages unsaved
+[ ! -e unsaved ]
 grep -q 'line 1:' message
 
 # A broken link isn't one of our pages either.
 mkdir linked
 ln -s lost.svg linked/page-001.svg
-code=0
-"$PROGRAM" pinwheel --pages linked > order 2> message || code=$?
-[ "$code" -eq 3 ]
+refused 3 pinwheel --pages linked
 [ "$(ls linked)" = page-001.svg ]
 [ -L linked/page-001.svg ]
 
 # An order that can't be written out isn't taken for a success.
 if [ -w /dev/full ]; then
-  code=0
-  "$PROGRAM" pinwheel > /dev/full 2> message || code=$?
-  [ "$code" -eq 3 ]
+  exits_with 3 pinwheel > /dev/full
   grep -q 'the output is incomplete' message
 fi
