@@ -12,7 +12,7 @@ def run(typed, *arguments):
 
 
 cases = pathlib.Path(__file__).parent / "cases"
-for name in "triangles", "column":
+for name in "many-stars-within-the-wait", "long-column-within-the-wait":
     typed, order = [(cases / f"{name}.{kind}").read_text() for kind in ("txt", "order")]
     assert run(typed) == order, name
     assert run(run(typed, "--seams")) == order, name

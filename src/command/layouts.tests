@@ -168,8 +168,8 @@ test "a layout's pinwheel gets a partial seam, and its pages begin with a map" w
   })
 }
 
-const runner_layout: Str = embed "../../test/cases/runner.txt"
-const runner_order: Str = embed "../../test/cases/runner.order"
+const runner_layout: Str = embed "../../test/cases/misleading-block-gets-an-order.txt"
+const runner_order: Str = embed "../../test/cases/misleading-block-gets-an-order.order"
 
 test "a block of triangles above 16 pinwheels gets an order" with scenarios {
   with_tool(() => {

@@ -79,8 +79,8 @@ test "says where to start and stop a partial seam" with scenarios {
   })
 }
 
-const hem_list: Str = embed "../../test/cases/hem.txt"
-const hem_order: Str = embed "../../test/cases/hem.order"
+const hem_list: Str = embed "../../test/cases/hem-waits-for-its-points.txt"
+const hem_order: Str = embed "../../test/cases/hem-waits-for-its-points.order"
 
 test "a hem waits for the points that stop on it, beside 14 pinwheels" with scenarios {
   with_tool(() => {
