@@ -1,6 +1,7 @@
 // These tests run the real main on a simulated machine. The ones here are about the command line,
 // and the others are in command/, by subject.
-import server/scenarios { CommandResult, read_file, run_command }
+import server/scenarios { CommandResult, read_file, run_command, write_file }
+import ./samples { pinwheel_layout }
 
 pub const four_patch: Str = embed "../examples/four-patch.txt"
 
@@ -34,6 +35,21 @@ test "prints the order for a file or for standard input" with scenarios {
     expect run_command("four-patch") == CommandResult { stdout: expected }
     expect run_command("", input: four_patch) == CommandResult { stdout: expected }
     expect run_command("-", input: "\u{feff}{four_patch}") == CommandResult { stdout: expected }
+  })
+}
+
+const readme: Str = embed "../README.md"
+
+fn indented(text: Str) -> Text {
+  text.lines().map(line => if line.is_empty() { "" } else { "    {line}" }).join("\n")
+}
+
+test "README.md's example runs as it's shown" with scenarios {
+  with_tool(() => {
+    write_file("examples/pinwheel-layout.txt", pinwheel_layout)
+    order = run_command("examples/pinwheel-layout.txt").stdout
+    expect readme.contains("\n\n{indented(pinwheel_layout)}\n\n")
+    expect readme.contains("\n\n{indented(order)}\n\n## ")
   })
 }
 
