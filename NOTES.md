@@ -9,7 +9,7 @@ They hold for layouts and for lists of seams, with or without `--per-sitting`.
 1. Every seam is completed exactly once. A partial seam has one start and, in a later sitting, one finish.
 2. I never have to unpick, however large the rest of my quilt is: a seam is completed only when each of its sides is one whole unit, and never across the open end of a partial seam.
 3. I'm asked to start a partial seam only in a sitting that begins with no whole seam ready. If my list, or my layout's, fits together in two ways, a seam is ready only once it's ready in both, since never unpicking comes first.
-4. I get no partial seam if my quilt can be taken apart by one straight cut after another, along its seams or the stretches of them between crossings. In a quilt of up to 150 patches, I can't spare one by dividing the other seam at any one crossing. No quilt gets more of them for the sake of a shorter wait.
+4. I get no partial seam if my layout can be taken apart by one straight cut after another, or my list by one listed seam after another, or the stretches of them between crossings. In a quilt of up to 150 patches, I can't spare one by dividing the other seam at any one crossing. No quilt gets more of them for the sake of a shorter wait.
 5. Every partial seam is clearly marked, even on a black-and-white printer.
 6. The seams of one sitting can be sewn in any order, because no two of them touch the same unit.
 7. With `--per-sitting`, no sitting has more steps than I asked for, in the order or on any page. I sew the same seams as without it, and no more of them are partial.

@@ -98,7 +98,7 @@ A unit is a patch, or patches that have been sewn together. Each new one gets th
 
 Where two seams cross, one is sewn as shorter seams, such as 3.1 and 3.2. At a star in a layout, the level seam runs through, or else the upright one. Another does only to spare a partial seam.
 
-A quilt that can be taken apart by one straight cut after another gets no partial seam, whatever its size. In any other of up to 150 patches, the program tries each crossing both ways, and each star of a layout every way, until no single change spares one. That isn't always the least number possible, since changing several at once, or listing the seams in another order, may spare more. **A larger quilt isn't searched like that, and may get more partial seams than it needs.**
+A layout that can be taken apart by one straight cut after another gets no partial seam, whatever its size. Nor does a list that comes apart along its listed seams. In any other quilt of up to 150 patches, the program tries each crossing both ways, and each star of a layout every way, until no single change spares one. That isn't always the least number possible, since changing several at once, or listing the seams in another order, may spare more. **A larger quilt isn't searched like that, and may get more partial seams than it needs.**
 
 ### Shorter sittings
 `--per-sitting N` gives you no more than N steps at a sitting, in the order and on the pages. N is a whole number, 1 or more, and a step is one box to tick: a whole seam, a START or a FINISH.
@@ -121,14 +121,14 @@ Check the map against your quilt before you sew.
 
 These things are proved, with or without `--per-sitting`. src/rules.stet states the main ones.
 - **Every seam is completed exactly once.** The plan has just the seams that were read, though some may be in numbered parts. Each is sewn whole, or started once and finished once in a later sitting, and each patch is in the quilt top exactly once.
-- **Nothing is sewn too soon.** A seam is completed only when it's ready: each side is in one unit, and every end that's taken to run into it has been sewn. A partial seam is started only in a sitting that begins with no seam ready. No two steps of a sitting pick up the same unit.
-- **A letter means one unit.** No two units share one, and no strip or block is called what a patch is. In the branches, each lettered unit has a card that comes from just the pieces that were joined, and a partial seam's cards say START and FINISH. A unit that's continued keeps its letter, and names the page where it's made. How names are compared is only tested.
-- **A limit is kept.** No sitting has more than N steps, the seams are the same, and none is partial that wasn't. If no sitting was too long, the plan doesn't change. That a split plan finishes the quilt is checked on every run, and where it's split is only tested.
+- **Nothing is sewn too soon.** A seam is completed only when it's ready: each side is in one unit, and every end that's taken to run into it has been sewn. A partial seam is started only in a sitting that begins with no seam ready, and the first one comes after every seam with whole sides, even if the ends were found wrongly. No two steps of a sitting pick up the same unit.
+- **A letter means one unit.** No two units share one, none is a patch's name, and no strip or block is called what a patch is. In the branches, each lettered unit has a card that comes from just the pieces that were joined, and a partial seam's cards say START and FINISH. A unit that's continued keeps its letter, and names the page where it's made. How names are compared is only tested.
+- **A limit is kept.** No sitting has more than N steps, the seams are the same, and none is partial that wasn't. If no sitting was too long, the plan doesn't change. That a split plan finishes the quilt is checked on every run, and reading N and choosing where to split are only tested.
 - **The search for fewer partial seams doesn't stop early.** It goes on until no change at any one crossing spares one, or at any one star is judged better. Finding and changing those points, judging a star, and running the search on every quilt of up to 150 patches are only tested.
-- **A refusal does no harm.** A list or a layout that's refused gets no order, list or pages. A file is replaced or removed only after it has been recognized as a page from this program, and nothing is if another file is reported to be in the way. Noticing and recognizing a file are only tested, and another program could change one after it's been looked at.
+- **A refusal does no harm.** A list or a layout that's refused gets no order, list or pages, and a layout is checked on every run for two patches with one name. A file is replaced or removed only after it has been recognized as a page from this program, and nothing is if another file is reported to be in the way. Noticing and recognizing a file are only tested, and another program could change one after it's been looked at.
 
 Everything else is only tested.
-- **Sewing.** Plans for generated quilts, with seams at many slants or up to 26 sashed blocks, are sewn in a model that has real coordinates. Each gets a plan, with no unpicking, no early START, and no partial seam where straight cuts would do. If a list fits together in two ways, a seam waits for the ends of both, and the test has to be able to draw the second quilt, though that may bend a divided seam.
+- **Sewing.** Plans for generated quilts, with seams at many slants or up to 26 sashed blocks, are sewn in a model that has real coordinates. Each gets a plan, with no unpicking, no early START, no partial seam where straight cuts would do, and up to 150 patches, none that one change would spare. If a list fits together in two ways, a seam waits for the ends of both, and the test has to be able to draw the second quilt, though that may bend a divided seam.
 - **Reading and refusing.** Generated layouts get just the seams that they were drawn with, and are refused as set-in just if they are. A generated list is refused if it lacks a seam between its patches, sews two patches together twice, or puts a patch between two that have a seam to themselves.
 - **Searches that have limits.** The search for where seams meet gives up in the end, so that a slip is refused promptly, but no correct list is known to reach its limit. If the search for a reason to rule out a second quilt gives up, the seam waits. The check on the order of a side may not reach the last seams of a very large quilt.
 - **The order and the pages.** The tests read the text and the SVG back, and check the seams, letters, sittings, map and line breaks. They also run lists of up to 10,000 patches and layouts of 100 by 100 squares, and hold columns of up to 24 blocks to a wait of eight seconds.
