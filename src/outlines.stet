@@ -38,8 +38,8 @@ pub data FoundWalks { walks: List<Walk> = [], is_cut_short: Bool = false }
 pub type Outlines {
   pub readonly ends: List<EdgeEnd> = [],  // The two ends of an edge are side by side.
   pub readonly ends_of: Map<UnitId, List<Size>> = Map(),
-  corners: Map<Size, Size> = Map(),  // the ends that have been settled, each with the one it meets
-  met: Set<(Size, Size)> = Set(),    // the pairs of seams that meet at a settled point
+  corners: List<Size?> = [],       // by end: the one that it meets, once it's settled
+  met: Set<(Size, Size)> = Set(),  // the pairs of seams that meet at a settled point
 }
 
 pub fn other_end(end: Size) -> Size { end ^ 1 }
@@ -55,6 +55,7 @@ fn Outlines.add_side(edit self, work: Work, seam: Size, is_left: Bool) {
       is_joint = 0 < at < side.size
       beyond = if not is_joint { index } else if end is :first { index - 1 } else { index + 1 }
       @ends_of.get_or_insert(unit, []).push(index)
+      @corners.push(none)
       @ends.push(EdgeEnd { seam, is_left, end, at, unit, beyond, is_joint })
     }
   }
@@ -91,13 +92,13 @@ pub fn Outlines.joints(self) -> List<Size> {
     .filter(end => @ends[end].is_joint and @joint_at(end) == end)
 }
 
-pub fn Outlines.is_settled(self, end: Size) -> Bool { @corners.has(end) }
+pub fn Outlines.is_settled(self, end: Size) -> Bool { @corners[end] is not none }
 
 // Follows a unit's outline along an end's edge, and on round its settled corners. Returns the end
 // at which that stops, and the number of edges. The outline mustn't have closed.
 pub fn Outlines.far_end(self, end: Size) -> (Size, Int) {
   var far = other_end(end), edge_count = 1
-  while @corners.get(far) is some(next) {
+  while @corners[far] is some(next) {
     far = other_end(next)
     edge_count += 1
   }
@@ -269,8 +270,8 @@ pub fn Outlines.settle(edit self, walk: Walk) {
 
 pub fn Outlines.unsettle(edit self, walk: Walk) {
   for (entry, exit) in @corners_of(walk) {
-    _ = @corners.swap_remove(entry)
-    _ = @corners.swap_remove(exit)
+    @corners[entry] = none
+    @corners[exit] = none
   }
 
   for pair in @meetings_of(walk) { _ = @met.swap_remove(pair) }
